@@ -1,0 +1,3 @@
+# seamless
+
+Rebuilds one steady feed from copies sent over two routes that share as little as possible.
