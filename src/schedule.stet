@@ -1,0 +1,73 @@
+// When each packet of a constant-rate feed is due, and which sequence number it carries.
+//
+// A packet's index counts from the start of its schedule, and never wraps. Its sequence number is
+// what travels with it, and wraps at 32 bits. With 16 bits, an uncompressed feed would wrap every
+// 65 ms, and a copy on a congested path couldn't be told from a later packet.
+
+// A time on the caller's clock, or a length of time, in nanoseconds. A Duration's microseconds are
+// too coarse for a million packets a second. Counted from 1970, the range lasts until 2116.
+pub type Nanos = Int where 0 <= it <= 1 << 62
+
+pub const microsecond = 1_000
+pub const millisecond = 1_000_000
+pub const second = 1_000_000_000
+
+// The interval between packets is kept in ticks, so that finding a packet's time needs no division.
+// Rounding it costs less than a nanosecond in 2^32 packets.
+pub const ticks_per_nanosecond = 1 << 32
+
+type Interval = Int where it >= ticks_per_nanosecond
+
+pub type Rate { pub readonly interval_ticks: Interval }
+
+pub data InvalidRate {}
+
+InvalidRate is Shown {
+  fn text(self) -> Text { "packets have to be between 1 ns and 2 s apart" }
+}
+
+// A rate needn't be a whole number a second, as in `Rate(60_000, per: 1001 * second)`.
+pub fn Rate.new(packets: Int, per: Nanos = second) -> Rate fails InvalidRate {
+  claim succeeds == (0 < packets <= per <= packets * 2 * second)
+  claim if succeeds {
+    0 <= result.interval_ticks * packets - per * ticks_per_nanosecond < packets
+  }
+
+  if not 0 < packets <= per or per > i128(packets) * 2 * second { fail InvalidRate {} }
+  Rate { interval_ticks: Int((i128(per) * ticks_per_nanosecond + packets - 1) / packets) }
+}
+
+// The time from packet 0 to the packet with this index, rounded down.
+pub fn Rate.offset(self, index: Int) -> i128 { (i128(index) * @interval_ticks) >> 32 }
+
+// How many packets are sent in this much time, rounded up.
+pub fn Rate.packets_in(self, span: Nanos) -> Int {
+  claim 0 <= result <= span
+  claim (result - 1) * @interval_ticks < span * ticks_per_nanosecond <= result * @interval_ticks
+
+  Int((i128(span) * ticks_per_nanosecond + @interval_ticks - 1) / @interval_ticks)
+}
+
+// Packet 0 carries `first_sequence`, and is due at `start`.
+pub data Schedule { rate: Rate, start: Nanos, first_sequence: u32 = 0 }
+
+pub fn Schedule.time_of(self, index: Int) -> i128 { @start + @rate.offset(index) }
+
+pub fn Schedule.sequence_of(self, index: Int) -> u32 {
+  claim (@first_sequence + index - result) % (1 << 32) == 0
+
+  @first_sequence +% u32.wrap(index)
+}
+
+// Of all the packets that carry this sequence number, returns the index of the one nearest `near`.
+pub fn Schedule.index_of(self, sequence: u32, near: Int) -> Int {
+  claim @sequence_of(result) == sequence and is_near(result, near)
+  claim every index: Int {
+    if @sequence_of(index) == sequence and is_near(index, near) { result == index }
+  }
+
+  near + i32.wrap(sequence -% @sequence_of(near))
+}
+
+// Whether two packets are within half a cycle of sequence numbers.
+pub spec fn is_near(index: Int, near: Int) -> Bool { -(1 << 31) <= index - near < 1 << 31 }
