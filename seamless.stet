@@ -3,6 +3,7 @@
 pub module
 
 import ./src/merger
+import ./src/protection
 import ./src/schedule
 
 // Time and pace.
@@ -20,3 +21,10 @@ pub type Event<Payload: Owned> = merger.Event<Payload>
 pub type Timing = merger.Timing
 pub type Verdict = merger.Verdict
 pub type HoldTooLong = merger.HoldTooLong
+
+// Protection.
+pub type Leg = protection.Leg
+pub type Protection = protection.Protection
+pub type Tolerance = protection.Tolerance
+pub type Health = protection.Health
+pub type Counts = merger.Counts

@@ -1,4 +1,5 @@
 // Rebuilds one steady feed from the copies that arrive over two paths.
+import ./protection { Health, Leg, Protection, Tolerance, protection_of }
 import ./ring { Ring }
 import ./schedule { Nanos, Rate, Schedule, second, ticks_per_nanosecond }
 
@@ -13,13 +14,29 @@ pub type Verdict =
   | late       // The packet's turn has passed, whether or not another copy came in time.
   | stray      // It's too far ahead to belong to this feed.
 
-pub type Event<Payload: Owned> = packet(u32, Payload) | lost(u32)
+pub type Event<Payload: Owned> =
+  | packet(u32, Payload)
+  | lost(u32)               // Neither copy of the packet with this sequence number came in time.
+  | protection(Protection)  // A path has failed or recovered.
+
+// One path's troubles so far.
+pub data Counts {
+  missed: Int = 0,  // Packets whose turn came without this path's copy.
+  late: Int = 0,
+  strays: Int = 0,
+}
+
+type Waiting<Payload: Owned> { payload: Payload, has_come_by: [Bool; 2] }
+type Arrival { index: Int, time: Nanos }
+type LegState { health: Health, counts: Counts = Counts {}, latest: Arrival? = none }
 
 // The merger only moves payloads, so one can be bytes, or the index of a buffer in a pool.
 pub type Merger<Payload: Owned> {
   pub readonly schedule: Schedule,
   pub readonly reach: Reach,
-  ring: Ring<Payload>,
+  ring: Ring<Waiting<Payload>>,
+  legs: [LegState; 2],
+  announced: Protection = :both,
 }
 
 // How many packets, from the next one to be released, a copy is accepted for.
@@ -35,7 +52,11 @@ HoldTooLong is Shown {
 
 // A copy may come up to `max_early` sooner than the timing allows for. None can arrive before it's
 // sent, so no real copy is refused if that's at least the faster path's delay.
-pub fn Merger.new(timing: Timing, max_early: Nanos = second) -> Merger<Payload> fails HoldTooLong {
+pub fn Merger.new(
+  timing: Timing,
+  max_early: Nanos = second,
+  tolerance: Tolerance = Tolerance {},
+) -> Merger<Payload> fails HoldTooLong {
   claim if succeeds {
     result.schedule == timing.schedule
       and result.ring_size() == slots_for(timing.schedule.rate, timing.hold)
@@ -51,7 +72,8 @@ pub fn Merger.new(timing: Timing, max_early: Nanos = second) -> Merger<Payload> 
   rate = timing.schedule.rate
   slots = Reach.of(slots_for(rate, timing.hold)) else fail HoldTooLong {}
   reach = Reach.of(slots + rate.packets_in(max_early)) else fail HoldTooLong {}
-  Merger { schedule: timing.schedule, reach, ring: Ring(slots) }
+  legs = [LegState { health: Health(tolerance) }; 2]
+  Merger { schedule: timing.schedule, reach, ring: Ring(slots), legs }
 }
 
 // The extra slot is for a copy that arrives at the very moment when another packet is due.
@@ -62,8 +84,14 @@ fn slots_for(rate: Rate, hold: Nanos) -> Int {
   rate.packets_in(hold) + 1
 }
 
-// Takes a copy from either path. Its payload is dropped unless it's accepted.
-pub fn Merger.receive(edit self, sequence: u32, take payload: Payload) -> ignorable Verdict {
+// Takes a copy that arrived at `now`. Its payload is dropped unless it's accepted.
+pub fn Merger.receive(
+  edit self,
+  leg: Leg,
+  sequence: u32,
+  take payload: Payload,
+  now: Nanos,
+) -> ignorable Verdict {
   spec before = old self
   spec packet = before.schedule.index_of(sequence, near: before.next_index())
 
@@ -81,10 +109,24 @@ pub fn Merger.receive(edit self, sequence: u32, take payload: Payload) -> ignora
   // The schedule keeps running through an outage, so no gap can make a packet seem to be an old
   // one.
   index = @schedule.index_of(sequence, near: @ring.next)
-  if index < @ring.next { return :late }
-  if index - @ring.next >= @reach { return :stray }
-  if @ring.get(index) is not none { return :duplicate }
-  @ring.put(index, payload)
+  edit state = @legs[Int(leg)]
+  if index - @ring.next >= @reach {
+    state.counts.strays += 1
+    return :stray
+  }
+
+  state.latest = Arrival { index, time: now }
+  if index < @ring.next {
+    state.counts.late += 1
+    return :late
+  }
+
+  if edit @ring.get(index) is some(first) {
+    first.has_come_by[Int(leg)] = true
+    return :duplicate
+  }
+
+  @ring.put(index, Waiting { payload, has_come_by: [leg is :red, leg is :blue] })
   :accepted
 }
 
@@ -92,9 +134,12 @@ pub fn Merger.receive(edit self, sequence: u32, take payload: Payload) -> ignora
 pub fn Merger.poll(edit self, now: Nanos) -> Event<Payload>? {
   spec before = old self
   spec turn = before.next_index()
+  spec is_turn = result is some(:packet(_, _) | :lost(_))
 
-  claim (result is none) == (now < before.schedule.time_of(turn))
-  claim @next_index() == if result is none { turn } else { turn + 1 }
+  claim (result is some(:protection(_))) == before.has_news()
+  claim if result is some(:protection(news)) { news == @protection() and not @has_news() }
+  claim is_turn == (not before.has_news() and now >= before.schedule.time_of(turn))
+  claim @next_index() == if is_turn { turn + 1 } else { turn }
   claim if result is some(:packet(number, payload)) {
     number == @schedule.sequence_of(turn) and identical(before.waiting(turn), some(payload))
   }
@@ -109,13 +154,45 @@ pub fn Merger.poll(edit self, now: Nanos) -> Event<Payload>? {
 
   claim @has_setup_of(before) and @overflow_size() <= before.overflow_size()
 
+  if @announced != @protection() {
+    @announced = @protection()
+    return :protection(@announced)
+  }
+
   if now < @schedule.time_of(@ring.next) { return none }
   sequence = @schedule.sequence_of(@ring.next)
-  match @ring.advance() {
-    some(payload) => :packet(sequence, payload)
-    none => :lost(sequence)
+  Waiting { payload, has_come_by } = @ring.advance() else {
+    note_turn(edit @legs, [false, false])
+    return :lost(sequence)
+  }
+
+  note_turn(edit @legs, has_come_by)
+  :packet(sequence, payload)
+}
+
+fn note_turn(edit legs: [LegState; 2], has_come_by: [Bool; 2]) {
+  for leg in 0..2 {
+    legs[leg].health.note(has_come_by[leg])
+    if not has_come_by[leg] { legs[leg].counts.missed += 1 }
   }
 }
+
+pub fn Merger.protection(self) -> Protection {
+  protection_of(@health(:red).has_failed, @health(:blue).has_failed)
+}
+
+pub fn Merger.health(self, leg: Leg) -> Health { @legs[Int(leg)].health }
+
+pub fn Merger.counts(self, leg: Leg) -> Counts { @legs[Int(leg)].counts }
+
+// How many nanoseconds before its release time a path's latest copy came, or minus how many after.
+pub fn Merger.slack(self, leg: Leg) -> Int? {
+  latest = try @legs[Int(leg)].latest
+  Int(@schedule.time_of(latest.index) - latest.time)
+}
+
+// How many nanoseconds slower blue is than red, going by the latest copy from each.
+pub fn Merger.difference(self) -> Int? { (try @slack(:red)) - (try @slack(:blue)) }
 
 // When the next packet is due, for a caller that sleeps between polls.
 pub fn Merger.next_release(self) -> Nanos { Nanos(Int(@schedule.time_of(@ring.next))) }
@@ -124,12 +201,15 @@ pub fn Merger.next_release(self) -> Nanos { Nanos(Int(@schedule.time_of(@ring.ne
 pub fn Merger.next_index(self) -> Int { @ring.next }
 
 // The payload that's waiting to come out as the packet with this index.
-pub fn Merger.waiting(self, index: Int) -> read Payload? { @ring.get(index) }
+pub fn Merger.waiting(self, index: Int) -> read Payload? { (try @ring.get(index)).payload }
 
 pub fn Merger.ring_size(self) -> Size { @ring.capacity() }
 
 // How many packets are waiting outside the ring, because they came early or a poll is overdue.
 pub fn Merger.overflow_size(self) -> Size { @ring.overflow_size() }
+
+// Whether the protection has changed since `poll` last told of it.
+pub spec fn Merger.has_news(self) -> Bool { @announced != @protection() }
 
 pub spec fn Merger.has_setup_of(self, other: Merger<Payload>) -> Bool {
   @schedule == other.schedule and @reach == other.reach and @ring_size() == other.ring_size()

@@ -1,7 +1,10 @@
-// Packets are due at 100, 110, 120 and so on.
+// Packets are due at 100, 110, 120 and so on. Five misses fail a path, and five deliveries mend it.
 fn new_merger(hold: Nanos, first_sequence: u32 = 0, max_early: Nanos = 50) -> Merger<Int> {
   schedule = Schedule { rate: Rate(1, per: 10), start: 100, first_sequence }
-  Merger<Int>.new(Timing { schedule, hold }, max_early)
+  Merger<Int>.new(Timing { schedule, hold }, max_early, Tolerance {
+    misses: 5,
+    deliveries_per_miss: 1,
+  })
 }
 
 fn drain(edit merger: Merger<Int>, now: Nanos) -> List<Event<Int>> {
@@ -12,38 +15,38 @@ fn drain(edit merger: Merger<Int>, now: Nanos) -> List<Event<Int>> {
 
 test "packets come out once, in order and on time" {
   var merger = new_merger(hold: 30)
-  expect merger.receive(2, 22) == :accepted
-  expect merger.receive(0, 20) == :accepted
-  expect merger.receive(0, 99) == :duplicate
+  expect merger.receive(:red, 2, 22, now: 90) == :accepted
+  expect merger.receive(:red, 0, 20, now: 90) == :accepted
+  expect merger.receive(:blue, 0, 99, now: 90) == :duplicate
   expect drain(edit merger, 99) == []
   expect drain(edit merger, 100) == [:packet(0, 20)]
   expect merger.next_release() == 110
-  expect merger.receive(0, 20) == :late
+  expect merger.receive(:blue, 0, 20, now: 115) == :late
   expect drain(edit merger, 129) == [:lost(1), :packet(2, 22)]
 }
 
 test "the feed carries on across the wrap" {
   var merger = new_merger(hold: 30, first_sequence: 0xffff_ffff)
-  expect merger.receive(0, 2) == :accepted
-  expect merger.receive(0xffff_ffff, 1) == :accepted
+  expect merger.receive(:red, 0, 2, now: 90) == :accepted
+  expect merger.receive(:red, 0xffff_ffff, 1, now: 90) == :accepted
   expect drain(edit merger, 110) == [:packet(0xffff_ffff, 1), :packet(0, 2)]
-  expect merger.receive(0xffff_ffff, 1) == :late
-  expect merger.receive(1, 3) == :accepted
+  expect merger.receive(:blue, 0xffff_ffff, 1, now: 115) == :late
+  expect merger.receive(:red, 1, 3, now: 115) == :accepted
 }
 
 test "the feed resumes after an outage that spans the wrap" {
   var merger = new_merger(hold: 30, first_sequence: 0xffff_ff00)
-  merger.receive(0xffff_ff00, 1)
-  expect drain(edit merger, 99 + 10 * 0x1_0000).size == 0x1_0000
-  expect merger.receive(0xff00, 2) == :accepted
+  merger.receive(:red, 0xffff_ff00, 1, now: 90)
+  expect drain(edit merger, 99 + 10 * 0x1_0000).count(event => event is :lost(_)) == 0xffff
+  expect merger.receive(:red, 0xff00, 2, now: 99 + 10 * 0x1_0000) == :accepted
   expect drain(edit merger, merger.next_release()) == [:packet(0xff00, 2)]
 }
 
 test "a copy beyond the ring still comes out, unless it's a stray" {
   var merger = new_merger(hold: 0, max_early: 20)
-  expect merger.receive(2, 7) == :accepted
-  expect merger.receive(2, 7) == :duplicate
-  expect merger.receive(each(3, 0x7fff_ffff), 8) == :stray
+  expect merger.receive(:red, 2, 7, now: 90) == :accepted
+  expect merger.receive(:blue, 2, 7, now: 90) == :duplicate
+  expect merger.receive(:red, each(3, 0x7fff_ffff), 8, now: 90) == :stray
   expect merger.ring_size() == 1 and merger.overflow_size() == 1
   expect drain(edit merger, 130) == [:lost(0), :lost(1), :packet(2, 7), :lost(3)]
 }
@@ -53,7 +56,7 @@ test "the ring holds a steady feed, with at most one slot to spare" {
   var merger = new_merger(hold), sent = 0, most_waiting = 0
   for now in 0..400 {
     if now == 100 - hold + 10 * sent {
-      expect merger.receive(u32(sent), sent) == :accepted
+      expect merger.receive(:red, u32(sent), sent, now) == :accepted
       sent += 1
     }
 
@@ -70,17 +73,54 @@ test "a hold that sequence numbers can't span is refused" {
   expect new_merger(hold: 0, max_early: each(10 << 31, 1 << 62)) fails HoldTooLong {}
 }
 
+// Runs 30 packets, whose red copies all come in time. `blue_copy` says which packet's copy blue
+// brings beside each of them.
+fn run_with_blue(edit merger: Merger<Int>, blue_copy: fn(Int) -> Int?) -> List<(Int, Protection)> {
+  var changes = List<(Int, Protection)>()
+  for index in 0..30 {
+    now = 100 + 10 * index
+    merger.receive(:red, u32(index), index, now)
+    if blue_copy(index) is some(other) { merger.receive(:blue, u32.wrap(other), other, now) }
+    expect merger.poll(now) == :packet(u32(index), index)
+    if merger.poll(now) is some(:protection(news)) { changes.push((index, news)) }
+  }
+
+  changes
+}
+
+test "a path that goes quiet is reported, and so is its return" {
+  var merger = new_merger(hold: 30)
+  changes = run_with_blue(edit merger, index => if 10 <= index < 20 { none } else { index })
+  expect changes == [(14, :only(:red)), (24, :both)]
+  expect merger.counts(:blue) == Counts { missed: 10 } and merger.counts(:red) == Counts {}
+}
+
+test "a path that delivers everything, but too late, is no protection" {
+  var merger = new_merger(hold: 30)
+  expect run_with_blue(edit merger, index => index - 2) == [(4, :only(:red))]
+  expect merger.counts(:blue) == Counts { missed: 30, late: 30 }
+  expect merger.slack(:blue) == -20 and merger.difference() == 20
+}
+
+test "a path that carries some other feed is no protection" {
+  var merger = new_merger(hold: 30)
+  expect run_with_blue(edit merger, index => index + 1_000) == [(4, :only(:red))]
+  expect merger.counts(:blue) == Counts { missed: 30, strays: 30 }
+  expect merger.difference() is none
+}
+
 type Small = Int where 0 <= it < 40
 type Ahead = Int where -3 <= it < 12
-type Step = arrive(Ahead) | wait(Small)
+type Step = arrive(Leg, Ahead) | wait(Small)
 
 // The model keeps every copy for good, by a number that never wraps.
 test "it agrees with a model" (hold: Small, before_wrap: Small, steps: List<Step>) {
   var merger = new_merger(hold, first_sequence: u32.wrap(-before_wrap))
   var first_copies = Map<Int, Int>(), now = 80, turn = 0
+  var timely = Set<(Leg, Int)>(), misses = Map<Leg, Int>(), failed = Set<Leg>()
   for payload, step in steps {
     match step {
-      :arrive(ahead) => {
+      :arrive(leg, ahead) => {
         expected: Verdict = if ahead < 0 {
           :late
         } else if (ahead - 1) * 10 >= hold + 50 {
@@ -92,7 +132,8 @@ test "it agrees with a model" (hold: Small, before_wrap: Small, steps: List<Step
           :accepted
         }
 
-        expect merger.receive(u32.wrap(turn + ahead - before_wrap), payload) == expected
+        if expected is :accepted | :duplicate { timely.add((leg, turn + ahead)) }
+        expect merger.receive(leg, u32.wrap(turn + ahead - before_wrap), payload, now) == expected
       }
       :wait(span) => {
         now += span
@@ -103,6 +144,22 @@ test "it agrees with a model" (hold: Small, before_wrap: Small, steps: List<Step
             some(first) => :packet(sequence, first)
             none => :lost(sequence)
           })
+
+          had_failed = copy failed
+          for leg in Leg.all {
+            change = if timely.has((leg, turn)) { -1 } else { 1 }
+            misses[leg] = ((misses.get(leg) else 0) + change).clamp(0, 5)
+            if misses[leg] == 5 { failed.add(leg) }
+            if misses[leg] == 0 { _ = failed.swap_remove(leg) }
+          }
+
+          if failed != had_failed {
+            expected.push(:protection(match Leg.all.filter(leg => not failed.has(leg)) {
+              [] => :neither
+              [leg] => :only(leg)
+              else => :both
+            }))
+          }
 
           turn += 1
         }

@@ -1,0 +1,48 @@
+// Judges whether each path could carry the feed alone.
+//
+// A path that's dead, lossy or too slow doesn't show in the output while the other one works. All
+// three look the same here: a packet's turn comes, and that path's copy isn't there.
+
+// The two paths, by the names that broadcasters give them.
+pub type Leg = red | blue
+
+// Which paths can be relied on.
+pub type Protection = both | only(Leg) | neither
+
+type Count = Int where 1 <= it < 1 << 31
+
+// A path has failed once it has `misses` against it. Each `deliveries_per_miss` copies that it
+// delivers in time cancel one, and it's trusted again when none is left.
+pub data Tolerance { misses: Count = 8, deliveries_per_miss: Count = 1_000 }
+
+fn Tolerance.max_debt(self) -> Int { @misses * @deliveries_per_miss }
+
+// One path's record. Its debt is the number of deliveries that would cancel its misses.
+pub type Health {
+  pub readonly tolerance: Tolerance,
+  pub readonly debt: Int = 0,
+  pub readonly has_failed: Bool = false,
+}
+  claim 0 <= @debt <= @tolerance.max_debt()
+  claim if @has_failed { @debt > 0 } else { @debt < @tolerance.max_debt() }
+
+pub fn Health.new(tolerance: Tolerance) -> Health { Health { tolerance } }
+
+// Notes whether the path's copy was there when a packet's turn came.
+pub fn Health.note(edit self, has_delivered: Bool) {
+  if not has_delivered {
+    // The debt has a ceiling so that a long outage takes no longer to forgive than a short one.
+    @debt = min(@debt + @tolerance.deliveries_per_miss, @tolerance.max_debt())
+    if @debt == @tolerance.max_debt() { @has_failed = true }
+  } else if @debt > 0 {
+    @debt -= 1
+    if @debt == 0 { @has_failed = false }
+  }
+}
+
+pub table protection_of(has_red_failed: Bool, has_blue_failed: Bool) -> Protection {
+  false | false => :both
+  false | true  => :only(:red)
+  true  | false => :only(:blue)
+  true  | true  => :neither
+}
