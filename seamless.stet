@@ -3,6 +3,7 @@
 pub module
 
 import ./src/merger
+import ./src/meter
 import ./src/protection
 import ./src/schedule
 
@@ -14,6 +15,10 @@ pub type Nanos = schedule.Nanos
 pub type Rate = schedule.Rate
 pub type InvalidRate = schedule.InvalidRate
 pub type Schedule = schedule.Schedule
+
+// Measuring.
+pub type Meter = meter.Meter
+pub type MeterError = meter.MeterError
 
 // Merging.
 pub type Merger<Payload: Owned> = merger.Merger<Payload>

@@ -1,0 +1,61 @@
+fn new_meter() -> Meter { Meter(Rate(1, per: 10), max_difference: 500) }
+
+// Three packets that cross the wrap. They leave at 1,000, 1,010 and 1,020.
+fn Meter.hear(edit self, leg: Leg, delays: [Int; 3]) {
+  for index, delay in delays {
+    @record(leg, u32.wrap(index - 1), 1_000 + 10 * index + delay)
+  }
+}
+
+fn timing_of(start: Nanos, hold: Nanos) -> Timing {
+  Timing { schedule: Schedule { rate: Rate(1, per: 10), start, first_sequence: 2 }, hold }
+}
+
+test "the timing spans the fastest copy and the slowest" {
+  (fast, slow, difference) = each((Leg.red, Leg.blue, 50), (Leg.blue, Leg.red, -50))
+  var meter = new_meter()
+  meter.hear(fast, [21, 20, 22])
+  meter.hear(slow, [70, 73, 70])
+  expect meter.difference() == difference
+  expect meter.timing(margin: 5) == timing_of(start: 1_030 + 73 + 5, hold: 53 + 10)
+}
+
+test "a path that wasn't heard needs an expected difference" {
+  var meter = new_meter()
+  expect meter.timing(0, expected_difference: 50) fails :unheard(:red)
+  meter.hear(:red, [20, 20, 20])
+  expect meter.difference() is none
+  expect meter.timing(0) fails :unheard(:blue)
+  expect meter.timing(0, expected_difference: 50) == timing_of(start: 1_100, hold: 50)
+}
+
+test "a faster path that wasn't heard gets room, and adds no delay" {
+  var meter = new_meter()
+  meter.hear(:blue, [70, 70, 70])
+  expect meter.timing(0) fails :unheard(:red)
+  expect meter.timing(0, expected_difference: 50) == timing_of(start: 1_100, hold: 50)
+}
+
+test "a stray changes nothing, even if it comes first" {
+  var meter = new_meter()
+  if each(false, true) { meter.record(:red, 77_777, 990) }
+  meter.hear(:red, [20, 20, 20])
+  meter.record(:blue, each(1_000, 0x8000_0000, 0xffff_0000), 1_050)
+  meter.hear(:blue, [70, 70, 70])
+  expect meter.timing(0) == timing_of(start: 1_100, hold: 50)
+}
+
+test "a margin that's too long for the clock is refused" {
+  var meter = new_meter()
+  meter.hear(:blue, [20, 20, 20])
+  expect meter.timing(1 << 62, expected_difference: 0) fails :out_of_range
+  expect meter.timing(0, each(Int.min_value(), Int.max_value())) fails :out_of_range
+}
+
+test "the timing fits any delays exactly" (red: [u8; 3], blue: [u8; 3]) {
+  var meter = new_meter()
+  meter.hear(:red, [red[0], red[1], red[2]])
+  meter.hear(:blue, [blue[0], blue[1], blue[2]])
+  (least, most) = (Int(try concat([red, blue]).min()), Int(try concat([red, blue]).max()))
+  expect meter.timing(0) == timing_of(start: 1_030 + most, hold: most - least)
+}
