@@ -4,6 +4,8 @@ pub module
 
 import ./src/merger
 import ./src/meter
+import ./src/network
+import ./src/plan
 import ./src/protection
 import ./src/schedule
 
@@ -15,6 +17,15 @@ pub type Nanos = schedule.Nanos
 pub type Rate = schedule.Rate
 pub type InvalidRate = schedule.InvalidRate
 pub type Schedule = schedule.Schedule
+
+// Routes.
+pub type Network = network.Network
+pub type Node = network.Node
+pub type Link = network.Link
+pub type LinkId = network.LinkId
+pub type Route = network.Route
+pub type Plan = plan.Plan
+pub type PlanError = plan.PlanError
 
 // Measuring.
 pub type Meter = meter.Meter

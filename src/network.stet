@@ -1,0 +1,44 @@
+// A map of named nodes, and of the links between them.
+
+// A position in a network's `names`.
+pub type Node = Size
+
+// A position in a network's `links`.
+pub type LinkId = Size
+
+// A fiber, which carries packets both ways. Its delay is in nanoseconds.
+pub data Link { a: Node, b: Node, delay: u32 }
+
+pub type Network {
+  pub readonly names: List<Text> = [],
+  pub readonly links: List<Link> = [],
+  nodes_by_name: Map<Text, Node> = Map(),
+}
+  claim every link in @links { link.a < @names.size and link.b < @names.size }
+  claim every name, node in @nodes_by_name { node < @names.size and @names[node] == name }
+
+pub fn Network.new() -> Network { Network {} }
+
+// Adds a link, and either node if it's new. A second link between two nodes is a separate fiber.
+pub fn Network.connect(edit self, a: Str, b: Str, delay: u32) -> ignorable LinkId {
+  link = Link { a: @find_or_add(a), b: @find_or_add(b), delay }
+  @links.push(link)
+  @links.size - 1
+}
+
+fn Network.find_or_add(edit self, name: Str) -> Node {
+  if @node(name) is some(node) { return node }
+  @nodes_by_name[name] = @names.size
+  @names.push(name)
+  @names.size - 1
+}
+
+pub fn Network.node(self, name: Str) -> Node? { @nodes_by_name.get(name) }
+
+// links[i] leads from nodes[i] to nodes[i + 1], and the delay is the sum of theirs.
+pub data Route { nodes: List<Node>, links: List<LinkId>, delay: Int }
+
+// As in "Stadium > Lyon > Studio".
+pub fn Network.describe(self, route: Route) -> Text {
+  route.nodes.map(node => @names[node]).join(" > ")
+}

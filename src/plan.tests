@@ -1,0 +1,96 @@
+import random
+
+fn network_of(links: [(Str, Str, u32)]) -> Network {
+  var network = Network()
+  for (a, b, delay) in links { network.connect(a, b, delay) }
+  network
+}
+
+test "two routes are found when the quickest one blocks all others" {
+  network = network_of([("s", "a", 1), ("a", "b", 1), ("b", "t", 1), ("s", "b", 5), ("a", "t", 7)])
+  plan = Plan.disjoint(network, "s", "t")
+  expect network.describe(plan.red) == "s > b > t" and network.describe(plan.blue) == "s > a > t"
+  expect plan.difference() == 2
+}
+
+test "a detour is better than a shared node" {
+  var network = network_of([("s", "a", 1), ("s", "a", 1), ("a", "t", 1), ("t", "a", 1)])
+  expect Plan.disjoint(network, "s", "t").shared_nodes == [try network.node("a")]
+  detour = network.connect("s", "t", u32.max_value())
+  plan = Plan.disjoint(network, "s", "t")
+  expect plan.shared_nodes == [] and plan.blue.links == [detour]
+}
+
+test "a link that can't be avoided is only shared on request" {
+  network = network_of([("s", "a", 1), ("a", "t", 1), ("a", "t", 2)])
+  expect Plan.disjoint(network, "s", "t") fails :unavoidable_links([0])
+  plan = Plan.least_shared(network, "s", "t")
+  expect plan.red.links == [0, 1] and plan.blue.links == [0, 2] and plan.shared_links == [0]
+}
+
+test "ends that no route joins are refused" {
+  network = network_of([("s", "a", 1), ("b", "t", 1)])
+  expect Plan.disjoint(network, "s", "t") fails :no_route
+  expect Plan.disjoint(network, "s", "s") fails :same_node
+  expect Plan.disjoint(network, "s", "x") fails :unknown_node("x")
+  expect Plan.disjoint(Network(), "s", "t") fails :unknown_node("s")
+}
+
+// Every way to finish a route without visiting a node twice.
+fn all_routes(network: Network, start: Route, sink: Node) -> List<Route> {
+  at = start.nodes[start.nodes.size - 1]
+  if at == sink { return [start] }
+  var routes = List<Route>()
+  for id, link in network.links {
+    for (from, to) in [(link.a, link.b), (link.b, link.a)] {
+      if from != at or start.nodes.has(to) { continue }
+      longer = Route {
+        nodes: start.nodes + [to],
+        links: start.links + [id],
+        delay: start.delay + link.delay,
+      }
+
+      routes.append(all_routes(network, longer, sink))
+    }
+  }
+
+  routes
+}
+
+// Less is better.
+fn score(a: Route, b: Route) -> (Int, Int, Int) {
+  (
+    a.links.count(id => b.links.has(id)),
+    a.nodes.count(node => b.nodes.has(node)),
+    a.delay + b.delay,
+  )
+}
+
+test "no pair of routes is better than the plan, in networks small enough to try them all" {
+  var rng = random.new(1), outcomes = Map<Text, Int>()
+  for _ in 0..3_000 {
+    // These loops make sure that both ends exist. Zero delays and parallel links are common too.
+    var network = network_of([("0", "0", 0), ("1", "1", 0)])
+    size = 2 + rng.below(7)
+    for _ in 0..rng.below(14) {
+      delay = try rng.choice([0, 0, 1, 2, 9, u32.max_value()])
+      network.connect("{rng.below(size)}", "{rng.below(size)}", delay)
+    }
+
+    routes = all_routes(network, Route { nodes: [0], links: [], delay: 0 }, sink: 1)
+    if routes.is_empty() {
+      expect Plan.least_shared(network, "0", "1") fails :no_route
+      outcomes.increment("no route")
+      continue
+    }
+
+    Plan { red, blue, shared_links, shared_nodes } = Plan.least_shared(network, "0", "1")
+    expect routes.has(red) and routes.has(blue) and red.delay <= blue.delay
+    expect routes.all(a => routes.all(b => score(red, blue) <= score(a, b)))
+    expect shared_links == red.links.filter(id => blue.links.has(id))
+    expect shared_nodes == red.nodes.filter(node => node > 1 and blue.nodes.has(node))
+    outcomes.increment(if shared_links.is_empty() { "disjoint" } else { "shared" })
+  }
+
+  expect outcomes.count((_, count) => count >= 300) == 3
+}
