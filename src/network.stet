@@ -42,3 +42,22 @@ pub data Route { nodes: List<Node>, links: List<LinkId>, delay: Int }
 pub fn Network.describe(self, route: Route) -> Text {
   route.nodes.map(node => @names[node]).join(" > ")
 }
+
+// Whether a route really goes from one node to the other, over this network's links.
+pub spec fn Network.leads(self, route: Route, source: Node, sink: Node) -> Bool {
+  route.nodes.size == route.links.size + 1
+    and route.nodes[0] == source
+    and route.nodes[route.links.size] == sink
+    and every hop, id in route.links {
+      id < @links.size and @links[id].joins(route.nodes[hop], route.nodes[hop + 1])
+    }
+}
+
+// The same, for nodes that are given by name.
+pub spec fn Network.has_route(self, route: Route, from: Str, to: Str) -> Bool {
+  @node(from) is some(source) and @node(to) is some(sink) and @leads(route, source, sink)
+}
+
+pub spec fn Link.joins(self, from: Node, to: Node) -> Bool {
+  (@a == from and @b == to) or (@a == to and @b == from)
+}

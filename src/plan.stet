@@ -5,6 +5,7 @@
 // those be used twice. By Menger's theorem two routes then always fit, and a minimum-cost flow
 // finds the pair with the least total delay.
 import graph
+import ./audit
 import ./network { LinkId, Network, Node, Route }
 
 // Red is never the slower route. What the two share is listed in the order that they reach it.
@@ -25,6 +26,24 @@ PlanError is Shown {
 
 // Finds two routes with no link in common, or fails if there are none.
 pub fn Plan.disjoint(network: Network, from: Str, to: Str) -> Plan fails PlanError {
+  claim if succeeds {
+    network.has_route(result.red, from, to)
+      and network.has_route(result.blue, from, to)
+      and are_disjoint(result.red, result.blue)
+  }
+
+  // They're found whenever they exist.
+  claim every red: Route {
+    every blue: Route {
+      if from != to
+          and network.has_route(red, from, to)
+          and network.has_route(blue, from, to)
+          and are_disjoint(red, blue) {
+        succeeds
+      }
+    }
+  }
+
   plan = Plan.least_shared(network, from, to)
   if not plan.shared_links.is_empty() { fail :unavoidable_links(plan.shared_links) }
   plan
@@ -32,10 +51,40 @@ pub fn Plan.disjoint(network: Network, from: Str, to: Str) -> Plan fails PlanErr
 
 // Like `disjoint`, but shares the links that it has to. One cut of those would stop the feed.
 pub fn Plan.least_shared(network: Network, from: Str, to: Str) -> Plan fails PlanError {
+  claim if succeeds {
+    network.has_route(result.red, from, to)
+      and network.has_route(result.blue, from, to)
+      and every id in result.red.links {
+        result.shared_links.has(id) or not result.blue.links.has(id)
+      }
+  }
+
+  // If there's any route then there's a plan, and no route avoids a link that the plan shares.
+  claim every route: Route {
+    if from != to and network.has_route(route, from, to) {
+      succeeds and every id in result.shared_links { route.links.has(id) }
+    }
+  }
+
   source = network.node(from) else fail :unknown_node(from)
   sink = network.node(to) else fail :unknown_node(to)
   if source == sink { fail :same_node }
-  search(network, source, sink) else fail :no_route
+  plan = search(network, source, sink) else {
+    if not audit.is_cut_off(network, source, sink) { panic("the search missed a route") }
+    fail :no_route
+  }
+
+  is_sound = audit.is_valid_route(network, plan.red, source, sink)
+    and audit.is_valid_route(network, plan.blue, source, sink)
+    and audit.share_only(plan.red, plan.blue, plan.shared_links)
+    and audit.are_unavoidable(network, plan.shared_links, source, sink)
+
+  if not is_sound { panic("the search made a wrong plan") }
+  plan
+}
+
+spec fn are_disjoint(red: Route, blue: Route) -> Bool {
+  every id in red.links { not blue.links.has(id) }
 }
 
 // How many nanoseconds slower blue should be than red.
