@@ -8,6 +8,8 @@ import ./src/network
 import ./src/plan
 import ./src/protection
 import ./src/schedule
+import ./src/sender
+import ./src/simulation
 
 // Time and pace.
 pub const microsecond = schedule.microsecond
@@ -26,6 +28,13 @@ pub type LinkId = network.LinkId
 pub type Route = network.Route
 pub type Plan = plan.Plan
 pub type PlanError = plan.PlanError
+
+// Sending.
+pub type Sender = sender.Sender
+pub type Simulation<Payload: Owned> = simulation.Simulation<Payload>
+pub type Delivery<Payload: Owned> = simulation.Delivery<Payload>
+pub type Fault = simulation.Fault
+pub type Effect = simulation.Effect
 
 // Measuring.
 pub type Meter = meter.Meter

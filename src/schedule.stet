@@ -6,8 +6,9 @@
 
 // A time on the caller's clock, or a length of time, in nanoseconds. A Duration's microseconds are
 // too coarse for a million packets a second. Counted from 1970, the range lasts until 2116.
-pub type Nanos = Int where 0 <= it <= 1 << 62
+pub type Nanos = Int where 0 <= it <= end_of_time
 
+pub const end_of_time = 1 << 62
 pub const microsecond = 1_000
 pub const millisecond = 1_000_000
 pub const second = 1_000_000_000
