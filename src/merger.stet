@@ -195,7 +195,11 @@ pub fn Merger.slack(self, leg: Leg) -> Int? {
 pub fn Merger.difference(self) -> Int? { (try @slack(:red)) - (try @slack(:blue)) }
 
 // When the next packet is due, for a caller that sleeps between polls.
-pub fn Merger.next_release(self) -> Nanos { Nanos(Int(@schedule.time_of(@ring.next))) }
+pub fn Merger.next_release(self) -> Int { Int(@schedule.time_of(@ring.next)) }
+
+// Moves every release later by this many nanoseconds, or earlier if it's negative. If the sender's
+// clock isn't locked to this one, nudge a little at a time, so that `slack` stays level.
+pub fn Merger.nudge(edit self, shift: Int) { @schedule.start += shift }
 
 // How many packets have had their turn.
 pub fn Merger.next_index(self) -> Int { @ring.next }

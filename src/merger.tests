@@ -73,6 +73,21 @@ test "a hold that sequence numbers can't span is refused" {
   expect new_merger(hold: 0, max_early: each(10 << 31, 1 << 62)) fails HoldTooLong {}
 }
 
+test "nudging keeps up with a sender whose clock drifts" {
+  sent_every = each(9, 11)
+  var merger = new_merger(hold: 30), released = List<Event<Int>>()
+  for index in 0..500 {
+    now = 80 + sent_every * index
+    released.append(drain(edit merger, now))
+    for leg in Leg.all { merger.receive(leg, u32(index), index, now) }
+    merger.nudge((20 - (try merger.slack(:blue))).sign())
+    expect merger.overflow_size() == 0
+  }
+
+  expect released.size >= 497
+  expect released == List<Event<Int>>.filled_by(released.size, index => :packet(u32(index), index))
+}
+
 // Runs 30 packets, whose red copies all come in time. `blue_copy` says which packet's copy blue
 // brings beside each of them.
 fn run_with_blue(edit merger: Merger<Int>, blue_copy: fn(Int) -> Int?) -> List<(Int, Protection)> {

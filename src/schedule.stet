@@ -49,8 +49,9 @@ pub fn Rate.packets_in(self, span: Nanos) -> Int {
   Int((i128(span) * ticks_per_nanosecond + @interval_ticks - 1) / @interval_ticks)
 }
 
-// Packet 0 carries `first_sequence`, and is due at `start`.
-pub data Schedule { rate: Rate, start: Nanos, first_sequence: u32 = 0 }
+// Packet 0 carries `first_sequence`, and is due at `start`. That can be before the clock's zero,
+// once a schedule has been nudged to keep up with a fast sender.
+pub data Schedule { rate: Rate, start: Int, first_sequence: u32 = 0 }
 
 pub fn Schedule.time_of(self, index: Int) -> i128 { @start + @rate.offset(index) }
 

@@ -1,13 +1,13 @@
 // Numbers and paces a feed's packets, and sends each along both paths.
 import ./protection { Leg }
-import ./schedule { Nanos, Schedule }
+import ./schedule { Schedule }
 
 pub type Sender { schedule: Schedule, pub readonly sent: Int = 0 }
 
 pub fn Sender.new(schedule: Schedule) -> Sender { Sender { schedule } }
 
 // When the next packet should be sent.
-pub fn Sender.next_send(self) -> Nanos { Nanos(Int(@schedule.time_of(@sent))) }
+pub fn Sender.next_send(self) -> Int { Int(@schedule.time_of(@sent)) }
 
 // Calls `transmit` for each path, with the next sequence number. It isn't allowed to fail, since
 // trouble on one path mustn't keep the packet off the other.
