@@ -1,7 +1,7 @@
 // Rebuilds one steady feed from the copies that arrive over two paths.
 import ./protection { Health, Leg, Protection, Tolerance, protection_of }
 import ./ring { Ring }
-import ./schedule { Nanos, Rate, Schedule, second, ticks_per_nanosecond }
+import ./schedule { Nanos, Schedule, second, ticks_per_nanosecond }
 
 // When packets are released, and how long before that the faster path's copies come. So `hold` is
 // the difference in delay, plus an allowance for jitter.
@@ -59,7 +59,7 @@ pub fn Merger.new(
 ) -> Merger<Payload> fails HoldTooLong {
   claim if succeeds {
     result.schedule == timing.schedule
-      and result.ring_size() == slots_for(timing.schedule.rate, timing.hold)
+      and result.is_sized_for(timing.hold)
       and result.reach == result.ring_size() + timing.schedule.rate.packets_in(max_early)
       and result.next_index() == 0
       and result.overflow_size() == 0
@@ -70,18 +70,12 @@ pub fn Merger.new(
   }
 
   rate = timing.schedule.rate
-  slots = Reach.of(slots_for(rate, timing.hold)) else fail HoldTooLong {}
+
+  // The extra slot is for a copy that arrives at the very moment when another packet is due.
+  slots = Reach.of(rate.packets_in(timing.hold) + 1) else fail HoldTooLong {}
   reach = Reach.of(slots + rate.packets_in(max_early)) else fail HoldTooLong {}
   legs = [LegState { health: Health(tolerance) }; 2]
   Merger { schedule: timing.schedule, reach, ring: Ring(slots), legs }
-}
-
-// The extra slot is for a copy that arrives at the very moment when another packet is due.
-fn slots_for(rate: Rate, hold: Nanos) -> Int {
-  // With two slots fewer, the ring couldn't hold what's sent while a packet waits.
-  claim (result - 2) * rate.interval_ticks < hold * ticks_per_nanosecond
-
-  rate.packets_in(hold) + 1
 }
 
 // Takes a copy that arrived at `now`. Its payload is dropped unless it's accepted.
@@ -211,6 +205,16 @@ pub fn Merger.ring_size(self) -> Size { @ring.capacity() }
 
 // How many packets are waiting outside the ring, because they came early or a poll is overdue.
 pub fn Merger.overflow_size(self) -> Size { @ring.overflow_size() }
+
+// The ring has room for the packets that are sent in this time, and one to two slots more.
+pub spec fn Merger.is_sized_for(self, hold: Nanos) -> Bool {
+  interval = @schedule.rate.interval_ticks
+  (@ring_size() - 2) * interval < hold * ticks_per_nanosecond <= (@ring_size() - 1) * interval
+}
+
+pub spec fn Merger.has_come_by(self, leg: Leg, index: Int) -> Bool {
+  @ring.get(index) is some(waiting) and waiting.has_come_by[Int(leg)]
+}
 
 // Whether the protection has changed since `poll` last told of it.
 pub spec fn Merger.has_news(self) -> Bool { @announced != @protection() }

@@ -1,3 +1,5 @@
+import ./schedule { Rate }
+
 // Packets are due at 100, 110, 120 and so on. Five misses fail a path, and five deliveries mend it.
 fn new_merger(hold: Nanos, first_sequence: u32 = 0, max_early: Nanos = 50) -> Merger<Int> {
   schedule = Schedule { rate: Rate(1, per: 10), start: 100, first_sequence }

@@ -1,0 +1,147 @@
+// Laws about whole runs of a merger. This file is only here for its proofs.
+import ./src/merger { Event, Merger, Verdict }
+import ./src/protection { Leg }
+import ./src/schedule { Nanos, is_near }
+
+// A copy is named by its packet's true index, of which the merger only sees the sequence number.
+pub type Call = receive(Arrival) | poll(Nanos)
+pub data Arrival { leg: Leg, index: Int, payload: Int, time: Nanos }
+
+// Makes the calls, and returns each packet's turn. Turns come once each, and in order.
+pub fn run(edit merger: Merger<Int>, calls: [Call]) -> List<Event<Int>> {
+  claim is_output(result, old merger, merger)
+
+  var turns = List<Event<Int>>()
+  for call in calls {
+    invariant is_output(turns, old merger, merger)
+
+    if make_call(edit merger, call) is some(event) and event is not :protection(_) {
+      turns.push(event)
+    }
+  }
+
+  turns
+}
+
+spec fn is_output(turns: [Event<Int>], before: Merger<Int>, after: Merger<Int>) -> Bool {
+  first = before.next_index()
+  after.has_setup_of(before)
+    and after.next_index() == first + turns.size
+    and (every at, turn in turns {
+      turn is :packet(sequence, _) | :lost(sequence)
+        and sequence == before.schedule.sequence_of(first + at)
+    })
+    // What was waiting has come out in its turn, or is still waiting.
+    and every index: Int {
+      if before.waiting(index) is some(payload) {
+        if index < after.next_index() {
+          turns[index - first] is :packet(_, out) and out == payload
+        } else {
+          after.waiting(index) == payload
+        }
+      }
+    }
+}
+
+fn make_call(edit merger: Merger<Int>, call: Call) -> Event<Int>? {
+  match call {
+    :receive(got) => {
+      _ = deliver(edit merger, got)
+      none
+    }
+    :poll(now) => merger.poll(now)
+  }
+}
+
+fn deliver(edit merger: Merger<Int>, got: Arrival) -> Verdict {
+  merger.receive(got.leg, merger.schedule.sequence_of(got.index), got.payload, got.time)
+}
+
+// Whatever happened earlier, a copy that arrives before its release time leaves its packet waiting,
+// and so `run` lets it out in its turn.
+pub fn timely_copy_is_kept(edit merger: Merger<Int>, earlier: [Call], got: Arrival) {
+  proved require merger.next_index() <= got.index and got.time < merger.schedule.time_of(got.index)
+  proved require every call in earlier {
+    if call is :poll(now) { now <= got.time }
+  }
+
+  claim if got.index < merger.next_index() + merger.reach { merger.waiting(got.index) is not none }
+
+  for call in earlier {
+    invariant merger.has_setup_of(old merger) and merger.next_index() <= got.index
+
+    _ = make_call(edit merger, call)
+  }
+
+  _ = deliver(edit merger, got)
+}
+
+// However often sequence numbers have wrapped, a packet's first copy isn't called a duplicate.
+// Returns none if some copy is over half a cycle from its turn, when no merger could place it.
+pub fn verdict_on_fresh_packet(
+  edit merger: Merger<Int>,
+  earlier: [Call],
+  got: Arrival,
+) -> Verdict? {
+  proved require merger.waiting(got.index) is none
+  proved require every call in earlier {
+    if call is :receive(other) { other.index != got.index }
+  }
+
+  claim result is not some(:duplicate)
+
+  for call in earlier {
+    invariant merger.waiting(got.index) is none
+
+    if call is :receive(other) and is_out_of_cycle(merger, other) { return none }
+    _ = make_call(edit merger, call)
+  }
+
+  if is_out_of_cycle(merger, got) { none } else { deliver(edit merger, got) }
+}
+
+fn is_out_of_cycle(merger: Merger<Int>, got: Arrival) -> Bool {
+  claim result == not is_near(got.index, merger.next_index())
+
+  not -(1 << 31) <= i128(got.index) - merger.next_index() < 1 << 31
+}
+
+// If no poll is overdue, a copy that comes at most `hold` ahead of its time fits in the ring.
+pub fn ring_is_large_enough(edit merger: Merger<Int>, hold: Nanos, got: Arrival) {
+  proved require merger.is_sized_for(hold) and is_near(got.index, merger.next_index())
+  proved require got.time <= merger.schedule.time_of(merger.next_index())
+  proved require merger.schedule.time_of(got.index) <= got.time + hold
+  claim got.index < merger.next_index() + merger.ring_size()
+  claim merger.overflow_size() == (old merger).overflow_size()
+
+  _ = deliver(edit merger, got)
+}
+
+// A path that brings nothing in time for `misses` turns in a row no longer counts as protection.
+// Returns false as soon as it does bring something.
+pub fn stays_useless(edit merger: Merger<Int>, leg: Leg, calls: [Call]) -> Bool {
+  spec tolerance = (old merger).health(leg).tolerance
+
+  proved require every index: Int { not merger.has_come_by(leg, index) }
+  claim if result and merger.next_index() >= (old merger).next_index() + tolerance.misses {
+    merger.protection() != :both and merger.protection() != :only(leg)
+  }
+
+  for call in calls {
+    spec missed = merger.next_index() - (old merger).next_index()
+
+    invariant every index: Int { not merger.has_come_by(leg, index) }
+    invariant merger.health(leg).tolerance == tolerance
+    invariant merger.health(leg).debt
+      >= min(missed, tolerance.misses) * tolerance.deliveries_per_miss
+
+    match call {
+      :receive(got) => if deliver(edit merger, got) is :accepted | :duplicate and got.leg == leg {
+        return false
+      }
+      :poll(now) => _ = merger.poll(now)
+    }
+  }
+
+  true
+}
