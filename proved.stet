@@ -65,7 +65,8 @@ pub fn timely_copy_is_kept(edit merger: Merger<Int>, earlier: [Call], got: Arriv
     if call is :poll(now) { now <= got.time }
   }
 
-  claim if got.index < merger.next_index() + merger.reach { merger.waiting(got.index) is not none }
+  proved require merger.schedule.time_of(got.index) <= got.time + merger.max_wait
+  claim if is_near(got.index, merger.next_index()) { merger.waiting(got.index) is not none }
 
   for call in earlier {
     invariant merger.has_setup_of(old merger) and merger.next_index() <= got.index

@@ -33,14 +33,11 @@ type LegState { health: Health, counts: Counts = Counts {}, latest: Arrival? = n
 // The merger only moves payloads, so one can be bytes, or the index of a buffer in a pool.
 pub type Merger<Payload: Owned> {
   pub readonly schedule: Schedule,
-  pub readonly reach: Reach,
+  pub readonly max_wait: Nanos,  // A copy that comes further ahead of its time is a stray.
   ring: Ring<Waiting<Payload>>,
   legs: [LegState; 2],
   announced: Protection = :both,
 }
-
-// How many packets, from the next one to be released, a copy is accepted for.
-type Reach = Int where 0 < it <= 1 << 31
 
 pub data HoldTooLong {}
 
@@ -60,7 +57,7 @@ pub fn Merger.new(
   claim if succeeds {
     result.schedule == timing.schedule
       and result.is_sized_for(timing.hold)
-      and result.reach == result.ring_size() + timing.schedule.rate.packets_in(max_early)
+      and result.max_wait == timing.hold + max_early
       and result.next_index() == 0
       and result.overflow_size() == 0
   }
@@ -70,12 +67,13 @@ pub fn Merger.new(
   }
 
   rate = timing.schedule.rate
+  max_wait = Nanos.of(i128(timing.hold) + max_early) else fail HoldTooLong {}
+  if rate.packets_in(max_wait) >= 1 << 31 { fail HoldTooLong {} }
 
   // The extra slot is for a copy that arrives at the very moment when another packet is due.
-  slots = Reach.of(rate.packets_in(timing.hold) + 1) else fail HoldTooLong {}
-  reach = Reach.of(slots + rate.packets_in(max_early)) else fail HoldTooLong {}
+  slots = rate.packets_in(timing.hold) + 1
   legs = [LegState { health: Health(tolerance) }; 2]
-  Merger { schedule: timing.schedule, reach, ring: Ring(slots), legs }
+  Merger { schedule: timing.schedule, max_wait, ring: Ring(slots), legs }
 }
 
 // Takes a copy that arrived at `now`. Its payload is dropped unless it's accepted.
@@ -89,8 +87,8 @@ pub fn Merger.receive(
   spec before = old self
   spec packet = before.schedule.index_of(sequence, near: before.next_index())
 
-  claim (result is :late) == (packet < before.next_index())
-  claim (result is :stray) == (packet >= before.next_index() + before.reach)
+  claim (result is :stray) == (before.schedule.time_of(packet) > now + before.max_wait)
+  claim (result is :late) == (result is not :stray and packet < before.next_index())
   claim (result is :duplicate) == (result is not :stray and before.waiting(packet) is not none)
   claim if result is :accepted { identical(@waiting(packet), some(old payload)) }
   claim every other: Int {
@@ -104,7 +102,7 @@ pub fn Merger.receive(
   // one.
   index = @schedule.index_of(sequence, near: @ring.next)
   edit state = @legs[Int(leg)]
-  if index - @ring.next >= @reach {
+  if @schedule.time_of(index) - now > @max_wait {
     state.counts.strays += 1
     return :stray
   }
@@ -220,5 +218,5 @@ pub spec fn Merger.has_come_by(self, leg: Leg, index: Int) -> Bool {
 pub spec fn Merger.has_news(self) -> Bool { @announced != @protection() }
 
 pub spec fn Merger.has_setup_of(self, other: Merger<Payload>) -> Bool {
-  @schedule == other.schedule and @reach == other.reach and @ring_size() == other.ring_size()
+  @schedule == other.schedule and @max_wait == other.max_wait and @ring_size() == other.ring_size()
 }

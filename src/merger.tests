@@ -44,8 +44,14 @@ test "the feed resumes after an outage that spans the wrap" {
   expect drain(edit merger, merger.next_release()) == [:packet(0xff00, 2)]
 }
 
+test "a timely copy comes out even if nobody polled during a long outage" {
+  var merger = new_merger(hold: 30)
+  expect merger.receive(:red, 1_000, 7, now: 10_090) == :accepted
+  expect drain(edit merger, 10_100).last() == :packet(1_000, 7)
+}
+
 test "a copy beyond the ring still comes out, unless it's a stray" {
-  var merger = new_merger(hold: 0, max_early: 20)
+  var merger = new_merger(hold: 0, max_early: 30)
   expect merger.receive(:red, 2, 7, now: 90) == :accepted
   expect merger.receive(:blue, 2, 7, now: 90) == :duplicate
   expect merger.receive(:red, each(3, 0x7fff_ffff), 8, now: 90) == :stray
@@ -140,7 +146,7 @@ test "it agrees with a model" (hold: Small, before_wrap: Small, steps: List<Step
       :arrive(leg, ahead) => {
         expected: Verdict = if ahead < 0 {
           :late
-        } else if (ahead - 1) * 10 >= hold + 50 {
+        } else if 100 + 10 * (turn + ahead) - now > hold + 50 {
           :stray
         } else if first_copies.has(turn + ahead) {
           :duplicate
