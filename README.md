@@ -1,3 +1,98 @@
 # seamless
+Keeps a live feed going through a cut fiber. This package finds two routes with no link in common, sends every packet along both, and merges the copies into one steady feed. It warns you when a path stops protecting the other, which the picture alone would never show.
 
-Rebuilds one steady feed from copies sent over two routes that share as little as possible.
+It does no input or output, and reads no clock. You pass it the time, in nanoseconds, and carry the packets over its simulated network or your own.
+
+## Start here
+Add it with `stet add DIR league/seamless`, where DIR is this folder. This program cuts the faster route in the middle of a feed:
+
+```stet
+import league/seamless {
+  Fault, Merger, Meter, Network, Plan, Rate, Schedule, Sender, Simulation, millisecond, second,
+}
+
+fn main() {
+  var network = Network()
+  direct = network.connect("Stadium", "Studio", 2 * millisecond)
+  network.connect("Stadium", "Lyon", 4 * millisecond)
+  network.connect("Lyon", "Studio", 8 * millisecond)
+  plan = Plan.disjoint(network, "Stadium", "Studio")
+
+  var fibers = Simulation<Text>.new(network, plan)
+  fibers.add_fault(Fault { link: direct, effect: :cut, from: 2 * second })
+
+  rate = Rate(1_000)  // Packets a second.
+  var sender = Sender(Schedule { rate, start: 0 })
+  for frame in 0..4_000 {
+    now = sender.next_send()
+    sender.send((leg, sequence) => fibers.transmit(leg, sequence, "frame {frame}", now))
+  }
+
+  // Measure both paths for a second before going on air.
+  var meter = Meter(rate)
+  while fibers.deliver(second) is some(got) { meter.record(got.leg, got.sequence, got.time) }
+  timing = meter.timing(margin: millisecond, expected_difference: plan.difference())
+
+  var merger = Merger<Text>.new(timing), shown = 0
+  while merger.next_release() < 4 * second {
+    now = merger.next_release()
+    while fibers.deliver(now) is some(got) {
+      merger.receive(got.leg, got.sequence, got.payload, got.time)
+    }
+
+    while merger.poll(now) is some(event) {
+      match event {
+        :packet(_, _payload) => shown += 1
+        :lost(sequence) => Console.print("lost packet {sequence}")
+        :protection(:only(leg)) => Console.print("only {leg} is left")
+        :protection(:neither) => Console.print("both paths have failed")
+        :protection(:both) => Console.print("protected again")
+      }
+    }
+  }
+
+  Console.print("{shown} packets, through a ring of {merger.ring_size()}")
+}
+```
+```text
+only blue is left
+2988 packets, through a ring of 13
+```
+demo/main.stet is a longer match, with four kinds of trouble. Build it with `stet build demo/main.stet -o tmp/demo`, and run `tmp/demo`.
+
+## The parts
+| Call | What it does |
+|-|-|
+| `Plan.disjoint` | Finds a red and a blue route with no shared link, or fails and names the links that every route needs. Among such pairs it takes the fewest shared nodes, and then the least total delay. |
+| `Plan.least_shared` | The same, but shares the links that it has to, and lists them. |
+| `Sender` | Paces packets at a constant `Rate`, and gives each a 32-bit sequence number. |
+| `Simulation` | Carries copies link by link, through cuts, loss, jitter and changes of delay. |
+| `Meter` | Measures the `difference()` in delay, and turns it into a `Timing`. Give it a margin that covers jitter and the time between your polls. |
+| `Merger.receive` | Takes a copy, and says whether it was accepted, a duplicate, late or a stray. |
+| `Merger.poll` | Returns the next packet, loss or change of protection that's due. |
+| `Merger.difference`, `slack`, `counts` | Keep measuring the paths while the feed is on air. |
+| `Merger.nudge` | Moves the schedule. Unless both ends share a clock, as by PTP or GPS, use it to keep `slack` level. |
+
+**The ring** has a slot for each packet that's sent in the measured difference plus twice your margin, and one more. A copy that comes earlier than that waits in an overflow table. One that's over a second earlier still is a stray, unless you raise `max_early`.
+
+**A path has failed** when it has 8 misses against it, where a miss is a copy that was lost or late. Each 1,000 copies in time cancel one, and the path is trusted again when none is left. `Tolerance` sets both numbers.
+
+**Speed.** A payload can be any type. Merging takes about 20 ns a packet if it's a buffer's number, and about 130 ns if it's an array of 1,316 bytes. Planning takes a second for a million links. bench/main.stet measures these, with a match of 5.4 billion packets that goes through every sequence number.
+
+## What's proved
+These hold for any series of `receive` and `poll` calls (proved.stet, src/merger.stet). They're checked with Int payloads, and assume that each copy is within 2^31 packets of the next one to be released, which is 35 minutes at a million a second.
+- If a copy arrives before its release time, and isn't so early as to be a stray, its packet comes out. This assumes that your clock doesn't go back.
+- Each packet has exactly one turn, in order, and never ahead of its time.
+- A packet's first copy is never called a duplicate, however often sequence numbers have wrapped.
+- The ring is less than two slots larger than the timing's `hold` needs. While no poll is overdue, a copy that comes within `hold` of its time never goes to the overflow.
+- A path that brings nothing in time for `misses` turns in a row stops counting as protection, and the next poll reports any such change.
+
+## What's checked on every call
+The search for routes isn't proved. Each answer goes through a proved audit, which panics unless both routes are real and share only links that no route can avoid, or there truly is no route. So the planner never wrongly says that there's no disjoint pair. That it never panics is only tested, against a search of all pairs in 3,000 small networks.
+
+## What's only tested
+- That a plan has the fewest shared nodes and the least delay.
+- The meter, and so that `hold` matches the real difference.
+- Warnings of scattered loss, recovery, and that a healthy path raises none.
+- Nudging, the merger's measurements, the sender and the simulation.
+- That nothing panics. Some indexes and sums are checked at run time.
