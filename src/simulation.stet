@@ -29,7 +29,9 @@ pub type Simulation<Payload: Owned> {
 
 // The same seed and the same calls always give the same run.
 pub fn Simulation.new(network: Network, plan: Plan, seed: Int = 0) -> Simulation<Payload> {
-  require (plan.red.links + plan.blue.links).all(id => id < network.links.size)
+  if (plan.red.links + plan.blue.links).any(id => id >= network.links.size) {
+    panic("the plan is for another network")
+  }
 
   Simulation {
     fibers: network.links.map(link => Fiber { delay: link.delay }),
