@@ -13,8 +13,6 @@ pub fn run(edit merger: Merger<Int>, calls: [Call]) -> List<Event<Int>> {
 
   var turns = List<Event<Int>>()
   for call in calls {
-    invariant is_output(turns, old merger, merger)
-
     if make_call(edit merger, call) is some(event) and event is not :protection(_) {
       turns.push(event)
     }

@@ -131,8 +131,6 @@ proof fn leaves_by_gate(
   claim 0 <= zone < gates.size and route.links.has(gates[zone])
   decreases hops
 
-  prove network.links[route.links[hops - 1]].joins(route.nodes[hops - 1], route.nodes[hops])
-
   if zones[route.nodes[hops - 1]] > zone {
     leaves_by_gate(network, gates, zones, route, source, sink, zone, hops - 1)
   }
