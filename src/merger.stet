@@ -1,7 +1,7 @@
 // Rebuilds one steady feed from the copies that arrive over two paths.
 import ./protection { Health, Leg, Protection, Tolerance, protection_of }
 import ./ring { Ring }
-import ./schedule { Nanos, Schedule, second, ticks_per_nanosecond }
+import ./schedule { Nanos, Schedule, end_of_time, second, ticks_per_nanosecond }
 
 // When packets are released, and how long before that the faster path's copies come. So `hold` is
 // the difference in delay, plus an allowance for jitter.
@@ -54,10 +54,18 @@ pub fn Merger.new(
   max_early: Nanos = second,
   tolerance: Tolerance = Tolerance {},
 ) -> Merger<Payload> fails HoldTooLong {
+  spec longest_wait = timing.hold + max_early
+
+  // It only refuses a wait that the clock or half of the sequence numbers can't span.
+  claim succeeds
+    == (longest_wait <= end_of_time
+      and longest_wait * ticks_per_nanosecond
+        <= ((1 << 31) - 1) * timing.schedule.rate.interval_ticks)
+
   claim if succeeds {
     result.schedule == timing.schedule
       and result.is_sized_for(timing.hold)
-      and result.max_wait == timing.hold + max_early
+      and result.max_wait == longest_wait
       and result.next_index() == 0
       and result.overflow_size() == 0
   }

@@ -81,6 +81,22 @@ test "a hold that sequence numbers can't span is refused" {
   expect new_merger(hold: 0, max_early: each(10 << 31, 1 << 62)) fails HoldTooLong {}
 }
 
+test "the longest wait that sequence numbers can span is allowed, and a copy can use all of it" {
+  last = (1 << 31) - 1
+  expect new_merger(hold: 30, max_early: 10 * last - 29) fails HoldTooLong {}
+  var merger = new_merger(hold: 30, max_early: 10 * last - 30)
+  expect merger.receive(:red, u32(last), 7, now: 100) == :accepted
+  expect merger.waiting(last) == 7
+}
+
+test "by default, a copy may come a second sooner than the timing allows for" {
+  schedule = Schedule { rate: Rate(1_000), start: 5 * second }
+  var merger = Merger<Int>.new(Timing { schedule, hold: 30 })
+  expect merger.receive(:red, 0, 7, now: 4 * second - 31) == :stray
+  expect merger.receive(:red, 0, 8, now: 4 * second - 30) == :accepted
+  expect drain(edit merger, 5 * second) == [:packet(0, 8)]
+}
+
 test "nudging keeps up with a sender whose clock drifts" {
   sent_every = each(9, 11)
   var merger = new_merger(hold: 30), released = List<Event<Int>>()

@@ -39,7 +39,11 @@ pub fn Rate.new(packets: Int, per: Nanos = second) -> Rate fails InvalidRate {
 }
 
 // The time from packet 0 to the packet with this index, rounded down.
-pub fn Rate.offset(self, index: Int) -> i128 { (i128(index) * @interval_ticks) >> 32 }
+pub fn Rate.offset(self, index: Int) -> i128 {
+  claim 0 <= index * @interval_ticks - result * ticks_per_nanosecond < ticks_per_nanosecond
+
+  (i128(index) * @interval_ticks) >> 32
+}
 
 // How many packets are sent in this much time, rounded up.
 pub fn Rate.packets_in(self, span: Nanos) -> Int {
