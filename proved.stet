@@ -4,15 +4,24 @@ import ./src/protection { Leg }
 import ./src/schedule { Nanos, is_near }
 
 // A copy is named by its packet's true index, of which the merger only sees the sequence number.
-pub type Call = receive(Arrival) | poll(Nanos)
+pub type Call = receive(Arrival) | poll(Nanos) | nudge(Int)
 pub data Arrival { leg: Leg, index: Int, payload: Int, time: Nanos }
+
+// How much later these calls make every release.
+spec fn total_shift(calls: [Call]) -> Int {
+  calls.sum(call => if call is :nudge(shift) { shift } else { 0 })
+}
 
 // Makes the calls, and returns each packet's turn. Turns come once each, and in order.
 pub fn run(edit merger: Merger<Int>, calls: [Call]) -> List<Event<Int>> {
   claim is_output(result, old merger, merger)
+  claim merger.has_setup_of(old merger, total_shift(calls))
 
   var turns = List<Event<Int>>()
-  for call in calls {
+  for at, call in calls {
+    invariant is_output(turns, old merger, merger)
+    invariant merger.has_setup_of(old merger, total_shift(calls[..at]))
+
     if make_call(edit merger, call) is some(event) and event is not :protection(_) {
       turns.push(event)
     }
@@ -23,8 +32,7 @@ pub fn run(edit merger: Merger<Int>, calls: [Call]) -> List<Event<Int>> {
 
 spec fn is_output(turns: [Event<Int>], before: Merger<Int>, after: Merger<Int>) -> Bool {
   first = before.next_index()
-  after.has_setup_of(before)
-    and after.next_index() == first + turns.size
+  after.next_index() == first + turns.size
     and (every at, turn in turns {
       turn is :packet(sequence, _) | :lost(sequence)
         and sequence == before.schedule.sequence_of(first + at)
@@ -48,6 +56,10 @@ fn make_call(edit merger: Merger<Int>, call: Call) -> Event<Int>? {
       none
     }
     :poll(now) => merger.poll(now)
+    :nudge(shift) => {
+      merger.nudge(shift)
+      none
+    }
   }
 }
 
@@ -58,16 +70,21 @@ fn deliver(edit merger: Merger<Int>, got: Arrival) -> Verdict {
 // Whatever happened earlier, a copy that arrives before its release time leaves its packet waiting,
 // and so `run` lets it out in its turn.
 pub fn timely_copy_is_kept(edit merger: Merger<Int>, earlier: [Call], got: Arrival) {
-  proved require merger.next_index() <= got.index and got.time < merger.schedule.time_of(got.index)
-  proved require every call in earlier {
-    if call is :poll(now) { now <= got.time }
+  spec due = (old merger).schedule.time_of(got.index)
+
+  // No poll so far has reached the packet's release time, as the nudges had left it by then. A
+  // nudge can't bring back a packet whose turn has passed.
+  proved require merger.next_index() <= got.index
+  proved require every at, call in earlier {
+    if call is :poll(now) { now < due + total_shift(earlier[..at]) }
   }
 
-  proved require merger.schedule.time_of(got.index) <= got.time + merger.max_wait
+  proved require due + total_shift(earlier) <= got.time + merger.max_wait
   claim if is_near(got.index, merger.next_index()) { merger.waiting(got.index) is not none }
 
-  for call in earlier {
-    invariant merger.has_setup_of(old merger) and merger.next_index() <= got.index
+  for at, call in earlier {
+    invariant merger.has_setup_of(old merger, total_shift(earlier[..at]))
+    invariant merger.next_index() <= got.index
 
     _ = make_call(edit merger, call)
   }
@@ -138,7 +155,7 @@ pub fn stays_useless(edit merger: Merger<Int>, leg: Leg, calls: [Call]) -> Bool 
       :receive(got) => if deliver(edit merger, got) is :accepted | :duplicate and got.leg == leg {
         return false
       }
-      :poll(now) => _ = merger.poll(now)
+      :poll(_) | :nudge(_) => _ = make_call(edit merger, call)
     }
   }
 

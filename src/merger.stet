@@ -103,7 +103,7 @@ pub fn Merger.receive(
     (result is :accepted and other == packet) or identical(@waiting(other), before.waiting(other))
   }
 
-  claim @next_index() == before.next_index() and @has_setup_of(before)
+  claim @next_index() == before.next_index() and @has_setup_of(before, shift: 0)
   claim if packet < @next_index() + @ring_size() { @overflow_size() == before.overflow_size() }
 
   // The schedule keeps running through an outage, so no gap can make a packet seem to be an old
@@ -152,7 +152,7 @@ pub fn Merger.poll(edit self, now: Nanos) -> Event<Payload>? {
     index < @next_index() or identical(@waiting(index), before.waiting(index))
   }
 
-  claim @has_setup_of(before) and @overflow_size() <= before.overflow_size()
+  claim @has_setup_of(before, shift: 0) and @overflow_size() <= before.overflow_size()
 
   if @announced != @protection() {
     @announced = @protection()
@@ -199,7 +199,12 @@ pub fn Merger.next_release(self) -> Int { Int(@schedule.time_of(@ring.next)) }
 
 // Moves every release later by this many nanoseconds, or earlier if it's negative. If the sender's
 // clock isn't locked to this one, nudge a little at a time, so that `slack` stays level.
-pub fn Merger.nudge(edit self, shift: Int) { @schedule.start += shift }
+pub fn Merger.nudge(edit self, shift: Int) {
+  claim @has_setup_of(old self, shift)
+  claim identical(self, Merger { ..old self, schedule: @schedule })
+
+  @schedule.start += shift
+}
 
 // How many packets have had their turn.
 pub fn Merger.next_index(self) -> Int { @ring.next }
@@ -225,6 +230,11 @@ pub spec fn Merger.has_come_by(self, leg: Leg, index: Int) -> Bool {
 // Whether the protection has changed since `poll` last told of it.
 pub spec fn Merger.has_news(self) -> Bool { @announced != @protection() }
 
-pub spec fn Merger.has_setup_of(self, other: Merger<Payload>) -> Bool {
-  @schedule == other.schedule and @max_wait == other.max_wait and @ring_size() == other.ring_size()
+// Whether the two are set up alike, except that this one releases each packet `shift` later.
+pub spec fn Merger.has_setup_of(self, other: Merger<Payload>, shift: Int) -> Bool {
+  @schedule.start == other.schedule.start + shift
+    and @schedule.rate == other.schedule.rate
+    and @schedule.first_sequence == other.schedule.first_sequence
+    and @max_wait == other.max_wait
+    and @ring_size() == other.ring_size()
 }

@@ -97,6 +97,19 @@ test "by default, a copy may come a second sooner than the timing allows for" {
   expect drain(edit merger, 5 * second) == [:packet(0, 8)]
 }
 
+test "a nudge moves every release by the whole shift, and loses nothing that's waiting" {
+  shift = each(-25, 0, 1, 1_000)
+  var merger = new_merger(hold: 10)
+  for index in 0..3 { merger.receive(:red, u32(index), index, now: 70) }
+  merger.nudge(shift)
+  expect merger.next_release() == 100 + shift and merger.slack(:red) == 50 + shift
+  for index in 0..3 {
+    due = 100 + 10 * index + shift
+    expect drain(edit merger, due - 1) == []
+    expect drain(edit merger, due) == [:packet(u32(index), index)]
+  }
+}
+
 test "nudging keeps up with a sender whose clock drifts" {
   sent_every = each(9, 11)
   var merger = new_merger(hold: 30), released = List<Event<Int>>()
@@ -150,20 +163,21 @@ test "a path that carries some other feed is no protection" {
 
 type Small = Int where 0 <= it < 40
 type Ahead = Int where -3 <= it < 12
-type Step = arrive(Leg, Ahead) | wait(Small)
+type Shift = Int where -40 < it < 40
+type Step = arrive(Leg, Ahead) | wait(Small) | nudge(Shift)
 
 // The model keeps every copy for good, by a number that never wraps.
 test "it agrees with a model" (hold: Small, before_wrap: Small, steps: List<Step>) {
   var merger = new_merger(hold, first_sequence: u32.wrap(-before_wrap))
-  var first_copies = Map<Int, Int>(), now = 80, turn = 0
+  var first_copies = Map<Int, Int>(), now = 80, start = 100, turn = 0
   var timely = Set<(Leg, Int)>(), misses = Map<Leg, Int>(), failed = Set<Leg>()
   for payload, step in steps {
     match step {
       :arrive(leg, ahead) => {
-        expected: Verdict = if ahead < 0 {
-          :late
-        } else if 100 + 10 * (turn + ahead) - now > hold + 50 {
+        expected: Verdict = if start + 10 * (turn + ahead) - now > hold + 50 {
           :stray
+        } else if ahead < 0 {
+          :late
         } else if first_copies.has(turn + ahead) {
           :duplicate
         } else {
@@ -174,10 +188,14 @@ test "it agrees with a model" (hold: Small, before_wrap: Small, steps: List<Step
         if expected is :accepted | :duplicate { timely.add((leg, turn + ahead)) }
         expect merger.receive(leg, u32.wrap(turn + ahead - before_wrap), payload, now) == expected
       }
+      :nudge(shift) => {
+        merger.nudge(shift)
+        start += shift
+      }
       :wait(span) => {
         now += span
         var expected = List<Event<Int>>()
-        while 100 + 10 * turn <= now {
+        while start + 10 * turn <= now {
           sequence = u32.wrap(turn - before_wrap)
           expected.push(match first_copies.get(turn) {
             some(first) => :packet(sequence, first)
