@@ -1,6 +1,6 @@
 // Laws about whole runs of a merger. This file is only here for its proofs.
 import ./src/merger { Event, Merger, Verdict }
-import ./src/protection { Leg }
+import ./src/protection { Leg, Protection }
 import ./src/schedule { Nanos, is_near }
 
 // A copy is named by its packet's true index, of which the merger only sees the sequence number.
@@ -140,7 +140,7 @@ pub fn stays_useless(edit merger: Merger<Int>, leg: Leg, calls: [Call]) -> Bool 
 
   proved require every index: Int { not merger.has_come_by(leg, index) }
   claim if result and merger.next_index() >= (old merger).next_index() + tolerance.misses {
-    merger.protection() != :both and merger.protection() != :only(leg)
+    not merger.protection().relies_on(leg)
   }
 
   for call in calls {
@@ -160,4 +160,53 @@ pub fn stays_useless(edit merger: Merger<Int>, leg: Leg, calls: [Call]) -> Bool 
   }
 
   true
+}
+
+// While a path brings every packet in time, it raises no warning, whatever the other one does. If
+// it had failed, it's trusted again once it has cancelled its misses, and no sooner.
+//
+// Returns what the polls said about protection, or none if some packet's turn came without this
+// path's copy, or a copy was over half a cycle from its turn.
+pub fn news_while_path_delivers(
+  edit merger: Merger<Int>,
+  leg: Leg,
+  calls: [Call],
+) -> List<Protection>? {
+  spec before = (old merger).health(leg)
+  spec first = (old merger).next_index()
+
+  claim if result is some(news) and not before.has_failed {
+    every protection in news { protection.relies_on(leg) }
+  }
+
+  claim if result is not none {
+    merger.protection().relies_on(leg)
+      == (not before.has_failed or merger.next_index() - first >= before.debt)
+  }
+
+  var news = List<Protection>(), brought = Set<Int>()
+  for call in calls {
+    invariant every index in brought {
+      index < merger.next_index() or merger.has_come_by(leg, index)
+    }
+
+    invariant merger.next_index() >= first
+    invariant merger.health(leg).debt == max(before.debt - (merger.next_index() - first), 0)
+    invariant merger.health(leg).has_failed == (before.has_failed and merger.health(leg).debt > 0)
+    invariant before.has_failed or every protection in news { protection.relies_on(leg) }
+
+    if call is :receive(got) and got.leg == leg {
+      if is_out_of_cycle(merger, got) { return none }
+      if merger.schedule.time_of(got.index) - got.time <= merger.max_wait { brought.add(got.index) }
+    }
+
+    turn = merger.next_index()
+    match make_call(edit merger, call) {
+      some(:protection(protection)) => news.push(protection)
+      some(:packet(_, _) | :lost(_)) => if not brought.has(turn) { return none }
+      none => {}
+    }
+  }
+
+  news
 }

@@ -74,6 +74,13 @@ pub fn Merger.new(
     every index: Int { result.waiting(index) is none }
   }
 
+  claim if succeeds {
+    not result.has_news() and every leg: Leg {
+      result.health(leg) is Health { debt: 0, has_failed: false, .. }
+        and result.health(leg).tolerance == tolerance
+    }
+  }
+
   rate = timing.schedule.rate
   max_wait = Nanos.of(i128(timing.hold) + max_early) else fail HoldTooLong {}
   if rate.packets_in(max_wait) >= 1 << 31 { fail HoldTooLong {} }
@@ -105,6 +112,18 @@ pub fn Merger.receive(
 
   claim @next_index() == before.next_index() and @has_setup_of(before, shift: 0)
   claim if packet < @next_index() + @ring_size() { @overflow_size() == before.overflow_size() }
+
+  // A path gets the credit for its own timely copies, whether or not they came first.
+  claim every path: Leg {
+    every index: Int {
+      @has_come_by(path, index)
+        == (before.has_come_by(path, index)
+          or (result is :accepted | :duplicate and path == leg and index == packet))
+    }
+  }
+
+  claim @has_news() == before.has_news()
+    and every path: Leg { @health(path) == before.health(path) }
 
   // The schedule keeps running through an outage, so no gap can make a packet seem to be an old
   // one.
@@ -154,6 +173,24 @@ pub fn Merger.poll(edit self, now: Nanos) -> Event<Payload>? {
 
   claim @has_setup_of(before, shift: 0) and @overflow_size() <= before.overflow_size()
 
+  // Each turn counts for a path if its copy is there, and against it otherwise.
+  claim every leg: Leg {
+    if is_turn {
+      @health(leg).follows(before.health(leg), before.has_come_by(leg, turn))
+    } else {
+      @health(leg) == before.health(leg)
+    }
+  }
+
+  claim every leg: Leg {
+    every index: Int {
+      @has_come_by(leg, index) == (index >= @next_index() and before.has_come_by(leg, index))
+    }
+  }
+
+  // A change of protection stays news until it's told.
+  claim if not before.has_news() { @has_news() == (@protection() != before.protection()) }
+
   if @announced != @protection() {
     @announced = @protection()
     return :protection(@announced)
@@ -178,6 +215,8 @@ fn note_turn(edit legs: [LegState; 2], has_come_by: [Bool; 2]) {
 }
 
 pub fn Merger.protection(self) -> Protection {
+  claim every leg: Leg { result.relies_on(leg) == not @health(leg).has_failed }
+
   protection_of(@health(:red).has_failed, @health(:blue).has_failed)
 }
 

@@ -9,6 +9,8 @@ pub type Leg = red | blue
 // Which paths can be relied on.
 pub type Protection = both | only(Leg) | neither
 
+pub spec fn Protection.relies_on(self, leg: Leg) -> Bool { self == :both or self == :only(leg) }
+
 type Count = Int where 1 <= it < 1 << 31
 
 // A path has failed once it has `misses` against it. Each `deliveries_per_miss` copies that it
@@ -30,6 +32,8 @@ pub fn Health.new(tolerance: Tolerance) -> Health { Health { tolerance } }
 
 // Notes whether the path's copy was there when a packet's turn came.
 pub fn Health.note(edit self, has_delivered: Bool) {
+  claim @follows(old self, has_delivered)
+
   if not has_delivered {
     // The debt has a ceiling so that a long outage takes no longer to forgive than a short one.
     @debt = min(@debt + @tolerance.deliveries_per_miss, @tolerance.max_debt())
@@ -38,6 +42,16 @@ pub fn Health.note(edit self, has_delivered: Bool) {
     @debt -= 1
     if @debt == 0 { @has_failed = false }
   }
+}
+
+// Whether this is what one turn makes of the record `before`.
+pub spec fn Health.follows(self, before: Health, has_delivered: Bool) -> Bool {
+  Tolerance { misses, deliveries_per_miss } = before.tolerance
+  limit = misses * deliveries_per_miss
+  @tolerance == before.tolerance
+    and @debt
+      == (before.debt + if has_delivered { -1 } else { deliveries_per_miss }).clamp(0, limit)
+    and @has_failed == (@debt == limit or (before.has_failed and @debt > 0))
 }
 
 pub table protection_of(has_red_failed: Bool, has_blue_failed: Bool) -> Protection {
