@@ -36,6 +36,38 @@ test "a faster path that wasn't heard gets room, and adds no delay" {
   expect meter.timing(0, expected_difference: 50) == timing_of(start: 1_100, hold: 50)
 }
 
+test "a path that wasn't heard is expected to jitter like the one that was" {
+  (heard, difference, most) =
+    each((Leg.red, 50, 77), (Leg.red, -50, 27), (Leg.blue, 50, 27), (Leg.blue, -50, 77))
+
+  var meter = new_meter()
+  meter.hear(heard, [23, 20, 27])
+  expect meter.timing(0, difference) == timing_of(start: 1_030 + most, hold: 57)
+}
+
+test "a measurement stands until strays outnumber its copies" {
+  var meter = new_meter()
+  meter.hear(:red, [20, 20, 20])
+  meter.hear(:blue, [70, 70, 70])
+  for stray in 0..6 { meter.record(:red, u32(5_000 + stray), 1_100 + 10 * stray) }
+  expect meter.timing(0) == timing_of(start: 1_100, hold: 50)
+
+  // They turn out to be the feed, as when the sender has restarted.
+  meter.record(:red, 5_006, 1_160)
+  expect meter.timing(0) fails :unheard(:blue)
+  meter.record(:blue, 5_006, 1_190)
+  schedule = Schedule { rate: Rate(1, per: 10), start: 1_200, first_sequence: 5_007 }
+  expect meter.timing(0) == Timing { schedule, hold: 30 }
+}
+
+test "by default, the paths may differ by up to a second" {
+  (difference, expected) = each((second, some(second)), (second + 1, none))
+  var meter = Meter(Rate(1_000))
+  meter.record(:red, 7, 0)
+  meter.record(:blue, 7, difference)
+  expect meter.difference() == expected
+}
+
 test "a stray changes nothing, even if it comes first" {
   var meter = new_meter()
   if each(false, true) { meter.record(:red, 77_777, 990) }
