@@ -77,6 +77,16 @@ test "a stray changes nothing, even if it comes first" {
   expect meter.timing(0) == timing_of(start: 1_100, hold: 50)
 }
 
+test "ten copies on a path are enough to tell that one is odd" {
+  (count, hold) = each((9, 300), (10, 0))
+  var meter = new_meter()
+  for index in 0..count {
+    meter.record(:red, u32(index), 10 * index + if index == 4 { 300 } else { 0 })
+  }
+
+  expect meter.timing(0, expected_difference: 0).hold == hold
+}
+
 test "a margin that's too long for the clock is refused" {
   var meter = new_meter()
   meter.hear(:blue, [20, 20, 20])

@@ -59,6 +59,11 @@ pub data Schedule { rate: Rate, start: Int, first_sequence: u32 = 0 }
 
 pub fn Schedule.time_of(self, index: Int) -> i128 { @start + @rate.offset(index) }
 
+// The index of the first packet that's due after this time.
+pub fn Schedule.first_after(self, time: i128) -> i128 {
+  ((time - @start + 1) * ticks_per_nanosecond - 1).floor_div(@rate.interval_ticks) + 1
+}
+
 pub fn Schedule.sequence_of(self, index: Int) -> u32 {
   claim (@first_sequence + index - result) % (1 << 32) == 0
 

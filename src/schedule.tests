@@ -29,3 +29,10 @@ test "sequence numbers wrap, and indexes don't" {
   expect schedule.index_of(0xffff_fffd, near: 3) == -1
   expect schedule.index_of(1, near: 5 << 32) == (5 << 32) + 3
 }
+
+test "the first packet after a time is found, on either side of the start" {
+  schedule = Schedule { rate: Rate(3, per: 10), start: 20 }
+  time = each(0..40)
+  index = Int(schedule.first_after(time))
+  expect schedule.time_of(index - 1) <= time < schedule.time_of(index)
+}

@@ -1,0 +1,90 @@
+// A few odd copies among those that are measured mustn't change how the feed goes on air.
+import seamless { Leg, Merger, Meter, Rate, Schedule, Timing, microsecond, millisecond, second }
+
+const interval = 100 * microsecond
+const on_air = 2 * second
+
+// Sequence numbers wrap while the paths are being measured.
+const first_sequence = u32.wrap(-13_000)
+
+data Arrival { leg: Leg, packet: Int, time: Int }
+
+fn delay_of(leg: Leg) -> Int {
+  if leg is :red { 5 * millisecond } else { 12 * millisecond }
+}
+
+// What arrives in this stretch of time, when every copy takes its path's delay.
+fn steady_feed(legs: [Leg], from: Int, until: Int) -> List<Arrival> {
+  var feed = List<Arrival>()
+  for time in from..until by interval {
+    for leg in legs {
+      feed.push(Arrival { leg, packet: (time - delay_of(leg)) / interval, time })
+    }
+  }
+
+  feed
+}
+
+// A copy that's this much slower than its path, or quicker if that's negative.
+fn odd_copy(leg: Leg, extra: Int, time: Int) -> Arrival {
+  Arrival { leg, packet: (time - delay_of(leg) - extra) / interval, time }
+}
+
+fn Arrival.sequence(self) -> u32 { first_sequence +% u32.wrap(@packet) }
+
+// Measures the last second before going on air.
+fn measure(legs: [Leg], odd: [Arrival]) -> Meter {
+  var meter = Meter(Rate(10_000))
+  for got in (odd + steady_feed(legs, on_air - second, on_air)).sorted_by(each => each.time) {
+    meter.record(got.leg, got.sequence(), got.time)
+  }
+
+  meter
+}
+
+// Packet 19,950 is the first that red hasn't brought. It's released 13 ms after it's sent.
+fn right_timing() -> Timing {
+  schedule = Schedule {
+    rate: Rate(10_000),
+    start: 19_950 * interval + 13 * millisecond,
+    first_sequence: 6_950,
+  }
+
+  Timing { schedule, hold: 9 * millisecond }
+}
+
+test "one foreign packet or slow copy changes neither the ring nor the start" {
+  extra = each(-900 * millisecond, -2 * millisecond, 400 * millisecond)
+  time = each(on_air - second, on_air - second / 2, on_air - interval)
+  meter = measure(Leg.all, [odd_copy(each(Leg.all), extra, time)])
+  expect meter.timing(margin: millisecond) == right_timing()
+  expect meter.difference() == 7 * millisecond
+}
+
+test "after a foreign packet, only the copies of measured packets are late" {
+  meter = measure(Leg.all, [odd_copy(:red, -900 * millisecond, on_air - second / 2)])
+  var merger = Merger<Int>.new(meter.timing(margin: millisecond))
+  for got in steady_feed(Leg.all, on_air, on_air + second) {
+    merger.receive(got.leg, got.sequence(), got.packet, got.time)
+    while merger.poll(got.time) is some(event) { expect event is :packet(_, _) }
+  }
+
+  expect merger.ring_size() == 91 and merger.overflow_size() == 0
+  expect merger.counts(:red).late == 0 and merger.counts(:blue).late == 70
+}
+
+test "sixteen slow copies are odd, and a seventeenth makes them part of the path" {
+  (count, hold) = each((16, 9 * millisecond), (17, 409 * millisecond))
+  odd = List.filled_by(
+    count,
+    at => odd_copy(:blue, 400 * millisecond, on_air - (at + 1) * interval),
+  )
+  expect measure(Leg.all, odd).timing(margin: millisecond).hold == hold
+}
+
+test "a foreign packet doesn't pass for a path that's down" {
+  meter = measure([:red], [odd_copy(:blue, -900 * millisecond, on_air - second / 2)])
+  expect meter.difference() is none
+  expect meter.timing(millisecond) fails :unheard(:blue)
+  expect meter.timing(millisecond, expected_difference: 7 * millisecond) == right_timing()
+}
