@@ -31,13 +31,15 @@ pub fn Meter.new(rate: Rate, max_difference: Nanos = second) -> Meter {
   Meter { rate, max_difference }
 }
 
-// Notes a copy that arrived at `now`. One whose delay is over `max_difference` from the first
-// copy's is left out as a stray, since it would make the ring huge.
+// Notes a copy that arrived at `now`. One whose delay is over `max_difference` from the average
+// so far is left out as a stray, since it belongs to another feed.
 pub fn Meter.record(edit self, leg: Leg, sequence: u32, now: Nanos) {
   if @baseline is some(baseline) {
     index = baseline.index_of(sequence, near: @newest_index)
-    delay = now - baseline.time_of(index)
-    if -@max_difference <= delay <= @max_difference { return @add(leg, index, Int(delay), now) }
+    if Int.of(now - baseline.time_of(index)) is some(delay) and @fits(delay) {
+      return @add(leg, index, delay, now)
+    }
+
     @strays += 1
     if @strays <= @count(:red) + @count(:blue) { return }
   }
@@ -46,6 +48,13 @@ pub fn Meter.record(edit self, leg: Leg, sequence: u32, now: Nanos) {
   self = Meter(@rate, @max_difference)
   @baseline = Schedule { rate: @rate, start: now, first_sequence: sequence }
   @add(leg, 0, 0, now)
+}
+
+// This can't go by the first copy, which may be an odd one that's only near enough to one path.
+fn Meter.fits(self, delay: Int) -> Bool {
+  count = i128(@count(:red)) + @count(:blue)
+  total = @delays[Int(Leg.red)].total + @delays[Int(Leg.blue)].total
+  (delay * count - total).abs() <= @max_difference * count
 }
 
 fn Meter.add(edit self, leg: Leg, index: Int, delay: Int, now: Nanos) {

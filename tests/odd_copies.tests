@@ -88,3 +88,9 @@ test "a foreign packet doesn't pass for a path that's down" {
   expect meter.timing(millisecond) fails :unheard(:blue)
   expect meter.timing(millisecond, expected_difference: 7 * millisecond) == right_timing()
 }
+
+test "a foreign packet that comes first doesn't make either path a stray" {
+  extra = each(-2_000, -1_000, -995, -993, 995, 1_000, 1_003, 1_007, 2_000) * millisecond
+  meter = measure(Leg.all, [odd_copy(each(Leg.all), extra, on_air - second)])
+  expect meter.timing(margin: millisecond) == right_timing()
+}
