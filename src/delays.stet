@@ -11,7 +11,11 @@ pub type Delays {
   pub readonly total: i128 = 0,
   quickest: List<Int> = [],  // Each of these lists begins with its most extreme delay.
   slowest: List<Int> = [],
+  pub readonly all: ProofOnly<List<Int>> = proof_only([]),
 }
+  claim @count == @all.size and @total == @all.sum()
+  claim are_extremes(@quickest, :quick, @all)
+  claim are_extremes(@slowest, :slow, @all)
 
 // The delays that are left when the odd ones are taken out.
 pub data Usual { least: Int, most: Int, mean: Int }
@@ -22,16 +26,26 @@ fn End.is_beyond(self, delay: i128, other: i128) -> Bool {
   if self is :quick { delay < other } else { delay > other }
 }
 
-pub fn Delays.new() -> Delays { Delays {} }
+pub fn Delays.new() -> Delays {
+  claim result.all == []
 
-pub fn Delays.add(edit self, delay: Int) {
-  @count += 1
-  @total += delay
-  keep_if_extreme(edit @quickest, :quick, delay)
-  keep_if_extreme(edit @slowest, :slow, delay)
+  Delays {}
 }
 
-fn keep_if_extreme(edit extremes: List<Int>, end: End, delay: Int) {
+pub fn Delays.add(edit self, delay: Int) {
+  claim @all == old @all + [delay]
+
+  @count += 1
+  @total += delay
+  keep_if_extreme(edit @quickest, :quick, delay, @all)
+  keep_if_extreme(edit @slowest, :slow, delay, @all)
+  @all = proof_only(@all + [delay])
+}
+
+fn keep_if_extreme(edit extremes: List<Int>, end: End, delay: Int, earlier: ProofOnly<List<Int>>) {
+  proved require are_extremes(extremes, end, earlier)
+  claim are_extremes(extremes, end, earlier + [delay])
+
   if extremes.size > most_odd {
     if not end.is_beyond(delay, extremes[most_odd]) { return }
     extremes.truncate(most_odd)
@@ -47,8 +61,26 @@ fn keep_if_extreme(edit extremes: List<Int>, end: End, delay: Int) {
 // the rest than they are from each other, so ordinary jitter is measured in full. Returns none if
 // no others are left to judge them by.
 pub fn Delays.usual(self, allowed: OddCount) -> Usual? {
+  claim (result is none) == (@all.size <= 2 * allowed)
+  claim if result is some(usual) {
+    @all.has(usual.least) and @all.has(usual.most) and @lie_within(usual.least, usual.most, allowed)
+  }
+
+  // However far off a few copies are, they can't stretch the range by more than the others span.
+  claim if result is some(usual) {
+    every from: Int {
+      every to: Int {
+        if @lie_within(from, to, allowed) {
+          from - (to - from) <= usual.least <= usual.most <= to + (to - from)
+        }
+      }
+    }
+  }
+
   if @count <= 2 * allowed { return none }
   (low, high) = (i128(@quickest[allowed]), i128(@slowest[allowed]))
+  proof is_not_reversed(@all, low, high)
+  prove @lie_within(low, high, allowed) and low <= high
   quick = count_beyond(@quickest[..allowed], :quick, low - (high - low))
   slow = count_beyond(@slowest[..allowed], :slow, high + (high - low))
 
@@ -63,4 +95,36 @@ pub fn Delays.usual(self, allowed: OddCount) -> Usual? {
 
 fn count_beyond(extremes: [Int], end: End, limit: i128) -> Size {
   extremes.find_where(delay => not end.is_beyond(delay, limit)) else extremes.size
+}
+
+// Whether every delay is in this range, apart from at most `allowed` on each side.
+pub spec fn Delays.lie_within(self, low: Int, high: Int, allowed: Int) -> Bool {
+  number_beyond(@all, :quick, low) <= allowed and number_beyond(@all, :slow, high) <= allowed
+}
+
+spec fn number_beyond(all: [Int], end: End, limit: Int) -> Int {
+  all.count(delay => lies_beyond(end, delay, limit))
+}
+
+spec fn lies_beyond(end: End, delay: Int, limit: Int) -> Bool {
+  if end is :quick { delay < limit } else { delay > limit }
+}
+
+// Whether these are the first few delays, when all are sorted from this end.
+spec fn are_extremes(extremes: [Int], end: End, all: [Int]) -> Bool {
+  extremes.size == min(all.size, most_odd + 1)
+    and (every delay in extremes { all.has(delay) })
+    and (every rank, delay in extremes {
+      every earlier in 0..rank { not lies_beyond(end, delay, extremes[earlier]) }
+    })
+    and every rank, delay in extremes {
+      every limit: Int {
+        lies_beyond(end, delay, limit) == (number_beyond(all, end, limit) > rank)
+      }
+    }
+}
+
+// If a range's ends were the wrong way round, every delay would be beyond one of them.
+proof fn is_not_reversed(all: [Int], low: Int, high: Int) {
+  claim low <= high or number_beyond(all, :quick, low) + number_beyond(all, :slow, high) >= all.size
 }

@@ -61,6 +61,8 @@ pub fn Schedule.time_of(self, index: Int) -> i128 { @start + @rate.offset(index)
 
 // The index of the first packet that's due after this time.
 pub fn Schedule.first_after(self, time: i128) -> i128 {
+  claim every index: Int { (index >= result) == (@time_of(index) > time) }
+
   ((time - @start + 1) * ticks_per_nanosecond - 1).floor_div(@rate.interval_ticks) + 1
 }
 
