@@ -1,7 +1,8 @@
 // Laws about whole runs of a merger. This file is only here for its proofs.
 import ./src/merger { Event, Merger, Verdict }
+import ./src/meter { Meter }
 import ./src/protection { Leg, Protection }
-import ./src/schedule { Nanos, is_near }
+import ./src/schedule { Nanos, is_near, ticks_per_nanosecond }
 
 // A copy is named by its packet's true index, of which the merger only sees the sequence number.
 pub type Call = receive(Arrival) | poll(Nanos) | nudge(Int)
@@ -120,6 +121,26 @@ fn is_out_of_cycle(merger: Merger<Int>, got: Arrival) -> Bool {
   claim result == not is_near(got.index, merger.next_index())
 
   not -(1 << 31) <= i128(got.index) - merger.next_index() < 1 << 31
+}
+
+// If all but a few of a path's measured copies took from its delay to `jitter` more, the ring is
+// under two slots larger than the difference, the margins and three times the jitter need.
+pub fn ring_fits_the_difference(meter: Meter, margin: Nanos, expected: Int?) -> Merger<Int> {
+  claim if succeeds {
+    every red: Int {
+      every blue: Int {
+        every jitter: Int {
+          if meter.lies_within(:red, red, red + jitter, expected else 0)
+              and meter.lies_within(:blue, blue, blue + jitter, expected else 0) {
+            (result.ring_size() - 2) * result.schedule.rate.interval_ticks
+              < ((blue - red).abs() + 3 * jitter + 2 * margin) * ticks_per_nanosecond
+          }
+        }
+      }
+    }
+  }
+
+  Merger<Int>.new(meter.timing(margin, expected))
 }
 
 // If no poll is overdue, a copy that comes at most `hold` ahead of its time fits in the ring.

@@ -62,14 +62,20 @@ fn keep_if_extreme(edit extremes: List<Int>, end: End, delay: Int, earlier: Proo
 // no others are left to judge them by.
 pub fn Delays.usual(self, allowed: OddCount) -> Usual? {
   claim (result is none) == (@all.size <= 2 * allowed)
+  claim if result is some(usual) { @all.has(usual.least) and @all.has(usual.most) }
+
   claim if result is some(usual) {
-    @all.has(usual.least) and @all.has(usual.most) and @lie_within(usual.least, usual.most, allowed)
+    every from: i128 {
+      every to: i128 {
+        if from <= usual.least and usual.most <= to { @lie_within(from, to, allowed) }
+      }
+    }
   }
 
   // However far off a few copies are, they can't stretch the range by more than the others span.
   claim if result is some(usual) {
-    every from: Int {
-      every to: Int {
+    every from: i128 {
+      every to: i128 {
         if @lie_within(from, to, allowed) {
           from - (to - from) <= usual.least <= usual.most <= to + (to - from)
         }

@@ -15,6 +15,9 @@ pub type Meter {
   delays: [Delays; 2] = [Delays(), Delays()],
   strays: Int = 0,
 }
+  claim if @baseline is some(baseline) { baseline.rate == @rate }
+
+type Range { least: i128, most: i128 }
 
 pub type MeterError = unheard(Leg) | out_of_range
 
@@ -28,12 +31,39 @@ MeterError is Shown {
 }
 
 pub fn Meter.new(rate: Rate, max_difference: Nanos = second) -> Meter {
+  claim result.rate == rate and result.max_difference == max_difference
+  claim result.baseline is none and result.size() == 0 and result.strays == 0
+
   Meter { rate, max_difference }
 }
 
 // Notes a copy that arrived at `now`. One whose delay is over `max_difference` from the average
 // so far is left out as a stray, since it belongs to another feed.
 pub fn Meter.record(edit self, leg: Leg, sequence: u32, now: Nanos) {
+  spec before = old self
+
+  claim @rate == before.rate and @max_difference == before.max_difference
+  claim if before.baseline is none { @has_only(leg, sequence, now) }
+
+  // A stray changes nothing but their count, until they outnumber the copies that were measured.
+  claim if before.baseline is some(old_baseline) {
+    packet = old_baseline.index_of(sequence, near: before.newest_index)
+    taken = now - old_baseline.time_of(packet)
+    if before.is_near_average(taken) {
+      @baseline == old_baseline
+        and @strays == before.strays
+        and @newest_index == max(before.newest_index, packet)
+        and @latest_time == max(before.latest_time, now)
+        and every path: Leg {
+          @measured(path) == before.measured(path) + if path == leg { [taken] } else { [] }
+        }
+    } else if before.strays < before.size() {
+      identical(self, Meter { ..before, strays: before.strays + 1 })
+    } else {
+      @has_only(leg, sequence, now)
+    }
+  }
+
   if @baseline is some(baseline) {
     index = baseline.index_of(sequence, near: @newest_index)
     if Int.of(now - baseline.time_of(index)) is some(delay) and @fits(delay) {
@@ -52,6 +82,17 @@ pub fn Meter.record(edit self, leg: Leg, sequence: u32, now: Nanos) {
 
 // This can't go by the first copy, which may be an odd one that's only near enough to one path.
 fn Meter.fits(self, delay: Int) -> Bool {
+  claim result == @is_near_average(delay)
+
+  // No copy of a feed whose delays all lie within `max_difference` of each other is left out.
+  claim if every leg: Leg {
+    every other in @measured(leg) { (delay - other).abs() <= @max_difference }
+  } {
+    result
+  }
+
+  proof sum_is_near(@measured(:red), delay, @max_difference)
+  proof sum_is_near(@measured(:blue), delay, @max_difference)
   count = i128(@count(:red)) + @count(:blue)
   total = @delays[Int(Leg.red)].total + @delays[Int(Leg.blue)].total
   (delay * count - total).abs() <= @max_difference * count
@@ -81,14 +122,50 @@ pub fn Meter.difference(self) -> Int? { (try @usual(:blue)).mean - (try @usual(:
 // To go on air while one path is down, pass the difference that you expect when it returns.
 pub fn Meter.timing(self, margin: Nanos, expected_difference: Int? = none) -> Timing
     fails MeterError {
-  (least, most) = match (@usual(:red), @usual(:blue), expected_difference) {
-    (some(red), some(blue), _) => (i128(min(red.least, blue.least)), i128(max(red.most, blue.most)))
-    (some(red), none, some(difference)) => range_with_other(red, difference)
-    (none, some(blue), some(difference)) => range_with_other(blue, -i128(difference))
-    (some(_), none, none) => fail :unheard(:blue)
-    (none, _, _) => fail :unheard(:red)
+  spec can_time = (@has_heard(:red) and @has_heard(:blue))
+    or ((@has_heard(:red) or @has_heard(:blue)) and expected_difference is not none)
+
+  spec expected = expected_difference else 0
+
+  claim fails :unheard(_) == not can_time
+
+  // The hold is tied to the real difference, however far off a few copies were.
+  claim if succeeds {
+    every red_delay: Int {
+      every blue_delay: Int {
+        every jitter: Int {
+          if @lies_within(:red, red_delay, red_delay + jitter, expected)
+              and @lies_within(:blue, blue_delay, blue_delay + jitter, expected) {
+            result.hold <= (blue_delay - red_delay).abs() + 3 * jitter + 2 * margin
+          }
+        }
+      }
+    }
   }
 
+  // Copies like those that were measured come within the hold, with the margin on either side. The
+  // feed starts after the newest one, or else with a packet that can't have come yet.
+  claim if succeeds {
+    @baseline is some(arrivals) and result.schedule.rate == @rate and any packet: Int {
+      wait = result.schedule.start - arrivals.time_of(packet)
+      result.schedule.first_sequence == arrivals.sequence_of(packet)
+        and packet <= @newest_index + 1
+        and (packet > @newest_index or result.schedule.start > @latest_time + result.hold - margin)
+        and every leg: Leg {
+          @lies_within(leg, wait - result.hold + margin, wait - margin, expected)
+        }
+    }
+  }
+
+  // No copy can put off the start. It's within a hold and one packet of the last that was measured.
+  claim if succeeds {
+    result.schedule.time_of(-1) <= @latest_time + result.hold - margin
+  }
+
+  red = @range(:red, expected_difference) else fail :unheard(:red)
+  blue = @range(:blue, expected_difference) else fail :unheard(:blue)
+  (least, most) = (min(red.least, blue.least), max(red.most, blue.most))
+  prove every leg: Leg { @lies_within(leg, least, most, expected) }
   baseline = @baseline else panic("the first copy sets the baseline")
 
   // The newest copy may be a foreign one, numbered ahead of any that could have arrived yet.
@@ -100,11 +177,80 @@ pub fn Meter.timing(self, margin: Nanos, expected_difference: Int? = none) -> Ti
   }
 }
 
-// The least and most delay over this path and another like it, which is slower by `extra`.
-fn range_with_other(path: Usual, extra: i128) -> (i128, i128) {
-  (path.least + min(extra, 0), path.most + max(extra, 0))
+// A path's least and most delay. One that wasn't heard is taken to be like the other.
+fn Meter.range(self, leg: Leg, expected_difference: Int?) -> Range? {
+  spec expected = expected_difference else 0
+
+  claim (result is not none)
+    == (@has_heard(leg) or (@has_heard(other_than(leg)) and expected_difference is not none))
+
+  claim if result is some(range) {
+    every low: i128 {
+      every high: i128 {
+        if low <= range.least and range.most <= high { @lies_within(leg, low, high, expected) }
+      }
+    }
+  }
+
+  claim if result is some(range) {
+    every low: Int {
+      every width: Int {
+        if @lies_within(leg, low, low + width, expected) {
+          low - width <= range.least <= range.most <= low + 2 * width
+        }
+      }
+    }
+  }
+
+  if @usual(leg) is some(own) { return Range { least: own.least, most: own.most } }
+  other = try @usual(other_than(leg))
+  difference = i128(try expected_difference)
+  extra = if leg is :blue { difference } else { -difference }
+  Range { least: other.least + extra, most: other.most + extra }
+}
+
+fn other_than(leg: Leg) -> Leg {
+  if leg is :red { :blue } else { :red }
 }
 
 fn to_nanos(time: i128) -> Nanos {
   Nanos.of(Int.of(time) else fail MeterError.out_of_range) else fail MeterError.out_of_range
+}
+
+// The delays of this path's copies, apart from strays.
+spec fn Meter.measured(self, leg: Leg) -> [Int] { @delays[Int(leg)].all }
+
+spec fn Meter.size(self) -> Int { @measured(:red).size + @measured(:blue).size }
+
+spec fn Meter.has_only(self, leg: Leg, sequence: u32, now: Nanos) -> Bool {
+  @baseline == Schedule { rate: @rate, start: now, first_sequence: sequence }
+    and @measured(leg) == [0]
+    and (@size(), @strays, @newest_index, @latest_time) == (1, 0, 0, now)
+}
+
+spec fn Meter.is_near_average(self, delay: Int) -> Bool {
+  total = @measured(:red).sum() + @measured(:blue).sum()
+  Int.min_value() <= delay <= Int.max_value()
+    and (delay - @max_difference) * @size() <= total <= (delay + @max_difference) * @size()
+}
+
+// One for every ten copies on the busier path, and sixteen at most.
+spec fn Meter.few(self) -> Int {
+  min(max(@measured(:red).size, @measured(:blue).size) / 10, 16)
+}
+
+spec fn Meter.has_heard(self, leg: Leg) -> Bool { @measured(leg).size > 2 * @few() }
+
+// Whether a path's delays are in this range, apart from a few on each side. One that wasn't heard
+// is taken to be like the other, with blue slower by `expected`.
+pub spec fn Meter.lies_within(self, leg: Leg, low: Int, high: Int, expected: Int) -> Bool {
+  if @has_heard(leg) { return @delays[Int(leg)].lie_within(low, high, @few()) }
+  extra = if leg is :blue { expected } else { -expected }
+  @delays[1 - Int(leg)].lie_within(low - extra, high - extra, @few())
+}
+
+proof fn sum_is_near(delays: [Int], delay: Int, distance: Int) {
+  claim if every other in delays { (delay - other).abs() <= distance } {
+    (delay - distance) * delays.size <= delays.sum() <= (delay + distance) * delays.size
+  }
 }
