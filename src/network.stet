@@ -21,6 +21,13 @@ pub fn Network.new() -> Network { Network {} }
 
 // Adds a link, and either node if it's new. A second link between two nodes is a separate fiber.
 pub fn Network.connect(edit self, a: Str, b: Str, delay: u32) -> ignorable LinkId {
+  claim result == old @links.size and @links.size == result + 1 and @links[..result] == old @links
+  claim @node(a) == @links[result].a and @node(b) == @links[result].b
+  claim @links[result].delay == delay
+  claim every name: Text {
+    if (old self).node(name) is some(node) { @node(name) == node }
+  }
+
   link = Link { a: @find_or_add(a), b: @find_or_add(b), delay }
   @links.push(link)
   @links.size - 1

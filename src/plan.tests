@@ -94,3 +94,63 @@ test "no pair of routes is better than the plan, in networks small enough to try
 
   expect outcomes.count((_, count) => count >= 300) == 3
 }
+
+// A long, thin network, so that the routes have many hops and squeeze through many narrow places.
+fn long_network(edit rng: random.Rng) -> Network {
+  var network = network_of([("0", "0", 0), ("1", "1", 0)])
+  (size, reach) = (20 + rng.below(130), 2 + rng.below(12))
+  name_of = List.filled_by(size, at => if at == size - 1 { "1" } else { "{2 * at}" })
+  var ends = List<(Int, Int)>()
+  for at in 1..size {
+    if rng.below(4 * size) > 0 { ends.push((at, max(at - 1 - rng.below(reach), 0))) }
+  }
+
+  for _ in 0..rng.below(2 * size) {
+    at = rng.below(size)
+    ends.push((min(at + rng.below(reach), size - 1), at))
+  }
+
+  rng.shuffle(edit ends)
+  for (a, b) in ends {
+    delay = if rng.chance(0.3) { u32.max_value() * u32(rng.below(2)) } else { u32(rng.below(99)) }
+    network.connect(name_of[a], name_of[b], delay)
+  }
+
+  network
+}
+
+// Whether the links that aren't cut join nodes 0 and 1.
+fn are_joined(network: Network, is_cut: fn(LinkId) -> Bool) -> Bool {
+  var pieces = graph.UnionFind()
+  for id, link in network.links {
+    if not is_cut(id) { _ = pieces.union(link.a, link.b) }
+  }
+
+  pieces.find(0) == pieces.find(1)
+}
+
+test "in larger networks, the routes share just the links and nodes whose loss would part the ends" (
+  seed: Int,
+) {
+  var rng = random.new(seed)
+  network = long_network(edit rng)
+  if not are_joined(network, _ => false) {
+    expect Plan.least_shared(network, "0", "1") fails :no_route
+    return
+  }
+
+  Plan { red, blue, shared_links, shared_nodes } = Plan.least_shared(network, "0", "1")
+  expect shared_links == red.links.filter(id => blue.links.has(id))
+  expect shared_links == red.links.filter(id => not are_joined(network, other => other == id))
+  expect shared_nodes == red.nodes.filter(node => node > 1 and blue.nodes.has(node))
+  expect shared_nodes == red.nodes.filter(node => {
+    node > 1
+      and not are_joined(network, id => network.links[id].a == node or network.links[id].b == node)
+  })
+
+  if shared_links.is_empty() {
+    expect Plan.disjoint(network, "0", "1").red == red
+  } else {
+    expect Plan.disjoint(network, "0", "1") fails :unavoidable_links(_)
+  }
+}
