@@ -45,6 +45,20 @@ pub fn Network.node(self, name: Str) -> Node? { @nodes_by_name.get(name) }
 // links[i] leads from nodes[i] to nodes[i + 1], and the delay is the sum of theirs.
 pub data Route { nodes: List<Node>, links: List<LinkId>, delay: Int }
 
+pub fn Route.at(node: Node) -> Route { Route { nodes: [node], links: [], delay: 0 } }
+
+// Goes on by this link, to the node at its far end.
+pub fn Route.add_hop(edit self, network: Network, id: LinkId, to: Node) {
+  require id < network.links.size
+  claim @nodes == old @nodes + [to] and @links == old @links + [id]
+
+  @nodes.push(to)
+  @links.push(id)
+  @delay = @delay.checked_add(network.links[id].delay) else too_slow()
+}
+
+pub fn too_slow() -> never { panic("a route can't take over 292 years") }
+
 // As in "Stadium > Lyon > Studio".
 pub fn Network.describe(self, route: Route) -> Text {
   route.nodes.map(node => @names[node]).join(" > ")
