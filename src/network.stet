@@ -82,3 +82,13 @@ pub spec fn Network.has_route(self, route: Route, from: Str, to: Str) -> Bool {
 pub spec fn Link.joins(self, from: Node, to: Node) -> Bool {
   (@a == from and @b == to) or (@a == to and @b == from)
 }
+
+pub spec fn Route.shares_only(self, other: Route, shared: [LinkId]) -> Bool {
+  every id in @links { shared.has(id) or not other.links.has(id) }
+}
+
+pub spec fn Network.is_unavoidable(self, id: LinkId, source: Node, sink: Node) -> Bool {
+  every route: Route {
+    if @leads(route, source, sink) { route.links.has(id) }
+  }
+}
