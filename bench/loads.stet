@@ -44,7 +44,8 @@ pub fn time_feed<Payload: Owned>(
   Console.print("  {merger.ring_size()} slots for a difference of {lag} packets")
 }
 
-pub fn time_grid(side: Int) {
+// A plan with more than `least_delay` in all means that the search failed, and the survey stood in.
+pub fn time_grid(side: Int, least_delay: Int) {
   var network = Network(), rng = random.new(1)
   for x in 0..side {
     for y in 0..side {
@@ -63,6 +64,7 @@ pub fn time_grid(side: Int) {
   elapsed = Clock.monotonic() - start
   Console.print("Plan: {network.links.size.with_commas()} links in {elapsed}")
   Console.print("  routes of {plan.red.links.size} and {plan.blue.links.size} links")
+  if plan.red.delay + plan.blue.delay != least_delay { panic("the routes aren't the quickest") }
 }
 
 // Every other hop has a single link, which both routes have to share.

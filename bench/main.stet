@@ -25,6 +25,6 @@ fn main() {
     n => u32.wrap(n),
     n => u8.wrap(n),
   )
-  time_grid(700)
+  time_grid(700, least_delay: 650_109_927)
   time_chain(500_000)
 }

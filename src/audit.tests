@@ -15,14 +15,5 @@ test "a route with a wrong end, a gap or a made-up link is rejected" {
 
 test "a shared link has to be declared" {
   (red, blue) = (route([0, 1, 2], [0, 1]), route([0, 1, 2], [0, 2]))
-  expect share_only(red, blue, [0]) and not share_only(red, blue, [])
-}
-
-test "a link that has a way round isn't unavoidable" {
-  expect are_unavoidable(sample(), [0], 0, 2)
-  expect not are_unavoidable(sample(), [0, 1], 0, 2) and not are_unavoidable(sample(), [3], 0, 2)
-}
-
-test "only the island is cut off" {
-  expect is_cut_off(sample(), 0, 3) and not is_cut_off(sample(), 0, 2)
+  expect share_only(sample(), red, blue, [0]) and not share_only(sample(), red, blue, [])
 }

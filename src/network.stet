@@ -59,6 +59,21 @@ pub fn Route.add_hop(edit self, network: Network, id: LinkId, to: Node) {
 
 pub fn too_slow() -> never { panic("a route can't take over 292 years") }
 
+// For each node or link up to `count`, whether it's among these.
+pub fn flags_of(members: [Size], count: Size) -> List<Bool> {
+  claim result.size == count and every member, flag in result { flag == members.has(member) }
+
+  var flags = List.filled(count, false)
+  for at, member in members {
+    invariant flags.size == count
+      and every other, flag in flags { flag == members[..at].has(other) }
+
+    if member < count { flags[member] = true }
+  }
+
+  flags
+}
+
 // As in "Stadium > Lyon > Studio".
 pub fn Network.describe(self, route: Route) -> Text {
   route.nodes.map(node => @names[node]).join(" > ")

@@ -4,9 +4,14 @@
 // every other. So this first finds the nodes and links that no route can avoid, and lets only
 // those be used twice. By Menger's theorem two routes then always fit, and a minimum-cost flow
 // finds the pair with the least total delay.
+//
+// That search isn't proved, so it only proposes. An audit checks its routes, and a proved survey
+// checks it when it finds none, or says that a link has to be shared. If the search is wrong, the
+// survey's routes stand in, since a plan with more delay is better than no feed.
 import graph
 import ./audit
-import ./network { LinkId, Network, Node, Route }
+import ./network { LinkId, Network, Node, Route, flags_of, too_slow }
+import ./survey { Survey }
 
 // Red is never the slower route. What the two share is listed in the order that they reach it.
 pub data Plan { red: Route, blue: Route, shared_links: List<LinkId>, shared_nodes: List<Node> }
@@ -31,6 +36,24 @@ pub fn Plan.disjoint(network: Network, from: Str, to: Str) -> Plan fails PlanErr
       and network.has_route(result.blue, from, to)
       and are_disjoint(result.red, result.blue)
   }
+
+  // Whatever the graph library answers, nothing here or in `least_shared` panics. What's left is
+  // the library's own guards, and a route that takes 292 years.
+  claim never panics except [
+    too_slow,
+    graph.Graph.dominators,
+    graph.Graph.checked,
+    graph.Graph.reversed,
+    graph.add_counts,
+    graph.eval_min_semi,
+    graph.to_potential,
+    graph.Network.edge_of_arc,
+    graph.ResidualNetwork.of,
+    graph.ResidualNetwork.push_flow,
+    graph.ResidualNetwork.levels,
+    graph.ResidualNetwork.push,
+    graph.ResidualNetwork.send_round,
+  ]
 
   // They're found whenever they exist.
   claim every red: Route {
@@ -69,18 +92,30 @@ pub fn Plan.least_shared(network: Network, from: Str, to: Str) -> Plan fails Pla
   source = network.node(from) else fail :unknown_node(from)
   sink = network.node(to) else fail :unknown_node(to)
   if source == sink { fail :same_node }
-  plan = search(network, source, sink) else {
-    if not audit.is_cut_off(network, source, sink) { panic("the search missed a route") }
-    fail :no_route
-  }
+  settle(network, source, sink, search(network, source, sink)) else fail :no_route
+}
 
-  is_sound = audit.is_valid_route(network, plan.red, source, sink)
+// Returns the proposal if it's right, and otherwise the survey's plan, if there is a route.
+fn settle(network: Network, source: Node, sink: Node, take proposal: Plan?) -> Plan? {
+  proved require source < network.names.size and sink < network.names.size
+  claim never panics except [too_slow]
+  claim terminates
+
+  is_sound = proposal is some(plan)
+    and audit.is_valid_route(network, plan.red, source, sink)
     and audit.is_valid_route(network, plan.blue, source, sink)
-    and audit.share_only(plan.red, plan.blue, plan.shared_links)
-    and audit.are_unavoidable(network, plan.shared_links, source, sink)
+    and audit.share_only(network, plan.red, plan.blue, plan.shared_links)
 
-  if not is_sound { panic("the search made a wrong plan") }
-  plan
+  shared_links = proposal?.shared_links
+  if is_sound and shared_links == [] { return proposal }
+  survey = try Survey.of(network, source, sink)
+  if is_sound and shared_links == survey.shared_links { return proposal }
+
+  var red = survey.first, blue = survey.second
+  if blue.delay < red.delay { swap(edit red, edit blue) }
+  is_blue = flags_of(blue.nodes, network.names.size)
+  shared_nodes = red.nodes.filter(node => node != source and node != sink and is_blue[node])
+  Plan { red, blue, shared_links: survey.shared_links, shared_nodes }
 }
 
 spec fn are_disjoint(red: Route, blue: Route) -> Bool {
@@ -90,7 +125,10 @@ spec fn are_disjoint(red: Route, blue: Route) -> Bool {
 // How many nanoseconds slower blue should be than red.
 pub fn Plan.difference(self) -> Int { @blue.delay - @red.delay }
 
+// Returns none if there's no route, or the network has over 2^28 links, or the library errs.
 fn search(network: Network, source: Node, sink: Node) -> Plan? {
+  proved require source < network.names.size and sink < network.names.size
+
   (shared_nodes, shared_links) = try find_unavoidable(network, source, sink)
 
   var capacities = List.filled(arc_of(network, network.links.size), u32(1))
@@ -99,10 +137,10 @@ fn search(network: Network, source: Node, sink: Node) -> Plan? {
     capacities[arc_of(network, id)..arc_of(network, id + 1)].fill(2)
   }
 
-  (arcs, costs) = split_nodes(network)
+  (arcs, costs) = try split_nodes(network)
   var flows = arcs.min_cost_flow(entrance(source), exit(sink), capacities, costs, 2).edge_flows
-  var red = take_route(network, arcs, edit flows, source, sink)
-  var blue = take_route(network, arcs, edit flows, source, sink)
+  var red = try take_route(network, arcs, edit flows, source, sink)
+  var blue = try take_route(network, arcs, edit flows, source, sink)
   if blue.delay < red.delay { swap(edit red, edit blue) }
   Plan { red, blue, shared_links, shared_nodes }
 }
@@ -110,6 +148,12 @@ fn search(network: Network, source: Node, sink: Node) -> Plan? {
 // The nodes and links that are on every route, apart from its ends, or none if there's no route.
 // They are the sink's dominators, in a graph that has a vertex for each node and then each link.
 fn find_unavoidable(network: Network, source: Node, sink: Node) -> (List<Node>, List<LinkId>)? {
+  proved require source < network.names.size and sink < network.names.size
+  claim if result is some((nodes, links)) {
+    (every node in nodes { node < network.names.size })
+      and every id in links { id < network.links.size }
+  }
+
   first_link = network.names.size
   var edges = List<(Int, Int)>()
   for id, link in network.links {
@@ -119,13 +163,17 @@ fn find_unavoidable(network: Network, source: Node, sink: Node) -> (List<Node>, 
     }
   }
 
-  parts = graph.Graph.from_edges(first_link + network.links.size, edges) else too_large()
+  parts = try graph.Graph.from_edges(first_link + network.links.size, edges)
   dominators = parts.dominators(source)
   var nodes = List<Node>(), links = List<LinkId>()
   var vertex = try dominators.immediate_dominator(sink)
   while vertex != source {
+    invariant vertex < first_link + network.links.size
+    invariant (every node in nodes { node < first_link })
+      and every id in links { id < network.links.size }
+
     if vertex < first_link { nodes.push(vertex) } else { links.push(vertex - first_link) }
-    vertex = dominators.immediate_dominator(vertex) else panic("the source reaches a dominator")
+    vertex = try dominators.immediate_dominator(vertex)
   }
 
   (nodes.reversed(), links.reversed())
@@ -133,15 +181,22 @@ fn find_unavoidable(network: Network, source: Node, sink: Node) -> (List<Node>, 
 
 // A flow only limits arcs, so node n becomes arc n, from its entrance to its exit. After those
 // come two arcs for each link, one in each direction. Returns the arcs and their costs.
-fn split_nodes(network: Network) -> (graph.Network, List<u32>) {
+fn split_nodes(network: Network) -> (graph.Network, List<u32>)? {
+  claim if result is some((built, delays)) {
+    built.graph.node_count == 2 * network.names.size
+      and built.edge_count == delays.size == network.names.size + 2 * network.links.size
+  }
+
   var arcs = List<(Int, Int)>.filled_by(network.names.size, node => (entrance(node), exit(node)))
   var costs = List.filled(network.names.size, u32(0))
-  for link in network.links {
+  for id, link in network.links {
+    invariant arcs.size == costs.size == network.names.size + 2 * id
+
     arcs.extend([(exit(link.a), entrance(link.b)), (exit(link.b), entrance(link.a))])
     costs.extend([link.delay, link.delay])
   }
 
-  (graph.Network.from_edges(2 * network.names.size, arcs) else too_large(), costs)
+  (try graph.Network.from_edges(2 * network.names.size, arcs), costs)
 }
 
 fn entrance(node: Node) -> Int { 2 * node }
@@ -149,9 +204,7 @@ fn exit(node: Node) -> Int { 2 * node + 1 }
 
 // The first of a link's two arcs.
 fn arc_of(network: Network, id: LinkId) -> Int { network.names.size + 2 * id }
-fn link_of(network: Network, arc: Int) -> LinkId { (arc - network.names.size) / 2 }
-
-fn too_large() -> never { panic("a network can't have over 2^28 links") }
+fn link_of(network: Network, arc: Int) -> LinkId? { LinkId.of((arc - network.names.size) / 2) }
 
 // Follows one unit of flow from the source to the sink, and removes it.
 fn take_route(
@@ -160,19 +213,20 @@ fn take_route(
   edit flows: [u32],
   source: Node,
   sink: Node,
-) -> Route {
-  var route = Route { nodes: [source], links: [], delay: 0 }, node = source
-  while node != sink {
-    arc = arcs.out_edges(exit(node)).first_where(out => flows[out] > 0)
-      else panic("two units of flow reach the sink")
+) -> Route? {
+  proved require arcs.graph.node_count == 2 * network.names.size and flows.size == arcs.edge_count
+  proved require source < network.names.size
 
+  var route = Route.at(source), node = source
+  while node != sink {
+    invariant node < network.names.size
+
+    arc = try arcs.out_edges(exit(node)).first_where(out => flows[out] > 0)
     flows[arc] -= 1
-    id = link_of(network, arc)
-    link = network.links[id]
+    id = try link_of(network, arc)
+    link = try network.links.get(id)
     node = if node == link.a { link.b } else { link.a }
-    route.nodes.push(node)
-    route.links.push(id)
-    route.delay += link.delay
+    route.add_hop(network, id, node)
   }
 
   route

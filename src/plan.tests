@@ -36,6 +36,22 @@ test "ends that no route joins are refused" {
   expect Plan.disjoint(Network(), "s", "t") fails :unknown_node("s")
 }
 
+test "a wrong proposal gives way to the survey's plan" {
+  network = network_of([("s", "a", 1), ("a", "t", 9), ("a", "t", 2)])
+  (source, sink) = (try network.node("s"), try network.node("t"))
+  right = try search(network, source, sink)
+  proposal: Plan? = each(
+    none,
+    some(Plan { ..right, red: Route.at(source) }),
+    some(Plan { ..right, blue: Route { ..right.blue, links: [0, 7] } }),
+    some(Plan { ..right, shared_links: [] }),
+    some(Plan { ..right, blue: right.red }),
+    some(Plan { ..right, blue: right.red, shared_links: [0, 2] }),
+  )
+
+  expect settle(network, source, sink, proposal) == right
+}
+
 // Every way to finish a route without visiting a node twice.
 fn all_routes(network: Network, start: Route, sink: Node) -> List<Route> {
   at = start.nodes[start.nodes.size - 1]
@@ -85,6 +101,7 @@ test "no pair of routes is better than the plan, in networks small enough to try
     }
 
     Plan { red, blue, shared_links, shared_nodes } = Plan.least_shared(network, "0", "1")
+    expect search(network, 0, 1) == Plan { red, blue, shared_links, shared_nodes }
     expect routes.has(red) and routes.has(blue) and red.delay <= blue.delay
     expect routes.all(a => routes.all(b => score(red, blue) <= score(a, b)))
     expect shared_links == red.links.filter(id => blue.links.has(id))
@@ -101,15 +118,16 @@ fn long_network(edit rng: random.Rng) -> Network {
   (size, reach) = (20 + rng.below(130), 2 + rng.below(12))
   name_of = List.filled_by(size, at => if at == size - 1 { "1" } else { "{2 * at}" })
   var ends = List<(Int, Int)>()
-  for at in 1..size {
-    if rng.below(4 * size) > 0 { ends.push((at, max(at - 1 - rng.below(reach), 0))) }
-  }
+  for at in 1..size { ends.push((at, max(at - 1 - rng.below(reach), 0))) }
 
   for _ in 0..rng.below(2 * size) {
     at = rng.below(size)
     ends.push((min(at + rng.below(reach), size - 1), at))
   }
 
+  // One network in ten is cut in two.
+  gap = rng.below(10 * size)
+  ends.retain(((a, b)) => (a < gap) == (b < gap))
   rng.shuffle(edit ends)
   for (a, b) in ends {
     delay = if rng.chance(0.3) { u32.max_value() * u32(rng.below(2)) } else { u32(rng.below(99)) }
@@ -141,6 +159,10 @@ test "in larger networks, the routes share just the links and nodes whose loss w
 
   Plan { red, blue, shared_links, shared_nodes } = Plan.least_shared(network, "0", "1")
   expect shared_links == red.links.filter(id => blue.links.has(id))
+
+  // The survey would hide a fault in the search, so check that it didn't have to stand in.
+  expect search(network, 0, 1) == Plan { red, blue, shared_links, shared_nodes }
+  expect (try settle(network, 0, 1, proposal: none)).shared_links == shared_links
   expect shared_links == red.links.filter(id => not are_joined(network, other => other == id))
   expect shared_nodes == red.nodes.filter(node => node > 1 and blue.nodes.has(node))
   expect shared_nodes == red.nodes.filter(node => {

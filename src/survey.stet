@@ -6,7 +6,7 @@
 // that's behind takes the detour that gets furthest past the other. If none gets past, every route
 // needs the spine's next link.
 import ./forest { Forest, has_no_repeats, links_by_node, no_tree }
-import ./network { LinkId, Network, Node, Route, too_slow }
+import ./network { LinkId, Network, Node, Route, flags_of, too_slow }
 
 // The shared links are in order from the source.
 pub data Survey { first: Route, second: Route, shared_links: List<LinkId> }
@@ -22,8 +22,7 @@ pub fn Survey.of(network: Network, source: Node, sink: Node) -> Survey? {
   }
 
   links_at = links_by_node(network)
-  var is_blocked = List.filled(network.links.size, false)
-  to_sink = Forest.grow(network, links_at, [sink], is_blocked)
+  to_sink = Forest.grow(network, links_at, [sink], List.filled(network.links.size, false))
   if to_sink.tree_of(source) == no_tree {
     prove every route: Route {
       if network.leads(route, source, sink) { false }
@@ -35,14 +34,8 @@ pub fn Survey.of(network: Network, source: Node, sink: Node) -> Survey? {
   }
 
   spine = to_sink.climb(network, source)
-  for at, id in spine.links {
-    invariant is_blocked.size == network.links.size
-    invariant every other, flag in is_blocked { flag == spine.links[..at].has(other) }
-
-    is_blocked[id] = true
-  }
-
-  leapfrog(network, spine, Forest.grow(network, links_at, spine.nodes, is_blocked), source, sink)
+  is_on_spine = flags_of(spine.links, network.links.size)
+  leapfrog(network, spine, Forest.grow(network, links_at, spine.nodes, is_on_spine), source, sink)
 }
 
 fn leapfrog(network: Network, spine: Route, detours: Forest, source: Node, sink: Node) -> Survey {
