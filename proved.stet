@@ -19,10 +19,7 @@ pub fn run(edit merger: Merger<Int>, calls: [Call]) -> List<Event<Int>> {
   claim merger.has_setup_of(old merger, total_shift(calls))
 
   var turns = List<Event<Int>>()
-  for at, call in calls {
-    invariant is_output(turns, old merger, merger)
-    invariant merger.has_setup_of(old merger, total_shift(calls[..at]))
-
+  for call in calls {
     if make_call(edit merger, call) is some(event) and event is not :protection(_) {
       turns.push(event)
     }
@@ -168,7 +165,6 @@ pub fn stays_useless(edit merger: Merger<Int>, leg: Leg, calls: [Call]) -> Bool 
     spec missed = merger.next_index() - (old merger).next_index()
 
     invariant every index: Int { not merger.has_come_by(leg, index) }
-    invariant merger.health(leg).tolerance == tolerance
     invariant merger.health(leg).debt
       >= min(missed, tolerance.misses) * tolerance.deliveries_per_miss
 

@@ -86,7 +86,6 @@ pub fn Delays.usual(self, allowed: OddCount) -> Usual? {
   if @count <= 2 * allowed { return none }
   (low, high) = (i128(@quickest[allowed]), i128(@slowest[allowed]))
   proof is_not_reversed(@all, low, high)
-  prove @lie_within(low, high, allowed) and low <= high
   quick = count_beyond(@quickest[..allowed], :quick, low - (high - low))
   slow = count_beyond(@slowest[..allowed], :slow, high + (high - low))
 

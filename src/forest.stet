@@ -16,8 +16,6 @@ pub fn links_by_node(network: Network) -> List<List<LinkId>> {
 
   var links_at = List.filled(network.names.size, List<LinkId>())
   for id, link in network.links {
-    invariant lists_links(links_at, network, id)
-
     links_at[link.a].push(id)
     links_at[link.b].push(id)
   }
@@ -41,10 +39,7 @@ pub fn Forest.grow(
 
   var forest = Forest { roots, is_blocked, places: List.filled(network.names.size, Place {}) }
   for tree in reverse 0..forest.roots.size {
-    invariant forest.roots == old roots and forest.is_blocked == old is_blocked
-    invariant forest.is_sound(network) and forest.is_closed(network)
     invariant every place in forest.places { place.tree == no_tree or place.tree >= tree }
-    invariant every at in tree..forest.roots.size { forest.tree_of(forest.roots[at]) >= at }
 
     if forest.tree_of(forest.roots[tree]) == no_tree { forest.add_tree(network, links_at, tree) }
   }
@@ -66,6 +61,8 @@ fn Forest.add_tree(edit self, network: Network, links_at: [List<LinkId>], tree: 
   @places[@roots[tree]] = Place { tree }
   while done < found.size {
     invariant 0 <= done <= found.size and @is_growing(network, old self, tree, found)
+
+    // The neighbors of each node that's done have been found.
     invariant every at in 0..done {
       every id in links_at[found[at]] { @is_inside(network, id, tree) }
     }

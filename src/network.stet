@@ -64,10 +64,7 @@ pub fn flags_of(members: [Size], count: Size) -> List<Bool> {
   claim result.size == count and every member, flag in result { flag == members.has(member) }
 
   var flags = List.filled(count, false)
-  for at, member in members {
-    invariant flags.size == count
-      and every other, flag in flags { flag == members[..at].has(other) }
-
+  for member in members {
     if member < count { flags[member] = true }
   }
 

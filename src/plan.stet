@@ -168,10 +168,6 @@ fn find_unavoidable(network: Network, source: Node, sink: Node) -> (List<Node>, 
   var nodes = List<Node>(), links = List<LinkId>()
   var vertex = try dominators.immediate_dominator(sink)
   while vertex != source {
-    invariant vertex < first_link + network.links.size
-    invariant (every node in nodes { node < first_link })
-      and every id in links { id < network.links.size }
-
     if vertex < first_link { nodes.push(vertex) } else { links.push(vertex - first_link) }
     vertex = try dominators.immediate_dominator(vertex)
   }
@@ -189,9 +185,7 @@ fn split_nodes(network: Network) -> (graph.Network, List<u32>)? {
 
   var arcs = List<(Int, Int)>.filled_by(network.names.size, node => (entrance(node), exit(node)))
   var costs = List.filled(network.names.size, u32(0))
-  for id, link in network.links {
-    invariant arcs.size == costs.size == network.names.size + 2 * id
-
+  for link in network.links {
     arcs.extend([(exit(link.a), entrance(link.b)), (exit(link.b), entrance(link.a))])
     costs.extend([link.delay, link.delay])
   }
@@ -219,8 +213,6 @@ fn take_route(
 
   var route = Route.at(source), node = source
   while node != sink {
-    invariant node < network.names.size
-
     arc = try arcs.out_edges(exit(node)).first_where(out => flows[out] > 0)
     flows[arc] -= 1
     id = try link_of(network, arc)

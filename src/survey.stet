@@ -51,6 +51,8 @@ fn leapfrog(network: Network, spine: Route, detours: Forest, source: Node, sink:
     invariant 0 <= rear <= front <= spine.links.size
     invariant network.leads(behind, source, spine.nodes[rear])
     invariant network.leads(ahead, source, spine.nodes[front])
+
+    // No detour that was left behind gets past the front, so only the newer ones need a look.
     invariant every at in 0..rear { detours.tree_of(spine.nodes[at]) <= front }
     invariant every id in behind.links { is_passed(network, spine, detours, id, rear, front) }
     invariant every id in ahead.links { is_passed(network, spine, detours, id, rear, front) }
@@ -106,9 +108,6 @@ fn follow(edit route: Route, network: Network, other: Route, from: Size, to: Siz
   claim route.links == old route.links + other.links[from..to]
 
   for hop in from..to {
-    invariant network.leads(route, (old route).nodes[0], other.nodes[hop])
-    invariant route.links == old route.links + other.links[from..hop]
-
     route.add_hop(network, other.links[hop], other.nodes[hop + 1])
   }
 }
@@ -167,7 +166,6 @@ proof fn has_no_way_round(
   require every at in 0..=hop { detours.tree_of(spine.nodes[at]) <= hop }
   claim network.is_unavoidable(spine.links[hop], source, sink)
 
-  prove every at, id in spine.links { at == hop or not is_across(network, detours, id, hop) }
   prove every route: Route {
     if network.leads(route, source, sink) { route.links.has(spine.links[hop]) }
   } by {
