@@ -4,6 +4,7 @@
 - **Is the feed sent at a constant packet rate?** SPEC.md says "steady", and this package takes that to mean so. A packet's release time follows from its sequence number alone.
 - **What if a copy comes earlier than the ring has room for?** A tight ring can't hold it, yet it came before its release time. It waits in an overflow table, which is empty while the paths behave as measured.
 - **How early is too early?** A copy over `max_early` (a second, by default) ahead of the timing is refused as a stray, or another feed could fill the memory. This is the one exception to rule 1.
+- **When is a slow copy odd, and when is it part of the path?** The meter leaves out up to 16 at each end of a path's range. A longer burst counts as the path's delay, and the ring is sized for it. A real copy that's as slow as an odd one will be late on air, and the other path has to cover for it.
 - **Should the schedule follow a path that gets slower?** It doesn't, since the output would then not be steady. The studio is warned, and can nudge the schedule or measure again. The ring keeps its size.
 - **What counts as sharing?** Links and nodes. Two fibers in one duct count as separate links, so draw a known duct as one link.
 
@@ -11,15 +12,18 @@
 1. If either copy of a packet arrives before its release time, the packet comes out.
 2. No packet comes out twice, out of order or ahead of its time.
 3. Sequence wraparound never makes a fresh packet look like a duplicate.
-4. The ring is barely larger than the difference in delay requires.
+4. The ring is barely larger than the difference in delay requires, even if a few measured copies were odd.
 5. Two routes with no shared link are found whenever they exist. Otherwise they share only what every route has to use.
-6. When a path stops protecting the feed, the studio is warned, even though the picture is still perfect.
+6. When a path stops protecting the feed, the studio is warned, even though the picture is still perfect. A healthy path raises no warning, and a mended one is trusted again.
 
 ## Other rules
-- The packets that the meter measures don't come out. The feed starts with the first one that it hasn't seen.
-- The meter leaves out a copy whose delay is over `max_difference` (a second, by default) from the first copy's, and starts again if those are the majority.
+- The packets that the meter measures don't come out. The feed starts with the first one that it hasn't seen, or if an odd copy was numbered further ahead, with the first that can't have come yet.
+- The meter allows one odd copy at each end for every ten copies on the busier path, up to 16. A path that has brought no more than twice that many counts as unheard.
+- The meter leaves out a copy whose delay is over `max_difference` (a second, by default) from the average so far, and starts again if those are the majority.
 - A copy that arrives after its release time, but before the poll for it, still comes out.
+- A nudge can't bring back a packet whose turn has passed.
 - If two copies of a packet differ, the first one wins. They aren't compared.
 - A sender that restarts its numbering needs a new meter and merger. The old merger reports that both paths have failed.
 - Packets are between 1 ns and 2 s apart, and a link's delay is under 2^32 ns (4.3 s).
 - Links carry packets both ways, with the same delay. Red is never the slower route in a plan.
+- If the search for the best routes goes wrong, or a network has over 2^28 links, the plan still shares only the links that it has to. It may then have more delay and more shared nodes than it needs, and the caller isn't told.

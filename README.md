@@ -75,24 +75,45 @@ demo/main.stet is a longer match, with four kinds of trouble. Build it with `ste
 
 **The ring** has a slot for each packet that's sent in the measured difference plus twice your margin, and one more. A copy that comes earlier than that waits in an overflow table. One that's over a second earlier still is a stray, unless you raise `max_early`.
 
+**A few odd copies don't count** in the measurement, such as a foreign packet or one that was stuck in a queue. On each path, up to 16 may be oddly quick and 16 oddly slow, or fewer until the busier path has brought 160 copies. A copy is odd if it's further from the rest than they are from each other.
+
 **A path has failed** when it has 8 misses against it, where a miss is a copy that was lost or late. Each 1,000 copies in time cancel one, and the path is trusted again when none is left. `Tolerance` sets both numbers.
 
 **Speed.** A payload can be any type. Merging takes about 20 ns a packet if it's a buffer's number, and about 130 ns if it's an array of 1,316 bytes. Planning takes a second for a million links. bench/main.stet measures these, with a match of 5.4 billion packets that goes through every sequence number.
 
 ## What's proved
-These hold for any series of `receive` and `poll` calls (proved.stet, src/merger.stet). They're checked with Int payloads, and assume that each copy is within 2^31 packets of the next one to be released, which is 35 minutes at a million a second.
-- If a copy arrives before its release time, and isn't so early as to be a stray, its packet comes out. This assumes that your clock doesn't go back.
+Only the claim about the planner's panics rules any out. The others are about calls that return.
+
+**Merging** (proved.stet, src/merger.stet). These hold for any series of `receive`, `poll` and `nudge` calls. They're checked with Int payloads, and assume that each copy is within 2^31 packets of the next one to be released, which is 35 minutes at a million a second.
+- If a copy arrives before any poll has reached its release time, and isn't so early as to be a stray, its packet comes out.
 - Each packet has exactly one turn, in order, and never ahead of its time.
 - A packet's first copy is never called a duplicate, however often sequence numbers have wrapped.
+- A nudge moves every release by exactly its shift, and changes nothing else.
 - The ring is less than two slots larger than the timing's `hold` needs. While no poll is overdue, a copy that comes within `hold` of its time never goes to the overflow.
-- A path that brings nothing in time for `misses` turns in a row stops counting as protection, and the next poll reports any such change.
+- `Merger.new` only refuses a `hold` and `max_early` that together span over 2^31 - 1 packets, or more than the clock.
 
-## What's checked on every call
-The search for routes isn't proved. Each answer goes through a proved audit, which panics unless both routes are real and share only links that no route can avoid, or there truly is no route. So the planner never wrongly says that there's no disjoint pair. That it never panics is only tested, against a search of all pairs in 3,000 small networks.
+**Warnings** (proved.stet, src/protection.stet), for the same calls.
+- A path that brings nothing in time for `misses` turns in a row stops counting as protection, and the next poll reports any such change.
+- A trusted path that brings every packet in time raises no warning, whatever the other one does.
+- A failed path that does so is trusted again just when it has canceled its misses.
+
+**Measuring** (src/meter.stet, src/delays.stet, proved.stet). These are about the copies that the meter has kept, and the delays that their sequence numbers imply. "A few" is the allowance for odd copies above.
+- If all but a few of each path's copies vary by at most some jitter, `hold` is at most the difference in delay, plus twice the margin, plus three times that jitter. That's so however far off the few are, and it carries over to the ring's size.
+- All but a few of each path's copies would have come within `hold` of their release, with the margin to spare on both sides. A path that wasn't heard is taken to be like the other, apart from the expected difference.
+- The first release is within `hold` and one packet of the last copy that was measured. The feed starts after the newest packet, or else with one that can't have come yet.
+- A copy whose delay is within `max_difference` of all the others is kept. Strays change no measurement until they outnumber the copies that were kept.
+
+**Planning** (src/plan.stet, src/survey.stet).
+- Both routes are real, and share only links that no route can avoid. The planner only refuses if no such routes exist, so it finds a disjoint pair whenever there is one.
+- It doesn't panic, unless a guard fails inside Stet's `graph` library or a route would take 292 years.
+- The search for the *best* pair uses that library, and isn't proved to be right or to finish. Its answer is checked on every call, and if it's wrong, you get the routes of a second search that's proved to be both.
 
 ## What's only tested
-- That a plan has the fewest shared nodes and the least delay.
-- The meter, and so that `hold` matches the real difference.
-- Warnings of scattered loss, recovery, and that a healthy path raises none.
-- Nudging, the merger's measurements, the sender and the simulation.
-- That nothing panics. Some indexes and sums are checked at run time.
+- That the search for the best pair finishes, trips no guard in the library and passes its check. The tests have networks of up to 150 nodes, and a grid of 179,400 links.
+- That a plan has the fewest shared nodes and the least delay, against a search of all pairs in 3,000 small networks. Also its `shared_nodes`, and its routes' delays.
+- That `hold` counts ordinary jitter exactly once, that far-off odd copies change it by nothing at all, and that an ordinary timing isn't refused as out of range.
+- That an odd copy which comes first doesn't make real ones strays, and that the meter follows sequence numbers across a wrap.
+- The defaults of `max_early`, `max_difference` and `Tolerance`.
+- That scattered loss raises a warning only above the tolerance. What each miss and delivery counts for is proved.
+- `Meter.difference`, the merger's `difference`, `slack`, `counts` and `next_release`, the sender and the simulation.
+- That nothing outside the planner panics. Some indexes and sums are checked at run time.
