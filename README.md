@@ -82,7 +82,7 @@ demo/main.stet is a longer match, with four kinds of trouble. Build it with `ste
 **Speed.** A payload can be any type. Merging takes about 20 ns a packet if it's a buffer's number, and about 130 ns if it's an array of 1,316 bytes. Planning takes a second for a million links. bench/main.stet measures these, with a match of 5.4 billion packets that goes through every sequence number.
 
 ## What's proved
-Only the claim about the planner's panics rules any out. The others are about calls that return.
+Unless it says that there's no panic, each of these is about calls that return.
 
 **Merging** (proved.stet, src/merger.stet). These hold for any series of `receive`, `poll` and `nudge` calls. They're checked with Int payloads, and assume that each copy is within 2^31 packets of the next one to be released, which is 35 minutes at a million a second.
 - If a copy arrives before any poll has reached its release time, and isn't so early as to be a stray, its packet comes out.
@@ -104,9 +104,9 @@ Only the claim about the planner's panics rules any out. The others are about ca
 - A copy whose delay is within `max_difference` of all the others is kept. Strays change no measurement until they outnumber the copies that were kept.
 
 **Planning** (src/plan.stet, src/survey.stet).
-- Both routes are real, and share only links that no route can avoid. The planner only refuses if no such routes exist, so it finds a disjoint pair whenever there is one.
+- Both routes are real, and share only links that no route can avoid. Between two different nodes, a disjoint pair is found whenever there is one, and `least_shared` finds a plan whenever there's any route.
 - It doesn't panic, unless a guard fails inside Stet's `graph` library or a route would take 292 years.
-- The search for the *best* pair uses that library, and isn't proved to be right or to finish. Its answer is checked on every call, and if it's wrong, you get the routes of a second search that's proved to be both.
+- The search for the *best* pair uses that library, and isn't proved to be right or to finish. Its answer is checked on every call, and if it's wrong, you get the routes of a second search, which ignores delay and is proved to finish with a right answer.
 
 ## What's only tested
 - That the search for the best pair finishes, trips no guard in the library and passes its check. The tests have networks of up to 150 nodes, and a grid of 179,400 links.

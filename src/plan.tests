@@ -147,9 +147,7 @@ fn are_joined(network: Network, is_cut: fn(LinkId) -> Bool) -> Bool {
   pieces.find(0) == pieces.find(1)
 }
 
-test "in larger networks, the routes share just the links and nodes whose loss would part the ends" (
-  seed: Int,
-) {
+test "in larger networks, routes share just the links and nodes that they can't avoid" (seed: Int) {
   var rng = random.new(seed)
   network = long_network(edit rng)
   if not are_joined(network, _ => false) {
