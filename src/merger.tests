@@ -50,6 +50,14 @@ test "a timely copy comes out even if nobody polled during a long outage" {
   expect drain(edit merger, 10_100).last() == :packet(1_000, 7)
 }
 
+test "a timely copy is fresh, even if nobody polled for a whole cycle of sequence numbers" {
+  index = each(1 << 31, (1 << 32) - 1, 1 << 32, 5 << 32)
+  var merger = new_merger(hold: 30)
+  merger.receive(:red, 0, 1, now: 90)
+  expect merger.receive(:red, u32.wrap(index), 2, now: 90 + 10 * index) == :accepted
+  expect merger.waiting(0) == 1 and merger.waiting(index) == 2
+}
+
 test "a copy beyond the ring still comes out, unless it's a stray" {
   var merger = new_merger(hold: 0, max_early: 30)
   expect merger.receive(:red, 2, 7, now: 90) == :accepted

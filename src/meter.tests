@@ -60,6 +60,15 @@ test "a measurement stands until strays outnumber its copies" {
   expect meter.timing(0) == Timing { schedule, hold: 30 }
 }
 
+test "measuring carries on after a silence of half a cycle of sequence numbers, or more" {
+  index = each((1 << 31) + 2, 1 << 32, 5 << 32)
+  var meter = new_meter()
+  meter.hear(:red, [20, 20, 20])
+  meter.record(:blue, u32.wrap(index - 1), 1_070 + 10 * index)
+  expect meter.difference() == 50
+  expect meter.timing(0).schedule.start == 1_080 + 10 * index
+}
+
 test "by default, the paths may differ by up to a second" {
   (difference, expected) = each((second, some(second)), (second + 1, none))
   var meter = Meter(Rate(1_000))
