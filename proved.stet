@@ -2,7 +2,7 @@
 import ./src/merger { Event, Merger, Verdict }
 import ./src/meter { Meter }
 import ./src/protection { Leg, Protection }
-import ./src/schedule { Nanos, is_near, ticks_per_nanosecond }
+import ./src/schedule { Nanos, ticks_per_nanosecond }
 
 // A copy is named by its packet's true index, of which the merger only sees the sequence number.
 pub type Call = receive(Arrival) | poll(Nanos) | nudge(Int)
@@ -78,7 +78,12 @@ pub fn timely_copy_is_kept(edit merger: Merger<Int>, earlier: [Call], got: Arriv
   }
 
   proved require due + total_shift(earlier) <= got.time + merger.max_wait
-  claim if is_near(got.index, merger.next_index()) { merger.waiting(got.index) is not none }
+  claim if got.time <= due + total_shift(earlier) { merger.waiting(got.index) is not none }
+
+  // So does one that's past its time, if it beats the poll.
+  claim if merger.schedule.is_in_cycle(got.index, got.time) {
+    merger.waiting(got.index) is not none
+  }
 
   for at, call in earlier {
     invariant merger.has_setup_of(old merger, total_shift(earlier[..at]))
@@ -91,7 +96,7 @@ pub fn timely_copy_is_kept(edit merger: Merger<Int>, earlier: [Call], got: Arriv
 }
 
 // However often sequence numbers have wrapped, a packet's first copy isn't called a duplicate.
-// Returns none if some copy is over half a cycle from its turn, when no merger could place it.
+// Returns none if some copy comes over half a cycle from its time, when no merger could place it.
 pub fn verdict_on_fresh_packet(
   edit merger: Merger<Int>,
   earlier: [Call],
@@ -115,9 +120,9 @@ pub fn verdict_on_fresh_packet(
 }
 
 fn is_out_of_cycle(merger: Merger<Int>, got: Arrival) -> Bool {
-  claim result == not is_near(got.index, merger.next_index())
+  claim result == not merger.schedule.is_in_cycle(got.index, got.time)
 
-  not -(1 << 31) <= i128(got.index) - merger.next_index() < 1 << 31
+  not -(1 << 31) <= got.index - merger.schedule.first_after(got.time) < 1 << 31
 }
 
 // If all but a few of a path's measured copies took from its delay to `jitter` more, the ring is
@@ -142,7 +147,7 @@ pub fn ring_fits_the_difference(meter: Meter, margin: Nanos, expected: Int?) -> 
 
 // If no poll is overdue, a copy that comes at most `hold` ahead of its time fits in the ring.
 pub fn ring_is_large_enough(edit merger: Merger<Int>, hold: Nanos, got: Arrival) {
-  proved require merger.is_sized_for(hold) and is_near(got.index, merger.next_index())
+  proved require merger.is_sized_for(hold) and merger.schedule.is_in_cycle(got.index, got.time)
   proved require got.time <= merger.schedule.time_of(merger.next_index())
   proved require merger.schedule.time_of(got.index) <= got.time + hold
   claim got.index < merger.next_index() + merger.ring_size()
@@ -183,7 +188,7 @@ pub fn stays_useless(edit merger: Merger<Int>, leg: Leg, calls: [Call]) -> Bool 
 // it had failed, it's trusted again once it has cancelled its misses, and no sooner.
 //
 // Returns what the polls said about protection, or none if some packet's turn came without this
-// path's copy, or a copy was over half a cycle from its turn.
+// path's copy, or a copy came over half a cycle from its time.
 pub fn news_while_path_delivers(
   edit merger: Merger<Int>,
   leg: Leg,

@@ -38,6 +38,7 @@ pub type Merger<Payload: Owned> {
   legs: [LegState; 2],
   announced: Protection = :both,
 }
+  claim @max_wait * ticks_per_nanosecond <= ((1 << 31) - 1) * @schedule.rate.interval_ticks
 
 pub data HoldTooLong {}
 

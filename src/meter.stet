@@ -45,6 +45,18 @@ pub fn Meter.record(edit self, leg: Leg, sequence: u32, now: Nanos) {
   claim @rate == before.rate and @max_difference == before.max_difference
   claim if before.baseline is none { @has_only(leg, sequence, now) }
 
+  // A copy is measured against its own packet's time, however long the paths have been silent.
+  claim if before.baseline is some(old_baseline) {
+    every packet: Int {
+      taken = now - old_baseline.time_of(packet)
+      if old_baseline.sequence_of(packet) == sequence
+          and old_baseline.is_in_cycle(packet, now)
+          and before.is_near_average(taken) {
+        @measured(leg) == before.measured(leg) + [taken]
+      }
+    }
+  }
+
   // A stray changes nothing but their count, until they outnumber the copies that were measured.
   claim if before.baseline is some(old_baseline) {
     packet = old_baseline.index_of(sequence, near: before.newest_index)

@@ -82,5 +82,11 @@ pub fn Schedule.index_of(self, sequence: u32, near: Int) -> Int {
   near + i32.wrap(sequence -% @sequence_of(near))
 }
 
+// Whether a packet is due within half a cycle of sequence numbers of this time. Only then can
+// anyone tell which packet a copy that comes at that time belongs to.
+pub spec fn Schedule.is_in_cycle(self, index: Int, time: Nanos) -> Bool {
+  is_near(index, @first_after(time))
+}
+
 // Whether two packets are within half a cycle of sequence numbers.
 pub spec fn is_near(index: Int, near: Int) -> Bool { -(1 << 31) <= index - near < 1 << 31 }
