@@ -84,7 +84,7 @@ demo/main.stet is a longer match, with four kinds of trouble. Build it with `ste
 ## What's proved
 Unless it says that there's no panic, each of these is about calls that return.
 
-**Merging** (proved.stet, src/merger.stet). These hold for any series of `receive`, `poll` and `nudge` calls. They're checked with Int payloads, and assume that each copy is within 2^31 packets of the next one to be released, which is 35 minutes at a million a second.
+**Merging** (proved.stet, src/merger.stet). These hold for any series of `receive`, `poll` and `nudge` calls. They're checked with Int payloads, and assume that each copy comes within 2^31 packets of its own release time, which is 35 minutes at a million a second. An outage, or a gap between polls, can be of any length.
 - If a copy arrives before any poll has reached its release time, and isn't so early as to be a stray, its packet comes out.
 - Each packet has exactly one turn, in order, and never ahead of its time.
 - A packet's first copy is never called a duplicate, however often sequence numbers have wrapped.
@@ -101,7 +101,7 @@ Unless it says that there's no panic, each of these is about calls that return.
 - If all but a few of each path's copies vary by at most some jitter, `hold` is at most the difference in delay, plus twice the margin, plus three times that jitter. That's so however far off the few are, and it carries over to the ring's size.
 - All but a few of each path's copies would have come within `hold` of their release, with the margin to spare on both sides. A path that wasn't heard is taken to be like the other, apart from the expected difference.
 - The first release is within `hold` and one packet of the last copy that was measured. The feed starts after the newest packet, or else with one that can't have come yet.
-- A copy whose delay is within `max_difference` of all the others is kept. Strays change no measurement until they outnumber the copies that were kept.
+- A copy whose delay is within `max_difference` of all the others is kept, however often sequence numbers have wrapped. Strays change no measurement until they outnumber the copies that were kept.
 
 **Planning** (src/plan.stet, src/survey.stet).
 - Both routes are real, and share only links that no route can avoid. Between two different nodes, a disjoint pair is found whenever there is one, and `least_shared` finds a plan whenever there's any route.
@@ -112,7 +112,7 @@ Unless it says that there's no panic, each of these is about calls that return.
 - That the search for the best pair finishes, trips no guard in the library and passes its check. The tests have networks of up to 150 nodes, and a grid of 179,400 links.
 - That a plan has the fewest shared nodes and the least delay, against a search of all pairs in 3,000 small networks. Also its `shared_nodes`, and its routes' delays.
 - That `hold` counts ordinary jitter exactly once, that far-off odd copies change it by nothing at all, and that an ordinary timing isn't refused as out of range.
-- That an odd copy which comes first doesn't make real ones strays, and that the meter follows sequence numbers across a wrap.
+- That an odd copy which comes first doesn't make real ones strays.
 - The defaults of `max_early`, `max_difference` and `Tolerance`.
 - That scattered loss raises a warning only above the tolerance. What each miss and delivery counts for is proved.
 - `Meter.difference`, the merger's `difference`, `slack`, `counts` and `next_release`, the sender and the simulation.

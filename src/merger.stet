@@ -101,7 +101,7 @@ pub fn Merger.receive(
   now: Nanos,
 ) -> ignorable Verdict {
   spec before = old self
-  spec packet = before.schedule.index_of(sequence, near: before.next_index())
+  spec packet = before.schedule.index_at(sequence, now, guess: before.next_index())
 
   claim (result is :stray) == (before.schedule.time_of(packet) > now + before.max_wait)
   claim (result is :late) == (result is not :stray and packet < before.next_index())
@@ -126,9 +126,7 @@ pub fn Merger.receive(
   claim @has_news() == before.has_news()
     and every path: Leg { @health(path) == before.health(path) }
 
-  // The schedule keeps running through an outage, so no gap can make a packet seem to be an old
-  // one.
-  index = @schedule.index_of(sequence, near: @ring.next)
+  index = @schedule.index_at(sequence, now, guess: @ring.next)
   edit state = @legs[Int(leg)]
   if @schedule.time_of(index) - now > @max_wait {
     state.counts.strays += 1

@@ -59,7 +59,7 @@ pub fn Meter.record(edit self, leg: Leg, sequence: u32, now: Nanos) {
 
   // A stray changes nothing but their count, until they outnumber the copies that were measured.
   claim if before.baseline is some(old_baseline) {
-    packet = old_baseline.index_of(sequence, near: before.newest_index)
+    packet = old_baseline.index_at(sequence, now, guess: before.newest_index)
     taken = now - old_baseline.time_of(packet)
     if before.is_near_average(taken) {
       @baseline == old_baseline
@@ -77,11 +77,9 @@ pub fn Meter.record(edit self, leg: Leg, sequence: u32, now: Nanos) {
   }
 
   if @baseline is some(baseline) {
-    index = baseline.index_of(sequence, near: @newest_index)
-    if Int.of(now - baseline.time_of(index)) is some(delay) and @fits(delay) {
-      return @add(leg, index, delay, now)
-    }
-
+    index = baseline.index_at(sequence, now, guess: @newest_index)
+    delay = Int(now - baseline.time_of(index))
+    if @fits(delay) { return @add(leg, index, delay, now) }
     @strays += 1
     if @strays <= @count(:red) + @count(:blue) { return }
   }

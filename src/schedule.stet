@@ -4,6 +4,8 @@
 // what travels with it, and wraps at 32 bits. With 16 bits, an uncompressed feed would wrap every
 // 65 ms, and a copy on a congested path couldn't be told from a later packet.
 
+import hint
+
 // A time on the caller's clock, or a length of time, in nanoseconds. A Duration's microseconds are
 // too coarse for a million packets a second. Counted from 1970, the range lasts until 2116.
 pub type Nanos = Int where 0 <= it <= end_of_time
@@ -80,6 +82,22 @@ pub fn Schedule.index_of(self, sequence: u32, near: Int) -> Int {
   }
 
   near + i32.wrap(sequence -% @sequence_of(near))
+}
+
+// The same, for the one that's due nearest `now`. The clock keeps running through an outage, so no
+// gap can make a packet seem to be an old one. A good guess saves a division, and a bad one does no
+// harm.
+pub fn Schedule.index_at(self, sequence: u32, now: Nanos, guess: Int) -> Int {
+  claim @sequence_of(result) == sequence and @is_in_cycle(result, now)
+  claim every index: Int {
+    if @sequence_of(index) == sequence and @is_in_cycle(index, now) { result == index }
+  }
+
+  // Packets are at least a nanosecond apart, so one that's due this close to now is the nearest.
+  guessed = @index_of(sequence, near: guess)
+  if -(1 << 31) < @time_of(guessed) - now < 1 << 31 { return guessed }
+  hint.cold_path()
+  @index_of(sequence, near: Int(@first_after(now)))
 }
 
 // Whether a packet is due within half a cycle of sequence numbers of this time. Only then can

@@ -30,6 +30,15 @@ test "sequence numbers wrap, and indexes don't" {
   expect schedule.index_of(1, near: 5 << 32) == (5 << 32) + 3
 }
 
+test "a sequence number is placed by the clock, whatever the guess" {
+  interval = each(1, 10)
+  schedule = Schedule { rate: Rate(1, per: interval), start: 0, first_sequence: 7 }
+  next = 3 << 32
+  index = next + each(-(1 << 31), -1, 0, (1 << 31) - 1)
+  guess = each(0, index - (1 << 32), index, index + (1 << 32))
+  expect schedule.index_at(schedule.sequence_of(index), next * interval - 1, guess) == index
+}
+
 test "the first packet after a time is found, on either side of the start" {
   schedule = Schedule { rate: Rate(3, per: 10), start: 20 }
   time = each(0..40)
