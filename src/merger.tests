@@ -133,6 +133,34 @@ test "nudging keeps up with a sender whose clock drifts" {
   expect released == List<Event<Int>>.filled_by(released.size, index => :packet(u32(index), index))
 }
 
+test "a studio that nudges by the slower path's slack keeps its picture when that path is cut" {
+  var merger = new_merger(hold: 30), released = List<Event<Int>>()
+  for index in 0..2_000 {
+    // The sender's clock is 1% slow. Blue is two packets behind red, until it's cut.
+    now = 75 + 101 * index / 10
+    released.append(drain(edit merger, now).filter(event => event is not :protection(_)))
+    merger.receive(:red, u32(index), index, now)
+    if 2 <= index < 100 { merger.receive(:blue, u32(index - 2), index - 2, now) }
+    shortfall = if merger.slack(:blue) is some(slack) {
+      5 - slack
+    } else {
+      25 - (try merger.slack(:red))
+    }
+
+    merger.nudge(shortfall.sign())
+  }
+
+  expect released.count(event => event is :lost(_)) == 0 and released.size >= 1_997
+  expect merger.protection() == :only(:red) and merger.difference() is none
+}
+
+test "a foreign packet that's numbered far behind isn't taken for a path's delay" {
+  var merger = new_merger(hold: 30)
+  merger.receive(:red, 0, 7, now: 90)
+  merger.receive(:blue, 0x9000_0000, 8, now: 90)
+  expect merger.slack(:blue) is none and merger.difference() is none
+}
+
 // Runs 30 packets, whose red copies all come in time. `blue_copy` says which packet's copy blue
 // brings beside each of them.
 fn run_with_blue(edit merger: Merger<Int>, blue_copy: fn(Int) -> Int?) -> List<(Int, Protection)> {
