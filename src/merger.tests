@@ -198,9 +198,44 @@ test "a path that carries some other feed is no protection" {
 }
 
 type Small = Int where 0 <= it < 40
-type Ahead = Int where -3 <= it < 12
+type Ahead = Int where -12 <= it < 12
 type Shift = Int where -40 < it < 40
 type Step = arrive(Leg, Ahead) | wait(Small) | nudge(Shift)
+
+// A copy is a measure of its path unless it's a stray, or its packet's turn was long ago.
+test "slack and difference only come from recent copies" (hold: Small, steps: List<Step>) {
+  var merger = new_merger(hold), now = 80, start = 100
+  var copies = List<(Leg, Int, Int)>()
+  for step in steps {
+    match step {
+      :arrive(leg, ahead) => {
+        index = merger.next_index() + ahead
+        if merger.receive(leg, u32.wrap(index), 0, now) is not :stray
+            and -10 * (ahead + 1) <= hold + 50 {
+          copies.push((leg, index, now))
+        }
+      }
+      :nudge(shift) => {
+        merger.nudge(shift)
+        start += shift
+      }
+      :wait(span) => {
+        now += span
+        _ = drain(edit merger, now)
+      }
+    }
+
+    slacks = Leg.all.map(leg => {
+      (_, index, time) = try copies.last_where(got => got.0 == leg)
+      age = 10 * (merger.next_index() - 1 - index)
+      if age <= hold + 50 { some(start + 10 * index - time) } else { none }
+    })
+
+    expect Leg.all.map(leg => merger.slack(leg)) == slacks
+    expect merger.difference()
+      == if slacks is [some(red), some(blue)] { some(red - blue) } else { none }
+  }
+}
 
 // The model keeps every copy for good, by a number that never wraps.
 test "it agrees with a model" (hold: Small, before_wrap: Small, steps: List<Step>) {
