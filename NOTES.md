@@ -21,6 +21,7 @@
 - The meter allows one odd copy at each end for every ten copies on the busier path, up to 16. A path that has brought no more than twice that many counts as unheard.
 - The meter leaves out a copy whose delay is over `max_difference` (a second, by default) from the average so far, and starts again if those are the majority.
 - A copy that arrives after its release time, but before the poll for it, still comes out.
+- `slack` and `difference` leave out a copy whose packet was due over `hold` plus `max_early` before the last one released. It's still counted as late, even if it's foreign.
 - A nudge can't bring back a packet whose turn has passed.
 - If two copies of a packet differ, the first one wins. They aren't compared.
 - A sender that restarts its numbering needs a new meter and merger. The old merger reports that both paths have failed.

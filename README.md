@@ -70,8 +70,8 @@ demo/main.stet is a longer match, with four kinds of trouble. Build it with `ste
 | `Meter` | Measures the `difference()` in delay, and turns it into a `Timing`. Give it a margin that covers jitter and the time between your polls. |
 | `Merger.receive` | Takes a copy, and says whether it was accepted, a duplicate, late or a stray. |
 | `Merger.poll` | Returns the next packet, loss or change of protection that's due. |
-| `Merger.difference`, `slack`, `counts` | Keep measuring the paths while the feed is on air. |
-| `Merger.nudge` | Moves the schedule. Unless both ends share a clock, as by PTP or GPS, use it to keep `slack` level. |
+| `Merger.difference`, `slack`, `counts` | Keep measuring the paths while the feed is on air. A path has no `slack` once it has been silent for about a second, or is that far behind. |
+| `Merger.nudge` | Moves the schedule. Unless both ends share a clock, as by PTP or GPS, use it to keep `slack` level. Nudge a little at a time, since `slack` is from one copy, and go by the other path when one has none. |
 
 **The ring** has a slot for each packet that's sent in the measured difference plus twice your margin, and one more. A copy that comes earlier than that waits in an overflow table. One that's over a second earlier still is a stray, unless you raise `max_early`.
 

@@ -2,7 +2,7 @@
 import ./src/merger { Event, Merger, Verdict }
 import ./src/meter { Meter }
 import ./src/protection { Leg, Protection }
-import ./src/schedule { Nanos, ticks_per_nanosecond }
+import ./src/schedule { Nanos, Schedule, ticks_per_nanosecond }
 
 // A copy is named by its packet's true index, of which the merger only sees the sequence number.
 pub type Call = receive(Arrival) | poll(Nanos) | nudge(Int)
@@ -92,7 +92,16 @@ pub fn timely_copy_is_kept(edit merger: Merger<Int>, earlier: [Call], got: Arriv
     _ = make_call(edit merger, call)
   }
 
+  proof timely_copy_is_in_cycle(merger.schedule, merger.max_wait, got)
   _ = deliver(edit merger, got)
+}
+
+// `Merger.new` keeps the longest wait under half a cycle, so a timely copy can always be placed.
+proof fn timely_copy_is_in_cycle(schedule: Schedule, max_wait: Nanos, got: Arrival) {
+  require max_wait * ticks_per_nanosecond <= ((1 << 31) - 1) * schedule.rate.interval_ticks
+  claim if 0 <= schedule.time_of(got.index) - got.time <= max_wait {
+    schedule.is_in_cycle(got.index, got.time)
+  }
 }
 
 // However often sequence numbers have wrapped, a packet's first copy isn't called a duplicate.

@@ -1,7 +1,7 @@
 // Some of the laws only speak of runs that meet a condition. These tests show that real runs do.
 import ./src/merger { Timing }
 import ./src/protection { Tolerance }
-import ./src/schedule { Rate, Schedule }
+import ./src/schedule { Rate }
 
 // Packets are due at 100, 110, 120 and so on. Two misses fail a path, and six deliveries mend it.
 fn new_merger() -> Merger<Int> {

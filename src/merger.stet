@@ -127,15 +127,14 @@ pub fn Merger.receive(
     and every path: Leg { @health(path) == before.health(path) }
 
   index = @schedule.index_at(sequence, now, guess: @ring.next)
-  edit state = @legs[Int(leg)]
   if @schedule.time_of(index) - now > @max_wait {
-    state.counts.strays += 1
+    @legs[Int(leg)].counts.strays += 1
     return :stray
   }
 
-  state.latest = Arrival { index, time: now }
+  if @is_recent(index) { @legs[Int(leg)].latest = Arrival { index, time: now } }
   if index < @ring.next {
-    state.counts.late += 1
+    @legs[Int(leg)].counts.late += 1
     return :late
   }
 
@@ -224,9 +223,17 @@ pub fn Merger.health(self, leg: Leg) -> Health { @legs[Int(leg)].health }
 pub fn Merger.counts(self, leg: Leg) -> Counts { @legs[Int(leg)].counts }
 
 // How many nanoseconds before its release time a path's latest copy came, or minus how many after.
+// It's none once the feed is over `max_wait` past that copy, so go by the other path then.
 pub fn Merger.slack(self, leg: Leg) -> Int? {
   latest = try @legs[Int(leg)].latest
+  if not @is_recent(latest.index) { return none }
   Int(@schedule.time_of(latest.index) - latest.time)
+}
+
+// Whether a copy of this packet still says anything about its path. One that's further behind is
+// foreign, or from before a cut, or too slow to wait for without making strays of the other path's.
+fn Merger.is_recent(self, index: Int) -> Bool {
+  index >= @ring.next or @schedule.time_of(@ring.next - 1) - @schedule.time_of(index) <= @max_wait
 }
 
 // How many nanoseconds slower blue is than red, going by the latest copy from each.
