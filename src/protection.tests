@@ -10,6 +10,15 @@ test "the eighth miss in a row fails a path" {
   expect health.has_failed
 }
 
+test "the eighth miss fails a path even if a few copies came between" {
+  var health = Health(Tolerance {})
+  health.note_many(7, has_delivered: false)
+  (deliveries, has_failed) = each((1, true), (999, true), (1_000, false))
+  health.note_many(deliveries, has_delivered: true)
+  health.note(false)
+  expect health.has_failed == has_failed
+}
+
 test "a path is trusted again after 8,000 deliveries, however long it was down" {
   var health = Health(Tolerance {})
   health.note_many(each(8, 50_000), has_delivered: false)
