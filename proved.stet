@@ -1,7 +1,7 @@
 // Laws about whole runs of a merger. This file is only here for its proofs.
 import ./src/merger { Event, Merger, Verdict }
 import ./src/meter { Meter }
-import ./src/protection { Leg, Protection }
+import ./src/protection { Health, Leg, Protection }
 import ./src/schedule { Nanos, Schedule, ticks_per_nanosecond }
 
 // A copy is named by its packet's true index, of which the merger only sees the sequence number.
@@ -191,6 +191,35 @@ pub fn stays_useless(edit merger: Merger<Int>, leg: Leg, calls: [Call]) -> Bool 
   }
 
   true
+}
+
+// However its misses are spread, a path fails if it has `misses` of them before it has delivered
+// enough to cancel one. With fewer, one that had a clean record doesn't.
+pub fn scattered_misses_are_judged(edit health: Health, has_delivered: [Bool]) {
+  spec tolerance = (old health).tolerance
+  spec delivered = has_delivered.count(turn => turn)
+  spec missed = has_delivered.size - delivered
+
+  claim if missed >= tolerance.misses and delivered < tolerance.deliveries_per_miss {
+    health.has_failed
+  }
+
+  claim if missed < tolerance.misses and (old health).debt == 0 { not health.has_failed }
+
+  for at, turn in has_delivered {
+    spec delivered_so_far = has_delivered[..at].count(earlier => earlier)
+    spec missed_so_far = at - delivered_so_far
+
+    invariant health.tolerance == tolerance
+    invariant health.debt
+      >= min(missed_so_far, tolerance.misses) * tolerance.deliveries_per_miss - delivered_so_far
+
+    invariant if missed_so_far < tolerance.misses and (old health).debt == 0 {
+      not health.has_failed and health.debt <= missed_so_far * tolerance.deliveries_per_miss
+    }
+
+    health.note(turn)
+  }
 }
 
 // While a path brings every packet in time, it raises no warning, whatever the other one does. If
