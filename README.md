@@ -94,6 +94,7 @@ Unless it says that there's no panic, each of these is about calls that return.
 
 **Warnings** (proved.stet, src/protection.stet), for the same calls.
 - A path that brings nothing in time for `misses` turns in a row stops counting as protection, and the next poll reports any such change.
+- So does one that has that many misses, however they're spread, before it has delivered enough to cancel one. With fewer, a path that had a clean record is still trusted.
 - A trusted path that brings every packet in time raises no warning, whatever the other one does.
 - A failed path that does so is trusted again just when it has canceled its misses.
 
@@ -114,6 +115,6 @@ Unless it says that there's no panic, each of these is about calls that return.
 - That `hold` counts ordinary jitter exactly once, that far-off odd copies change it by nothing at all, and that an ordinary timing isn't refused as out of range.
 - That an odd copy which comes first doesn't make real ones strays.
 - The defaults of `max_early`, `max_difference` and `Tolerance`.
-- That scattered loss raises a warning only above the tolerance. What each miss and delivery counts for is proved.
+- That steady loss over a long run raises a warning only above the tolerance. What each miss and delivery counts for is proved.
 - `Meter.difference`, the merger's `difference`, `slack`, `counts` and `next_release`, the sender and the simulation.
 - That nothing outside the planner panics. Some indexes and sums are checked at run time.

@@ -19,6 +19,9 @@ pub data Tolerance { misses: Count = 8, deliveries_per_miss: Count = 1_000 }
 
 fn Tolerance.max_debt(self) -> Int { @misses * @deliveries_per_miss }
 
+// A miss counts in full until it's canceled, so any more debt than this is `misses` of them.
+fn Tolerance.tolerated_debt(self) -> Int { (@misses - 1) * @deliveries_per_miss }
+
 // One path's record. Its debt is the number of deliveries that would cancel its misses.
 pub type Health {
   pub readonly tolerance: Tolerance,
@@ -26,7 +29,7 @@ pub type Health {
   pub readonly has_failed: Bool = false,
 }
   claim 0 <= @debt <= @tolerance.max_debt()
-  claim if @has_failed { @debt > 0 } else { @debt < @tolerance.max_debt() }
+  claim if @has_failed { @debt > 0 } else { @debt <= @tolerance.tolerated_debt() }
 
 pub fn Health.new(tolerance: Tolerance) -> Health { Health { tolerance } }
 
@@ -37,7 +40,7 @@ pub fn Health.note(edit self, has_delivered: Bool) {
   if not has_delivered {
     // The debt has a ceiling so that a long outage takes no longer to forgive than a short one.
     @debt = min(@debt + @tolerance.deliveries_per_miss, @tolerance.max_debt())
-    if @debt == @tolerance.max_debt() { @has_failed = true }
+    if @debt > @tolerance.tolerated_debt() { @has_failed = true }
   } else if @debt > 0 {
     @debt -= 1
     if @debt == 0 { @has_failed = false }
@@ -51,7 +54,7 @@ pub spec fn Health.follows(self, before: Health, has_delivered: Bool) -> Bool {
   @tolerance == before.tolerance
     and @debt
       == (before.debt + if has_delivered { -1 } else { deliveries_per_miss }).clamp(0, limit)
-    and @has_failed == (@debt == limit or (before.has_failed and @debt > 0))
+    and @has_failed == (@debt > limit - deliveries_per_miss or (before.has_failed and @debt > 0))
 }
 
 pub table protection_of(has_red_failed: Bool, has_blue_failed: Bool) -> Protection {
