@@ -1,6 +1,6 @@
 // At most rates, packets aren't a whole number of nanoseconds apart, so their times are rounded.
 import seamless {
-  Merger, Meter, Network, Plan, Rate, Schedule, Sender, Simulation, millisecond, second,
+  Leg, Merger, Meter, Network, Plan, Rate, Schedule, Sender, Simulation, millisecond, second,
 }
 
 test "at 3,000 packets a second, a network with no jitter needs no margin" {
@@ -25,4 +25,35 @@ test "at 3,000 packets a second, a network with no jitter needs no margin" {
   }
 
   expect merger.counts(:blue).missed == 0
+}
+
+type Few = Int where 1 <= it <= 40
+
+test "at any rate, later copies over steady paths have the whole margin on both sides" (
+  packets: Few,
+  spare_time: u16,
+  joined_at: u8,
+  measured: Few,
+  delays: [u8; 2],
+  margin: u8,
+) {
+  sent = Schedule { rate: Rate(packets, per: packets + spare_time), start: 0 }
+  var meter = Meter(sent.rate)
+  next = Int(joined_at) + measured
+  for packet in Int(joined_at)..next {
+    for leg in Leg.all {
+      meter.record(leg, u32(packet), Int(sent.time_of(packet)) + delays[Int(leg)])
+    }
+  }
+
+  timing = meter.timing(margin)
+  for packet in next..next + 80 {
+    release = timing.schedule.time_of(packet - timing.schedule.first_sequence)
+    for delay in delays {
+      expect margin <= release - (sent.time_of(packet) + delay) <= timing.hold - margin
+    }
+  }
+
+  // Rounding may cost a few nanoseconds, and no more.
+  expect timing.hold <= (Int(delays[0]) - delays[1]).abs() + 2 * Int(margin) + 5
 }
