@@ -98,7 +98,7 @@ Unless it says that there's no panic, each of these is about calls that return.
 - A trusted path that brings every packet in time raises no warning, whatever the other one does.
 - A failed path that does so is trusted again just when it has canceled its misses.
 
-**Measuring** (src/meter.stet, src/delays.stet, proved.stet). These are about the copies that the meter has kept, and the delays that their sequence numbers imply. "A few" is the allowance for odd copies above.
+**Measuring** (src/meter.stet, src/delays.stet, proved.stet). These are about the copies that the meter has kept, and the delays that their sequence numbers imply. "A few" is the allowance for odd copies above. The margin is yours, plus 2 ns for rounding if packets aren't a whole number of nanoseconds apart.
 - If all but a few of each path's copies vary by at most some jitter, `hold` is at most the difference in delay, plus twice the margin, plus three times that jitter. That's so however far off the few are, and it carries over to the ring's size.
 - All but a few of each path's copies would have come within `hold` of their release, with the margin to spare on both sides. A path that wasn't heard is taken to be like the other, apart from the expected difference.
 - The first release is within `hold` and one packet of the last copy that was measured. The feed starts after the newest packet, or else with one that can't have come yet.
@@ -113,6 +113,7 @@ Unless it says that there's no panic, each of these is about calls that return.
 - That the search for the best pair finishes, trips no guard in the library and passes its check. The tests have networks of up to 150 nodes, and a grid of 179,400 links.
 - That a plan has the fewest shared nodes and the least delay, against a search of all pairs in 3,000 small networks. Also its `shared_nodes`, and its routes' delays.
 - That `hold` counts ordinary jitter exactly once, that far-off odd copies change it by nothing at all, and that an ordinary timing isn't refused as out of range.
+- That 2 ns is enough for rounding.
 - That an odd copy which comes first doesn't make real ones strays.
 - The defaults of `max_early`, `max_difference` and `Tolerance`.
 - That steady loss over a long run raises a warning only above the tolerance. What each miss and delivery counts for is proved.

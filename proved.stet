@@ -138,13 +138,14 @@ fn is_out_of_cycle(merger: Merger<Int>, got: Arrival) -> Bool {
 // under two slots larger than the difference, the margins and three times the jitter need.
 pub fn ring_fits_the_difference(meter: Meter, margin: Nanos, expected: Int?) -> Merger<Int> {
   claim if succeeds {
+    spare = margin + result.schedule.rate.rounding()
     every red: Int {
       every blue: Int {
         every jitter: Int {
           if meter.lies_within(:red, red, red + jitter, expected else 0)
               and meter.lies_within(:blue, blue, blue + jitter, expected else 0) {
             (result.ring_size() - 2) * result.schedule.rate.interval_ticks
-              < ((blue - red).abs() + 3 * jitter + 2 * margin) * ticks_per_nanosecond
+              < ((blue - red).abs() + 3 * jitter + 2 * spare) * ticks_per_nanosecond
           }
         }
       }

@@ -136,6 +136,7 @@ pub fn Meter.timing(self, margin: Nanos, expected_difference: Int? = none) -> Ti
     or ((@has_heard(:red) or @has_heard(:blue)) and expected_difference is not none)
 
   spec expected = expected_difference else 0
+  spec spare = margin + @rate.rounding()
 
   claim fails :unheard(_) == not can_time
 
@@ -146,7 +147,7 @@ pub fn Meter.timing(self, margin: Nanos, expected_difference: Int? = none) -> Ti
         every jitter: Int {
           if @lies_within(:red, red_delay, red_delay + jitter, expected)
               and @lies_within(:blue, blue_delay, blue_delay + jitter, expected) {
-            result.hold <= (blue_delay - red_delay).abs() + 3 * jitter + 2 * margin
+            result.hold <= (blue_delay - red_delay).abs() + 3 * jitter + 2 * spare
           }
         }
       }
@@ -160,16 +161,16 @@ pub fn Meter.timing(self, margin: Nanos, expected_difference: Int? = none) -> Ti
       wait = result.schedule.start - arrivals.time_of(packet)
       result.schedule.first_sequence == arrivals.sequence_of(packet)
         and packet <= @newest_index + 1
-        and (packet > @newest_index or result.schedule.start > @latest_time + result.hold - margin)
+        and (packet > @newest_index or result.schedule.start > @latest_time + result.hold - spare)
         and every leg: Leg {
-          @lies_within(leg, wait - result.hold + margin, wait - margin, expected)
+          @lies_within(leg, wait - result.hold + spare, wait - spare, expected)
         }
     }
   }
 
   // No copy can put off the start. It's within a hold and one packet of the last that was measured.
   claim if succeeds {
-    result.schedule.time_of(-1) <= @latest_time + result.hold - margin
+    result.schedule.time_of(-1) <= @latest_time + result.hold - spare
   }
 
   red = @range(:red, expected_difference) else fail :unheard(:red)
@@ -180,10 +181,11 @@ pub fn Meter.timing(self, margin: Nanos, expected_difference: Int? = none) -> Ti
 
   // The newest copy may be a foreign one, numbered ahead of any that could have arrived yet.
   first = Int(min(@newest_index + 1, baseline.first_after(@latest_time - least)))
-  start = to_nanos(baseline.time_of(first) + most + margin)
+  allowance = i128(margin) + @rate.rounding()
+  start = to_nanos(baseline.time_of(first) + most + allowance)
   Timing {
     schedule: Schedule { rate: @rate, start, first_sequence: baseline.sequence_of(first) },
-    hold: to_nanos(most - least + 2 * i128(margin)),
+    hold: to_nanos(most - least + 2 * allowance),
   }
 }
 

@@ -47,6 +47,14 @@ pub fn Rate.offset(self, index: Int) -> i128 {
   (i128(index) * @interval_ticks) >> 32
 }
 
+// How many nanoseconds a measured timing has to allow for rounding. The sender, the meter and the
+// merger each round from their own packet 0, and each step between them can lose one.
+pub fn Rate.rounding(self) -> Nanos {
+  claim result <= 2 and (result == 0) == (@interval_ticks % ticks_per_nanosecond == 0)
+
+  if @interval_ticks % ticks_per_nanosecond == 0 { 0 } else { 2 }
+}
+
 // How many packets are sent in this much time, rounded up.
 pub fn Rate.packets_in(self, span: Nanos) -> Int {
   claim 0 <= result <= span
