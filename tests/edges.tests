@@ -1,0 +1,41 @@
+// Any time on the clock and any sequence number may come from outside, so none may cause a panic.
+import seamless { Leg, Merger, Meter, Nanos, Rate, Schedule, Timing, second }
+
+const end_of_clock = 1 << 62
+
+// The quickest rate, the slowest, and one that needs rounding.
+fn each_rate() -> Rate { each(Rate(second), Rate(1, per: 2 * second), Rate(3_000)) }
+
+type Call = receive(Leg, u32, Nanos) | poll(Nanos) | nudge(i32)
+
+test "a merger takes any copy at any time" (start: Nanos, calls: List<Call>) {
+  schedule = Schedule { rate: each_rate(), start }
+  var merger = Merger<()>.new(Timing { schedule, hold: 30 })
+  for call in calls {
+    match call {
+      :receive(leg, sequence, now) => if merger.receive(leg, sequence, (), now) is :accepted {
+        expect (try merger.slack(leg)) <= merger.max_wait
+      }
+      :poll(now) => _ = merger.poll(now)
+      :nudge(shift) => merger.nudge(shift)
+    }
+
+    expect (merger.difference() is none) == Leg.all.any(leg => merger.slack(leg) is none)
+  }
+}
+
+test "a meter takes any copy at any time" (
+  copies: List<(Leg, u32, Nanos)>,
+  margin: Nanos,
+  expected_difference: Int,
+) {
+  var meter = Meter(each_rate(), max_difference: each(0, second, end_of_clock))
+  for (leg, sequence, now) in copies { meter.record(leg, sequence, now) }
+  _ = meter.difference()
+  timing = meter.timing(margin, expected_difference) catch e {
+    expect (e is :unheard(_)) == copies.is_empty()
+    return
+  }
+
+  expect timing.hold >= 2 * margin
+}
