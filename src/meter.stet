@@ -242,8 +242,7 @@ spec fn Meter.has_only(self, leg: Leg, sequence: u32, now: Nanos) -> Bool {
 
 spec fn Meter.is_near_average(self, delay: Int) -> Bool {
   total = @measured(:red).sum() + @measured(:blue).sum()
-  Int.min_value() <= delay <= Int.max_value()
-    and (delay - @max_difference) * @size() <= total <= (delay + @max_difference) * @size()
+  (delay - @max_difference) * @size() <= total <= (delay + @max_difference) * @size()
 }
 
 // One for every ten copies on the busier path, and sixteen at most.

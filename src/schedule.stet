@@ -115,4 +115,4 @@ pub spec fn Schedule.is_in_cycle(self, index: Int, time: Nanos) -> Bool {
 }
 
 // Whether two packets are within half a cycle of sequence numbers.
-pub spec fn is_near(index: Int, near: Int) -> Bool { -(1 << 31) <= index - near < 1 << 31 }
+spec fn is_near(index: Int, near: Int) -> Bool { -(1 << 31) <= index - near < 1 << 31 }
