@@ -211,7 +211,6 @@ pub fn scattered_misses_are_judged(edit health: Health, has_delivered: [Bool]) {
     spec delivered_so_far = has_delivered[..at].count(earlier => earlier)
     spec missed_so_far = at - delivered_so_far
 
-    invariant health.tolerance == tolerance
     invariant health.debt
       >= min(missed_so_far, tolerance.misses) * tolerance.deliveries_per_miss - delivered_so_far
 

@@ -74,9 +74,6 @@ fn Forest.add_tree(edit self, network: Network, links_at: [List<LinkId>], tree: 
     for position, id in links_at[node] {
       invariant done < found.size and found[done] == node
       invariant @is_growing(network, old self, tree, found)
-      invariant every at in 0..done {
-        every other in links_at[found[at]] { @is_inside(network, other, tree) }
-      }
 
       invariant every at in 0..position { @is_inside(network, links_at[node][at], tree) }
       invariant work == found.size + @places.count(place => place.tree == no_tree)
