@@ -67,7 +67,7 @@ demo/main.stet is a longer match, with four kinds of trouble. Build it with `ste
 | `Plan.least_shared` | The same, but shares the links that it has to, and lists them. |
 | `Sender` | Paces packets at a constant `Rate`, and gives each a 32-bit sequence number. |
 | `Simulation` | Carries copies link by link, through cuts, loss, jitter and changes of delay. |
-| `Meter` | Measures the `difference()` in delay, and turns it into a `Timing`. Give it a margin that covers jitter and the time between your polls. |
+| `Meter` | Measures the `difference()` in delay, and turns it into a `Timing`. Give it a margin that covers jitter and the time between your polls. Unless both ends share a clock, measure for seconds and not minutes, since drift counts as jitter. |
 | `Merger.receive` | Takes a copy, and says whether it was accepted, a duplicate, late or a stray. |
 | `Merger.poll` | Returns the next packet, loss or change of protection that's due. |
 | `Merger.difference`, `slack`, `counts` | Keep measuring the paths while the feed is on air. A path has no `slack` once it has been silent for about a second, or is that far behind. |
@@ -85,7 +85,7 @@ demo/main.stet is a longer match, with four kinds of trouble. Build it with `ste
 Unless it says that there's no panic, each of these is about calls that return.
 
 **Merging** (proved.stet, src/merger.stet). These hold for any series of `receive`, `poll` and `nudge` calls. They're checked with Int payloads, and assume that each copy comes within 2^31 packets of its own release time, which is 35 minutes at a million a second. An outage, or a gap between polls, can be of any length.
-- If a copy arrives before any poll has reached its release time, and isn't so early as to be a stray, its packet comes out.
+- If a copy arrives before any poll has reached its release time, and isn't so early as to be a stray, its packet comes out. The payload is that of the first copy with its number, so keep other feeds' packets away from the merger.
 - Each packet has exactly one turn, in order, and never ahead of its time.
 - A packet's first copy is never called a duplicate, however often sequence numbers have wrapped.
 - A nudge moves every release by exactly its shift, and changes nothing else.
@@ -101,7 +101,7 @@ Unless it says that there's no panic, each of these is about calls that return.
 **Measuring** (src/meter.stet, src/delays.stet, proved.stet). These are about the copies that the meter has kept, and the delays that their sequence numbers imply. "A few" is the allowance for odd copies above. The margin is yours, plus 2 ns for rounding if packets aren't a whole number of nanoseconds apart.
 - If all but a few of each path's copies vary by at most some jitter, `hold` is at most the difference in delay, plus twice the margin, plus three times that jitter. That's so however far off the few are, and it carries over to the ring's size.
 - All but a few of each path's copies would have come within `hold` of their release, with the margin to spare on both sides. A path that wasn't heard is taken to be like the other, apart from the expected difference.
-- The first release is within `hold` and one packet of the last copy that was measured. The feed starts after the newest packet, or else with one that can't have come yet.
+- The first release is no later than `hold` and one packet after the last copy that was measured. The feed starts after the newest packet, or else with one that can't have come yet.
 - A copy whose delay is within `max_difference` of all the others is kept, however often sequence numbers have wrapped. Strays change no measurement until they outnumber the copies that were kept.
 
 **Planning** (src/plan.stet, src/survey.stet).
