@@ -79,7 +79,7 @@ demo/main.stet is a longer match, with four kinds of trouble. Build it with `ste
 
 **A path has failed** when it has 8 misses against it, where a miss is a copy that was lost or late. Each 1,000 copies in time cancel one, and the path is trusted again when none is left. `Tolerance` sets both numbers.
 
-**Speed.** A payload can be any type. Merging takes about 20 ns a packet if it's a buffer's number, and about 130 ns if it's an array of 1,316 bytes. Planning takes a second for a million links. bench/main.stet measures these, with a match of 5.4 billion packets that goes through every sequence number.
+**Speed.** A payload can be any type. Merging takes 20 to 35 ns a packet if it's a buffer's number, and about 130 ns if it's an array of 1,316 bytes. Planning takes a second for a million links. bench/main.stet measures these, with a match of 5.4 billion packets that goes through every sequence number.
 
 ## What's proved
 Unless it says that there's no panic, each of these is about calls that return.

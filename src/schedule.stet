@@ -4,8 +4,6 @@
 // what travels with it, and wraps at 32 bits. With 16 bits, an uncompressed feed would wrap every
 // 65 ms, and a copy on a congested path couldn't be told from a later packet.
 
-import hint
-
 // A time on the caller's clock, or a length of time, in nanoseconds. A Duration's microseconds are
 // too coarse for a million packets a second. Counted from 1970, the range lasts until 2116.
 pub type Nanos = Int where 0 <= it <= end_of_time
@@ -104,7 +102,6 @@ pub fn Schedule.index_at(self, sequence: u32, now: Nanos, guess: Int) -> Int {
   // Packets are at least a nanosecond apart, so one that's due this close to now is the nearest.
   guessed = @index_of(sequence, near: guess)
   if -(1 << 31) < @time_of(guessed) - now < 1 << 31 { return guessed }
-  hint.cold_path()
   @index_of(sequence, near: Int(@first_after(now)))
 }
 
