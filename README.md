@@ -97,6 +97,7 @@ Unless it says that there's no panic, each of these is about calls that return.
 - So does one that has that many misses, however they're spread, before it has delivered enough to cancel one. With fewer, a path that had a clean record is still trusted.
 - A trusted path that brings every packet in time raises no warning, whatever the other one does.
 - A failed path that does so is trusted again just when it has canceled its misses.
+- Each miss, late copy and stray is counted once, for its own path, and nothing else changes `counts`.
 
 **Measuring** (src/meter.stet, src/delays.stet, proved.stet). These are about the copies that the meter has kept, and the delays that their sequence numbers imply. "A few" is the allowance for odd copies above. The margin is yours, plus 2 ns for rounding if packets aren't a whole number of nanoseconds apart.
 - If all but a few of each path's copies vary by at most some jitter, `hold` is at most the difference in delay, plus twice the margin, plus three times that jitter. That's so however far off the few are, and it carries over to the ring's size.
@@ -117,5 +118,5 @@ Unless it says that there's no panic, each of these is about calls that return.
 - That an odd copy which comes first doesn't make real ones strays.
 - The defaults of `max_early`, `max_difference` and `Tolerance`.
 - That steady loss over a long run raises a warning only above the tolerance. What each miss and delivery counts for is proved.
-- `Meter.difference`, the merger's `difference`, `slack`, `counts` and `next_release`, the sender and the simulation.
+- `Meter.difference`, the merger's `difference`, `slack` and `next_release`, the sender and the simulation.
 - That nothing outside the planner panics. Some indexes and sums are checked at run time.

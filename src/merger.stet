@@ -79,6 +79,7 @@ pub fn Merger.new(
     not result.has_news() and every leg: Leg {
       result.health(leg) is Health { debt: 0, has_failed: false, .. }
         and result.health(leg).tolerance == tolerance
+        and result.counts(leg) is Counts { missed: 0, late: 0, strays: 0 }
     }
   }
 
@@ -121,6 +122,14 @@ pub fn Merger.receive(
         == (before.has_come_by(path, index)
           or (result is :accepted | :duplicate and path == leg and index == packet))
     }
+  }
+
+  // A copy that's refused counts against the path that brought it, and no other count changes.
+  claim every path: Leg {
+    (counts, earlier) = (@counts(path), before.counts(path))
+    counts.missed == earlier.missed
+      and counts.late == earlier.late + one_if(path == leg and result is :late)
+      and counts.strays == earlier.strays + one_if(path == leg and result is :stray)
   }
 
   claim @has_news() == before.has_news()
@@ -178,6 +187,12 @@ pub fn Merger.poll(edit self, now: Nanos) -> Event<Payload>? {
     } else {
       @health(leg) == before.health(leg)
     }
+  }
+
+  claim every leg: Leg {
+    (counts, earlier) = (@counts(leg), before.counts(leg))
+    counts.missed == earlier.missed + one_if(is_turn and not before.has_come_by(leg, turn))
+      and counts == Counts { ..earlier, missed: counts.missed }
   }
 
   claim every leg: Leg {
@@ -282,4 +297,8 @@ pub spec fn Merger.has_setup_of(self, other: Merger<Payload>, shift: Int) -> Boo
     and @schedule.first_sequence == other.schedule.first_sequence
     and @max_wait == other.max_wait
     and @ring_size() == other.ring_size()
+}
+
+spec fn one_if(condition: Bool) -> Int {
+  if condition { 1 } else { 0 }
 }

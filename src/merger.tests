@@ -1,4 +1,4 @@
-import ./schedule { Rate }
+import ./schedule { Rate, microsecond, millisecond }
 
 // Packets are due at 100, 110, 120 and so on. Five misses fail a path, and five deliveries mend it.
 fn new_merger(hold: Nanos, first_sequence: u32 = 0, max_early: Nanos = 50) -> Merger<Int> {
@@ -190,6 +190,17 @@ test "a path that delivers everything, but too late, is no protection" {
   expect merger.slack(:blue) == -20 and merger.difference() == 20
 }
 
+test "a late copy counts against the path that brought it" {
+  (timely, slow) = each((Leg.blue, Leg.red), (Leg.red, Leg.blue))
+  schedule = Schedule { rate: Rate(1_000), start: 10 * millisecond }
+  var merger = Merger<Int>.new(Timing { schedule, hold: 9 * millisecond })
+  merger.receive(timely, 0, 7, now: 9 * millisecond)
+  expect drain(edit merger, 10 * millisecond) == [:packet(0, 7)]
+  expect merger.receive(slow, 0, 7, now: 10_500 * microsecond) == :late
+  expect merger.counts(slow) == Counts { missed: 1, late: 1 }
+  expect merger.counts(timely) == Counts {}
+}
+
 test "a path that carries some other feed is no protection" {
   var merger = new_merger(hold: 30)
   expect run_with_blue(edit merger, index => index + 1_000) == [(4, :only(:red))]
@@ -242,6 +253,7 @@ test "it agrees with a model" (hold: Small, before_wrap: Small, steps: List<Step
   var merger = new_merger(hold, first_sequence: u32.wrap(-before_wrap))
   var first_copies = Map<Int, Int>(), now = 80, start = 100, turn = 0
   var timely = Set<(Leg, Int)>(), misses = Map<Leg, Int>(), failed = Set<Leg>()
+  var counts = [Counts {}; 2]
   for payload, step in steps {
     match step {
       :arrive(leg, ahead) => {
@@ -257,6 +269,8 @@ test "it agrees with a model" (hold: Small, before_wrap: Small, steps: List<Step
         }
 
         if expected is :accepted | :duplicate { timely.add((leg, turn + ahead)) }
+        if expected is :late { counts[Int(leg)].late += 1 }
+        if expected is :stray { counts[Int(leg)].strays += 1 }
         expect merger.receive(leg, u32.wrap(turn + ahead - before_wrap), payload, now) == expected
       }
       :nudge(shift) => {
@@ -275,6 +289,7 @@ test "it agrees with a model" (hold: Small, before_wrap: Small, steps: List<Step
 
           had_failed = copy failed
           for leg in Leg.all {
+            if not timely.has((leg, turn)) { counts[Int(leg)].missed += 1 }
             change = if timely.has((leg, turn)) { -1 } else { 1 }
             misses[leg] = ((misses.get(leg) else 0) + change).clamp(0, 5)
             if misses[leg] == 5 { failed.add(leg) }
@@ -295,5 +310,7 @@ test "it agrees with a model" (hold: Small, before_wrap: Small, steps: List<Step
         expect drain(edit merger, now) == expected
       }
     }
+
+    for leg in Leg.all { expect merger.counts(leg) == counts[Int(leg)] }
   }
 }
