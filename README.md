@@ -8,7 +8,8 @@ Add it with `stet add DIR league/seamless`, where DIR is this folder. This progr
 
 ```stet
 import league/seamless {
-  Fault, Merger, Meter, Network, Plan, Rate, Schedule, Sender, Simulation, millisecond, second,
+  Fault, FeedId, Merger, Meter, Network, Plan, Rate, Schedule, Sender, Simulation, millisecond,
+  second,
 }
 
 fn main() {
@@ -21,23 +22,27 @@ fn main() {
   var fibers = Simulation<Text>.new(network, plan)
   fibers.add_fault(Fault { link: direct, effect: :cut, from: 2 * second })
 
+  ours = FeedId(7)    // Choose a different id for each feed.
   rate = Rate(1_000)  // Packets a second.
-  var sender = Sender(Schedule { rate, start: 0 })
+  var sender = Sender(ours, Schedule { rate, start: 0 })
   for frame in 0..4_000 {
     now = sender.next_send()
-    sender.send((leg, sequence) => fibers.transmit(leg, sequence, "frame {frame}", now))
+    sender.send((leg, feed, sequence) => fibers.transmit(leg, feed, sequence, "frame {frame}", now))
   }
 
   // Measure both paths for a second before going on air.
-  var meter = Meter(rate)
-  while fibers.deliver(second) is some(got) { meter.record(got.leg, got.sequence, got.time) }
+  var meter = Meter(ours, rate)
+  while fibers.deliver(second) is some(got) {
+    meter.record(got.leg, got.feed, got.sequence, got.time)
+  }
+
   timing = meter.timing(margin: millisecond, expected_difference: plan.difference())
 
-  var merger = Merger<Text>.new(timing), shown = 0
+  var merger = Merger<Text>.new(ours, timing), shown = 0
   while merger.next_release() < 4 * second {
     now = merger.next_release()
     while fibers.deliver(now) is some(got) {
-      merger.receive(got.leg, got.sequence, got.payload, got.time)
+      merger.receive(got.leg, got.feed, got.sequence, got.payload, got.time)
     }
 
     while merger.poll(now) is some(event) {

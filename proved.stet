@@ -62,7 +62,13 @@ fn make_call(edit merger: Merger<Int>, call: Call) -> Event<Int>? {
 }
 
 fn deliver(edit merger: Merger<Int>, got: Arrival) -> Verdict {
-  merger.receive(got.leg, merger.schedule.sequence_of(got.index), got.payload, got.time)
+  merger.receive(
+    got.leg,
+    merger.feed,
+    merger.schedule.sequence_of(got.index),
+    got.payload,
+    got.time,
+  )
 }
 
 // Whatever happened earlier, a copy that arrives before its release time leaves its packet waiting,
@@ -152,7 +158,7 @@ pub fn ring_fits_the_difference(meter: Meter, margin: Nanos, expected: Int?) -> 
     }
   }
 
-  Merger<Int>.new(meter.timing(margin, expected))
+  Merger<Int>.new(meter.feed, meter.timing(margin, expected))
 }
 
 // If no poll is overdue, a copy that comes at most `hold` ahead of its time fits in the ring.

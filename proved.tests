@@ -2,11 +2,14 @@
 import ./src/merger { Timing }
 import ./src/protection { Tolerance }
 import ./src/schedule { Rate }
+import ./src/sender { FeedId }
+
+const ours = FeedId(7)
 
 // Packets are due at 100, 110, 120 and so on. Two misses fail a path, and six deliveries mend it.
 fn new_merger() -> Merger<Int> {
   schedule = Schedule { rate: Rate(1, per: 10), start: 100, first_sequence: 0xffff_fffd }
-  Merger<Int>.new(Timing { schedule, hold: 30 }, 50, Tolerance {
+  Merger<Int>.new(ours, Timing { schedule, hold: 30 }, 50, Tolerance {
     misses: 2,
     deliveries_per_miss: 3,
   })

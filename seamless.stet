@@ -30,6 +30,7 @@ pub type Plan = plan.Plan
 pub type PlanError = plan.PlanError
 
 // Sending.
+pub type FeedId = sender.FeedId
 pub type Sender = sender.Sender
 pub type Simulation<Payload: Owned> = simulation.Simulation<Payload>
 pub type Delivery<Payload: Owned> = simulation.Delivery<Payload>

@@ -1,7 +1,8 @@
 // Large loads, each of which checks its results and prints how long it took.
 import random
-import seamless { Merger, Network, Plan, Rate, Schedule, Timing, millisecond, second }
+import seamless { FeedId, Merger, Network, Plan, Rate, Schedule, Timing, millisecond, second }
 
+const ours = FeedId(7)
 const difference = 20 * millisecond
 
 // Merges `seconds` of a feed. Red is cut for the second half, and blue trails it throughout.
@@ -15,17 +16,17 @@ pub fn time_feed<Payload: Owned>(
   (count, interval) = (per_second * seconds, second / per_second)
   lag = difference / interval
   schedule = Schedule { rate: Rate(per_second), start: difference, first_sequence: 0xffff_0000 }
-  var merger = Merger<Payload>.new(Timing { schedule, hold: difference }), released = 0
+  var merger = Merger<Payload>.new(ours, Timing { schedule, hold: difference }), released = 0
 
   start = Clock.monotonic()
   for tick in 0..count + lag {
     now = tick * interval
     if tick < count / 2 {
-      merger.receive(:red, schedule.sequence_of(tick), make(tick), now)
+      merger.receive(:red, ours, schedule.sequence_of(tick), make(tick), now)
     }
 
     if tick >= lag {
-      merger.receive(:blue, schedule.sequence_of(tick - lag), make(tick - lag), now)
+      merger.receive(:blue, ours, schedule.sequence_of(tick - lag), make(tick - lag), now)
     }
 
     while merger.poll(now) is some(event) {

@@ -1,9 +1,10 @@
 // Sends a match from Marseille to Paris, over a network that's having a very bad day.
 import seamless {
-  Effect, Fault, Leg, Merger, Meter, Nanos, Network, Plan, Rate, Schedule, Sender, Simulation,
-  microsecond, millisecond, second,
+  Effect, Fault, FeedId, Leg, Merger, Meter, Nanos, Network, Plan, Rate, Schedule, Sender,
+  Simulation, microsecond, millisecond, second,
 }
 
+const ours = FeedId(7)
 const kickoff = 1 * second
 const final_whistle = 90 * second
 
@@ -24,7 +25,7 @@ type Stadium { sender: Sender, simulation: Simulation<Nanos> }
 // Sends the next packet, and returns the time.
 fn Stadium.send(edit self) -> Nanos {
   now = @sender.next_send()
-  @sender.send((leg, sequence) => @simulation.transmit(leg, sequence, now, now))
+  @sender.send((leg, feed, sequence) => @simulation.transmit(leg, feed, sequence, now, now))
   now
 }
 
@@ -47,15 +48,15 @@ fn add_faults(edit simulation: Simulation<Nanos>, plan: Plan) {
 }
 
 fn line_up(edit stadium: Stadium, rate: Rate) -> Merger<Nanos> {
-  var meter = Meter(rate)
+  var meter = Meter(ours, rate)
   while stadium.sender.next_send() < kickoff {
     now = stadium.send()
     while stadium.simulation.deliver(now) is some(got) {
-      meter.record(got.leg, got.sequence, got.time)
+      meter.record(got.leg, got.feed, got.sequence, got.time)
     }
   }
 
-  merger = Merger<Nanos>.new(meter.timing(margin: 100 * microsecond))
+  merger = Merger<Nanos>.new(ours, meter.timing(margin: 100 * microsecond))
   difference = meter.difference() else panic("a timing needs both paths")
   Console.print(
     "\nBlue is {in_ms(difference)} slower, which is {rate.packets_in(difference)} packets."
@@ -70,7 +71,7 @@ fn broadcast(edit stadium: Stadium, edit merger: Merger<Nanos>) {
     now = merger.next_release()
     while stadium.sender.next_send() <= now { _ = stadium.send() }
     while stadium.simulation.deliver(now) is some(got) {
-      merger.receive(got.leg, got.sequence, got.payload, got.time)
+      merger.receive(got.leg, got.feed, got.sequence, got.payload, got.time)
     }
 
     while merger.poll(now) is some(event) {
@@ -112,7 +113,7 @@ fn main() {
   // Sequence numbers wrap after 13 seconds, while red is cut.
   rate = Rate(5_000)
   var stadium = Stadium {
-    sender: Sender(Schedule { rate, start: 0, first_sequence: 0xffff_0000 }),
+    sender: Sender(ours, Schedule { rate, start: 0, first_sequence: 0xffff_0000 }),
     simulation: Simulation(network, plan),
   }
 

@@ -2,6 +2,7 @@
 import ./protection { Health, Leg, Protection, Tolerance, protection_of }
 import ./ring { Ring }
 import ./schedule { Nanos, Schedule, end_of_time, second, ticks_per_nanosecond }
+import ./sender { FeedId }
 
 // When packets are released, and how long before that the faster path's copies come. So `hold` is
 // the difference in delay, plus an allowance for jitter.
@@ -32,6 +33,7 @@ type LegState { health: Health, counts: Counts = Counts {}, latest: Arrival? = n
 
 // The merger only moves payloads, so one can be bytes, or the index of a buffer in a pool.
 pub type Merger<Payload: Owned> {
+  pub readonly feed: FeedId,
   pub readonly schedule: Schedule,
   pub readonly max_wait: Nanos,  // A copy that comes further ahead of its time is a stray.
   ring: Ring<Waiting<Payload>>,
@@ -51,6 +53,7 @@ HoldTooLong is Shown {
 // A copy may come up to `max_early` sooner than the timing allows for. None can arrive before it's
 // sent, so no real copy is refused if that's at least the faster path's delay.
 pub fn Merger.new(
+  feed: FeedId,
   timing: Timing,
   max_early: Nanos = second,
   tolerance: Tolerance = Tolerance {},
@@ -64,7 +67,8 @@ pub fn Merger.new(
         <= ((1 << 31) - 1) * timing.schedule.rate.interval_ticks)
 
   claim if succeeds {
-    result.schedule == timing.schedule
+    result.feed == feed
+      and result.schedule == timing.schedule
       and result.is_sized_for(timing.hold)
       and result.max_wait == longest_wait
       and result.next_index() == 0
@@ -90,13 +94,14 @@ pub fn Merger.new(
   // The extra slot is for a copy that arrives at the very moment when another packet is due.
   slots = rate.packets_in(timing.hold) + 1
   legs = [LegState { health: Health(tolerance) }; 2]
-  Merger { schedule: timing.schedule, max_wait, ring: Ring(slots), legs }
+  Merger { feed, schedule: timing.schedule, max_wait, ring: Ring(slots), legs }
 }
 
 // Takes a copy that arrived at `now`. Its payload is dropped unless it's accepted.
 pub fn Merger.receive(
   edit self,
   leg: Leg,
+  _feed: FeedId,
   sequence: u32,
   take payload: Payload,
   now: Nanos,
@@ -295,6 +300,7 @@ pub spec fn Merger.has_setup_of(self, other: Merger<Payload>, shift: Int) -> Boo
   @schedule.start == other.schedule.start + shift
     and @schedule.rate == other.schedule.rate
     and @schedule.first_sequence == other.schedule.first_sequence
+    and @feed == other.feed
     and @max_wait == other.max_wait
     and @ring_size() == other.ring_size()
 }

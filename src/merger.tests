@@ -1,9 +1,11 @@
 import ./schedule { Rate, microsecond, millisecond }
 
+const ours = FeedId(7)
+
 // Packets are due at 100, 110, 120 and so on. Five misses fail a path, and five deliveries mend it.
 fn new_merger(hold: Nanos, first_sequence: u32 = 0, max_early: Nanos = 50) -> Merger<Int> {
   schedule = Schedule { rate: Rate(1, per: 10), start: 100, first_sequence }
-  Merger<Int>.new(Timing { schedule, hold }, max_early, Tolerance {
+  Merger<Int>.new(ours, Timing { schedule, hold }, max_early, Tolerance {
     misses: 5,
     deliveries_per_miss: 1,
   })
@@ -17,52 +19,52 @@ fn drain(edit merger: Merger<Int>, now: Nanos) -> List<Event<Int>> {
 
 test "packets come out once, in order and on time" {
   var merger = new_merger(hold: 30)
-  expect merger.receive(:red, 2, 22, now: 90) == :accepted
-  expect merger.receive(:red, 0, 20, now: 90) == :accepted
-  expect merger.receive(:blue, 0, 99, now: 90) == :duplicate
+  expect merger.receive(:red, ours, 2, 22, now: 90) == :accepted
+  expect merger.receive(:red, ours, 0, 20, now: 90) == :accepted
+  expect merger.receive(:blue, ours, 0, 99, now: 90) == :duplicate
   expect drain(edit merger, 99) == []
   expect drain(edit merger, 100) == [:packet(0, 20)]
   expect merger.next_release() == 110
-  expect merger.receive(:blue, 0, 20, now: 115) == :late
+  expect merger.receive(:blue, ours, 0, 20, now: 115) == :late
   expect drain(edit merger, 129) == [:lost(1), :packet(2, 22)]
 }
 
 test "the feed carries on across the wrap" {
   var merger = new_merger(hold: 30, first_sequence: 0xffff_ffff)
-  expect merger.receive(:red, 0, 2, now: 90) == :accepted
-  expect merger.receive(:red, 0xffff_ffff, 1, now: 90) == :accepted
+  expect merger.receive(:red, ours, 0, 2, now: 90) == :accepted
+  expect merger.receive(:red, ours, 0xffff_ffff, 1, now: 90) == :accepted
   expect drain(edit merger, 110) == [:packet(0xffff_ffff, 1), :packet(0, 2)]
-  expect merger.receive(:blue, 0xffff_ffff, 1, now: 115) == :late
-  expect merger.receive(:red, 1, 3, now: 115) == :accepted
+  expect merger.receive(:blue, ours, 0xffff_ffff, 1, now: 115) == :late
+  expect merger.receive(:red, ours, 1, 3, now: 115) == :accepted
 }
 
 test "the feed resumes after an outage that spans the wrap" {
   var merger = new_merger(hold: 30, first_sequence: 0xffff_ff00)
-  merger.receive(:red, 0xffff_ff00, 1, now: 90)
+  merger.receive(:red, ours, 0xffff_ff00, 1, now: 90)
   expect drain(edit merger, 99 + 10 * 0x1_0000).count(event => event is :lost(_)) == 0xffff
-  expect merger.receive(:red, 0xff00, 2, now: 99 + 10 * 0x1_0000) == :accepted
+  expect merger.receive(:red, ours, 0xff00, 2, now: 99 + 10 * 0x1_0000) == :accepted
   expect drain(edit merger, merger.next_release()) == [:packet(0xff00, 2)]
 }
 
 test "a timely copy comes out even if nobody polled during a long outage" {
   var merger = new_merger(hold: 30)
-  expect merger.receive(:red, 1_000, 7, now: 10_090) == :accepted
+  expect merger.receive(:red, ours, 1_000, 7, now: 10_090) == :accepted
   expect drain(edit merger, 10_100).last() == :packet(1_000, 7)
 }
 
 test "a timely copy is fresh, even if nobody polled for a whole cycle of sequence numbers" {
   index = each(1 << 31, (1 << 32) - 1, 1 << 32, 5 << 32)
   var merger = new_merger(hold: 30)
-  merger.receive(:red, 0, 1, now: 90)
-  expect merger.receive(:red, u32.wrap(index), 2, now: 90 + 10 * index) == :accepted
+  merger.receive(:red, ours, 0, 1, now: 90)
+  expect merger.receive(:red, ours, u32.wrap(index), 2, now: 90 + 10 * index) == :accepted
   expect merger.waiting(0) == 1 and merger.waiting(index) == 2
 }
 
 test "a copy beyond the ring still comes out, unless it's a stray" {
   var merger = new_merger(hold: 0, max_early: 30)
-  expect merger.receive(:red, 2, 7, now: 90) == :accepted
-  expect merger.receive(:blue, 2, 7, now: 90) == :duplicate
-  expect merger.receive(:red, each(3, 0x7fff_ffff), 8, now: 90) == :stray
+  expect merger.receive(:red, ours, 2, 7, now: 90) == :accepted
+  expect merger.receive(:blue, ours, 2, 7, now: 90) == :duplicate
+  expect merger.receive(:red, ours, each(3, 0x7fff_ffff), 8, now: 90) == :stray
   expect merger.ring_size() == 1 and merger.overflow_size() == 1
   expect drain(edit merger, 130) == [:lost(0), :lost(1), :packet(2, 7), :lost(3)]
 }
@@ -72,7 +74,7 @@ test "the ring holds a steady feed, with at most one slot to spare" {
   var merger = new_merger(hold), sent = 0, most_waiting = 0
   for now in 0..400 {
     if now == 100 - hold + 10 * sent {
-      expect merger.receive(:red, u32(sent), sent, now) == :accepted
+      expect merger.receive(:red, ours, u32(sent), sent, now) == :accepted
       sent += 1
     }
 
@@ -93,22 +95,22 @@ test "the longest wait that sequence numbers can span is allowed, and a copy can
   last = (1 << 31) - 1
   expect new_merger(hold: 30, max_early: 10 * last - 29) fails HoldTooLong {}
   var merger = new_merger(hold: 30, max_early: 10 * last - 30)
-  expect merger.receive(:red, u32(last), 7, now: 100) == :accepted
+  expect merger.receive(:red, ours, u32(last), 7, now: 100) == :accepted
   expect merger.waiting(last) == 7
 }
 
 test "by default, a copy may come a second sooner than the timing allows for" {
   schedule = Schedule { rate: Rate(1_000), start: 5 * second }
-  var merger = Merger<Int>.new(Timing { schedule, hold: 30 })
-  expect merger.receive(:red, 0, 7, now: 4 * second - 31) == :stray
-  expect merger.receive(:red, 0, 8, now: 4 * second - 30) == :accepted
+  var merger = Merger<Int>.new(ours, Timing { schedule, hold: 30 })
+  expect merger.receive(:red, ours, 0, 7, now: 4 * second - 31) == :stray
+  expect merger.receive(:red, ours, 0, 8, now: 4 * second - 30) == :accepted
   expect drain(edit merger, 5 * second) == [:packet(0, 8)]
 }
 
 test "a nudge moves every release by the whole shift, and loses nothing that's waiting" {
   shift = each(-25, 0, 1, 1_000)
   var merger = new_merger(hold: 10)
-  for index in 0..3 { merger.receive(:red, u32(index), index, now: 70) }
+  for index in 0..3 { merger.receive(:red, ours, u32(index), index, now: 70) }
   merger.nudge(shift)
   expect merger.next_release() == 100 + shift and merger.slack(:red) == 50 + shift
   for index in 0..3 {
@@ -124,7 +126,7 @@ test "nudging keeps up with a sender whose clock drifts" {
   for index in 0..500 {
     now = 80 + sent_every * index
     released.append(drain(edit merger, now))
-    for leg in Leg.all { merger.receive(leg, u32(index), index, now) }
+    for leg in Leg.all { merger.receive(leg, ours, u32(index), index, now) }
     merger.nudge((20 - (try merger.slack(:blue))).sign())
     expect merger.overflow_size() == 0
   }
@@ -139,8 +141,8 @@ test "a studio that nudges by the slower path's slack keeps its picture when tha
     // The sender's clock is 1% slow. Blue is two packets behind red, until it's cut.
     now = 75 + 101 * index / 10
     released.append(drain(edit merger, now).filter(event => event is not :protection(_)))
-    merger.receive(:red, u32(index), index, now)
-    if 2 <= index < 100 { merger.receive(:blue, u32(index - 2), index - 2, now) }
+    merger.receive(:red, ours, u32(index), index, now)
+    if 2 <= index < 100 { merger.receive(:blue, ours, u32(index - 2), index - 2, now) }
     shortfall = if merger.slack(:blue) is some(slack) {
       5 - slack
     } else {
@@ -156,8 +158,8 @@ test "a studio that nudges by the slower path's slack keeps its picture when tha
 
 test "a foreign packet that's numbered far behind isn't taken for a path's delay" {
   var merger = new_merger(hold: 30)
-  merger.receive(:red, 0, 7, now: 90)
-  merger.receive(:blue, 0x9000_0000, 8, now: 90)
+  merger.receive(:red, ours, 0, 7, now: 90)
+  merger.receive(:blue, ours, 0x9000_0000, 8, now: 90)
   expect merger.slack(:blue) is none and merger.difference() is none
 }
 
@@ -167,8 +169,8 @@ fn run_with_blue(edit merger: Merger<Int>, blue_copy: fn(Int) -> Int?) -> List<(
   var changes = List<(Int, Protection)>()
   for index in 0..30 {
     now = 100 + 10 * index
-    merger.receive(:red, u32(index), index, now)
-    if blue_copy(index) is some(other) { merger.receive(:blue, u32.wrap(other), other, now) }
+    merger.receive(:red, ours, u32(index), index, now)
+    if blue_copy(index) is some(other) { merger.receive(:blue, ours, u32.wrap(other), other, now) }
     expect merger.poll(now) == :packet(u32(index), index)
     if merger.poll(now) is some(:protection(news)) { changes.push((index, news)) }
   }
@@ -193,10 +195,10 @@ test "a path that delivers everything, but too late, is no protection" {
 test "a late copy counts against the path that brought it" {
   (timely, slow) = each((Leg.blue, Leg.red), (Leg.red, Leg.blue))
   schedule = Schedule { rate: Rate(1_000), start: 10 * millisecond }
-  var merger = Merger<Int>.new(Timing { schedule, hold: 9 * millisecond })
-  merger.receive(timely, 0, 7, now: 9 * millisecond)
+  var merger = Merger<Int>.new(ours, Timing { schedule, hold: 9 * millisecond })
+  merger.receive(timely, ours, 0, 7, now: 9 * millisecond)
   expect drain(edit merger, 10 * millisecond) == [:packet(0, 7)]
-  expect merger.receive(slow, 0, 7, now: 10_500 * microsecond) == :late
+  expect merger.receive(slow, ours, 0, 7, now: 10_500 * microsecond) == :late
   expect merger.counts(slow) == Counts { missed: 1, late: 1 }
   expect merger.counts(timely) == Counts {}
 }
@@ -221,7 +223,7 @@ test "slack and difference only come from recent copies" (hold: Small, steps: Li
     match step {
       :arrive(leg, ahead) => {
         index = merger.next_index() + ahead
-        if merger.receive(leg, u32.wrap(index), 0, now) is not :stray
+        if merger.receive(leg, ours, u32.wrap(index), 0, now) is not :stray
             and -10 * (ahead + 1) <= hold + 50 {
           copies.push((leg, index, now))
         }
@@ -271,7 +273,8 @@ test "it agrees with a model" (hold: Small, before_wrap: Small, steps: List<Step
         if expected is :accepted | :duplicate { timely.add((leg, turn + ahead)) }
         if expected is :late { counts[Int(leg)].late += 1 }
         if expected is :stray { counts[Int(leg)].strays += 1 }
-        expect merger.receive(leg, u32.wrap(turn + ahead - before_wrap), payload, now) == expected
+        expect merger.receive(leg, ours, u32.wrap(turn + ahead - before_wrap), payload, now)
+          == expected
       }
       :nudge(shift) => {
         merger.nudge(shift)

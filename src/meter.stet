@@ -5,8 +5,10 @@ import ./delays { Delays, OddCount, Usual, most_odd }
 import ./merger { Timing }
 import ./protection { Leg }
 import ./schedule { Nanos, Rate, Schedule, second }
+import ./sender { FeedId }
 
 pub type Meter {
+  pub readonly feed: FeedId,
   rate: Rate,
   max_difference: Nanos,
   baseline: Schedule? = none,  // When packets would arrive, if all were as quick as the first.
@@ -30,19 +32,19 @@ MeterError is Shown {
   }
 }
 
-pub fn Meter.new(rate: Rate, max_difference: Nanos = second) -> Meter {
-  claim result.rate == rate and result.max_difference == max_difference
+pub fn Meter.new(feed: FeedId, rate: Rate, max_difference: Nanos = second) -> Meter {
+  claim result.feed == feed and result.rate == rate and result.max_difference == max_difference
   claim result.baseline is none and result.size() == 0 and result.strays == 0
 
-  Meter { rate, max_difference }
+  Meter { feed, rate, max_difference }
 }
 
 // Notes a copy that arrived at `now`. One whose delay is over `max_difference` from the average
 // so far is left out as a stray, since it belongs to another feed.
-pub fn Meter.record(edit self, leg: Leg, sequence: u32, now: Nanos) {
+pub fn Meter.record(edit self, leg: Leg, _feed: FeedId, sequence: u32, now: Nanos) {
   spec before = old self
 
-  claim @rate == before.rate and @max_difference == before.max_difference
+  claim @feed == before.feed and @rate == before.rate and @max_difference == before.max_difference
   claim if before.baseline is none { @has_only(leg, sequence, now) }
 
   // A copy is measured against its own packet's time, however long the paths have been silent.
@@ -85,7 +87,7 @@ pub fn Meter.record(edit self, leg: Leg, sequence: u32, now: Nanos) {
   }
 
   // This is the first copy, or else the first was outvoted, and must itself have been a stray.
-  self = Meter(@rate, @max_difference)
+  self = Meter(@feed, @rate, @max_difference)
   @baseline = Schedule { rate: @rate, start: now, first_sequence: sequence }
   @add(leg, 0, 0, now)
 }

@@ -1,9 +1,11 @@
-fn new_meter() -> Meter { Meter(Rate(1, per: 10), max_difference: 500) }
+const ours = FeedId(7)
+
+fn new_meter() -> Meter { Meter(ours, Rate(1, per: 10), max_difference: 500) }
 
 // Three packets that cross the wrap. They leave at 1,000, 1,010 and 1,020.
 fn Meter.hear(edit self, leg: Leg, delays: [Int; 3]) {
   for index, delay in delays {
-    @record(leg, u32.wrap(index - 1), 1_000 + 10 * index + delay)
+    @record(leg, ours, u32.wrap(index - 1), 1_000 + 10 * index + delay)
   }
 }
 
@@ -49,13 +51,16 @@ test "a measurement stands until strays outnumber its copies" {
   var meter = new_meter()
   meter.hear(:red, [20, 20, 20])
   meter.hear(:blue, [70, 70, 70])
-  for stray in 0..6 { meter.record(:red, u32(5_000 + stray), 1_100 + 10 * stray) }
+  for stray in 0..6 {
+    meter.record(:red, ours, u32(5_000 + stray), 1_100 + 10 * stray)
+  }
+
   expect meter.timing(0) == timing_of(start: 1_100, hold: 50)
 
   // They turn out to be the feed, as when the sender has restarted.
-  meter.record(:red, 5_006, 1_160)
+  meter.record(:red, ours, 5_006, 1_160)
   expect meter.timing(0) fails :unheard(:blue)
-  meter.record(:blue, 5_006, 1_190)
+  meter.record(:blue, ours, 5_006, 1_190)
   schedule = Schedule { rate: Rate(1, per: 10), start: 1_200, first_sequence: 5_007 }
   expect meter.timing(0) == Timing { schedule, hold: 30 }
 }
@@ -64,24 +69,24 @@ test "measuring carries on after a silence of half a cycle of sequence numbers, 
   index = each((1 << 31) + 2, 1 << 32, 5 << 32)
   var meter = new_meter()
   meter.hear(:red, [20, 20, 20])
-  meter.record(:blue, u32.wrap(index - 1), 1_070 + 10 * index)
+  meter.record(:blue, ours, u32.wrap(index - 1), 1_070 + 10 * index)
   expect meter.difference() == 50
   expect meter.timing(0).schedule.start == 1_080 + 10 * index
 }
 
 test "by default, the paths may differ by up to a second" {
   (difference, expected) = each((second, some(second)), (second + 1, none))
-  var meter = Meter(Rate(1_000))
-  meter.record(:red, 7, 0)
-  meter.record(:blue, 7, difference)
+  var meter = Meter(ours, Rate(1_000))
+  meter.record(:red, ours, 7, 0)
+  meter.record(:blue, ours, 7, difference)
   expect meter.difference() == expected
 }
 
 test "a stray changes nothing, even if it comes first" {
   var meter = new_meter()
-  if each(false, true) { meter.record(:red, 77_777, 990) }
+  if each(false, true) { meter.record(:red, ours, 77_777, 990) }
   meter.hear(:red, [20, 20, 20])
-  meter.record(:blue, each(1_000, 0x8000_0000, 0xffff_0000), 1_050)
+  meter.record(:blue, ours, each(1_000, 0x8000_0000, 0xffff_0000), 1_050)
   meter.hear(:blue, [70, 70, 70])
   expect meter.timing(0) == timing_of(start: 1_100, hold: 50)
 }
@@ -90,7 +95,7 @@ test "ten copies on a path are enough to tell that one is odd" {
   (count, hold) = each((9, 300), (10, 0))
   var meter = new_meter()
   for index in 0..count {
-    meter.record(:red, u32(index), 10 * index + if index == 4 { 300 } else { 0 })
+    meter.record(:red, ours, u32(index), 10 * index + if index == 4 { 300 } else { 0 })
   }
 
   expect meter.timing(0, expected_difference: 0).hold == hold

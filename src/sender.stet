@@ -2,18 +2,22 @@
 import ./protection { Leg }
 import ./schedule { Schedule }
 
-pub type Sender { schedule: Schedule, pub readonly sent: Int = 0 }
+// The user's name for a feed, which every copy carries. Sequence numbers can't tell feeds apart,
+// since two senders that start together number their packets alike.
+pub type FeedId = distinct u32
 
-pub fn Sender.new(schedule: Schedule) -> Sender { Sender { schedule } }
+pub type Sender { feed: FeedId, schedule: Schedule, pub readonly sent: Int = 0 }
+
+pub fn Sender.new(feed: FeedId, schedule: Schedule) -> Sender { Sender { feed, schedule } }
 
 // When the next packet should be sent.
 pub fn Sender.next_send(self) -> Int { Int(@schedule.time_of(@sent)) }
 
-// Calls `transmit` for each path, with the next sequence number. It isn't allowed to fail, since
-// trouble on one path mustn't keep the packet off the other.
-pub fn Sender.send(edit self, transmit: fn(Leg, u32)) {
+// Calls `transmit` for each path, with the feed's id and the next sequence number. It isn't allowed
+// to fail, since trouble on one path mustn't keep the packet off the other.
+pub fn Sender.send(edit self, transmit: fn(Leg, FeedId, u32)) {
   sequence = @schedule.sequence_of(@sent)
   @sent += 1
-  transmit(:red, sequence)
-  transmit(:blue, sequence)
+  transmit(:red, @feed, sequence)
+  transmit(:blue, @feed, sequence)
 }

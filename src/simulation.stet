@@ -4,6 +4,7 @@ import ./network { LinkId, Network }
 import ./plan { Plan }
 import ./protection { Leg }
 import ./schedule { Nanos, end_of_time }
+import ./sender { FeedId }
 
 type Chance = F64 where 0.0 <= it <= 1.0
 
@@ -16,7 +17,13 @@ pub type Effect =
 // It affects the copies that enter the link at `from` or later, and before `until`.
 pub data Fault { link: LinkId, effect: Effect, from: Nanos = 0, until: Nanos = end_of_time }
 
-pub data Delivery<Payload: Owned> { leg: Leg, sequence: u32, payload: Payload, time: Nanos }
+pub data Delivery<Payload: Owned> {
+  leg: Leg,
+  feed: FeedId,
+  sequence: u32,
+  payload: Payload,
+  time: Nanos,
+}
 
 type Fiber { delay: u32, faults: List<Fault> = [] }
 
@@ -48,10 +55,17 @@ pub fn Simulation.add_fault(edit self, fault: Fault) {
   @fibers[fault.link].faults.push(fault)
 }
 
-pub fn Simulation.transmit(edit self, leg: Leg, sequence: u32, take payload: Payload, now: Nanos) {
+pub fn Simulation.transmit(
+  edit self,
+  leg: Leg,
+  feed: FeedId,
+  sequence: u32,
+  take payload: Payload,
+  now: Nanos,
+) {
   var time = now
   for id in @routes[Int(leg)] { time = @fibers[id].cross(time, edit @rng) else return }
-  @in_flight.push(Delivery { leg, sequence, payload, time }, is_sooner)
+  @in_flight.push(Delivery { leg, feed, sequence, payload, time }, is_sooner)
 }
 
 // Returns the earliest copy that has arrived by `now`. Call it until it returns none.

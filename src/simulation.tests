@@ -1,3 +1,5 @@
+const ours = FeedId(7)
+
 // Both routes start on link 0, which takes 10 ns. Red then takes 20 on link 1, and blue 50 on 2.
 fn simulation_with(faults: [Fault]) -> Simulation<()> {
   var network = Network()
@@ -12,18 +14,20 @@ fn simulation_with(faults: [Fault]) -> Simulation<()> {
 // When the copies arrive, if one is sent each nanosecond from time 0.
 fn arrivals(faults: [Fault], leg: Leg, count: Int) -> List<Int> {
   var simulation = simulation_with(faults), times = List<Int>()
-  for now in 0..count { simulation.transmit(leg, u32(now), (), now) }
+  for now in 0..count { simulation.transmit(leg, ours, u32(now), (), now) }
   while simulation.deliver(end_of_time) is some(delivery) { times.push(delivery.time) }
   times
 }
 
-test "a copy takes its route's delay" {
+test "a copy takes its route's delay, and keeps its feed's id" (other: FeedId) {
   var simulation = simulation_with([])
-  simulation.transmit(:blue, 7, (), now: 0)
-  simulation.transmit(:red, 7, (), now: 0)
+  simulation.transmit(:blue, other, 7, (), now: 0)
+  simulation.transmit(:red, ours, 7, (), now: 0)
   expect simulation.deliver(29) is none
-  expect simulation.deliver(30) == Delivery { leg: :red, sequence: 7, payload: (), time: 30 }
-  expect simulation.deliver(99) == Delivery { leg: :blue, sequence: 7, payload: (), time: 60 }
+  expect simulation.deliver(30)
+    == Delivery { leg: :red, feed: ours, sequence: 7, payload: (), time: 30 }
+  expect simulation.deliver(99)
+    == Delivery { leg: :blue, feed: other, sequence: 7, payload: (), time: 60 }
 }
 
 test "a cut drops only what enters that link while it lasts" {

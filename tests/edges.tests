@@ -1,6 +1,7 @@
 // Any time on the clock and any sequence number may come from outside, so none may cause a panic.
-import seamless { Leg, Merger, Meter, Nanos, Rate, Schedule, Timing, second }
+import seamless { FeedId, Leg, Merger, Meter, Nanos, Rate, Schedule, Timing, second }
 
+const ours = FeedId(7)
 const end_of_clock = 1 << 62
 
 // The quickest rate, the slowest, and one that needs rounding.
@@ -10,10 +11,10 @@ type Call = receive(Leg, u32, Nanos) | poll(Nanos) | nudge(i32)
 
 test "a merger takes any copy at any time" (start: Nanos, calls: List<Call>) {
   schedule = Schedule { rate: each_rate(), start }
-  var merger = Merger<()>.new(Timing { schedule, hold: 30 })
+  var merger = Merger<()>.new(ours, Timing { schedule, hold: 30 })
   for call in calls {
     match call {
-      :receive(leg, sequence, now) => if merger.receive(leg, sequence, (), now) is :accepted {
+      :receive(leg, sequence, now) => if merger.receive(leg, ours, sequence, (), now) is :accepted {
         expect (try merger.slack(leg)) <= merger.max_wait
       }
       :poll(now) => _ = merger.poll(now)
@@ -29,8 +30,8 @@ test "a meter takes any copy at any time" (
   margin: Nanos,
   expected_difference: Int,
 ) {
-  var meter = Meter(each_rate(), max_difference: each(0, second, end_of_clock))
-  for (leg, sequence, now) in copies { meter.record(leg, sequence, now) }
+  var meter = Meter(ours, each_rate(), max_difference: each(0, second, end_of_clock))
+  for (leg, sequence, now) in copies { meter.record(leg, ours, sequence, now) }
   _ = meter.difference()
   timing = meter.timing(margin, expected_difference) catch e {
     expect (e is :unheard(_)) == copies.is_empty()

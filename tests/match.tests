@@ -1,9 +1,10 @@
 // Runs the whole chain as a user would: plan, send, measure and merge.
 import seamless {
-  Effect, Fault, Merger, Meter, Network, Plan, Protection, Rate, Schedule, Sender, Simulation,
-  millisecond, microsecond,
+  Effect, Fault, FeedId, Merger, Meter, Network, Plan, Protection, Rate, Schedule, Sender,
+  Simulation, millisecond, microsecond,
 }
 
+const ours = FeedId(7)
 const interval = 100 * microsecond
 const packet_count = 2_000
 const on_air = 30 * millisecond
@@ -37,15 +38,18 @@ fn new_simulation(faults: [Fault]) -> Simulation<Int> {
 fn play(faults: [Fault]) -> Match {
   rate = Rate(1, per: interval)
   var simulation = new_simulation(faults)
-  var sender = Sender(Schedule { rate, start: 0, first_sequence })
+  var sender = Sender(ours, Schedule { rate, start: 0, first_sequence })
   for packet in 0..packet_count {
     now = sender.next_send()
-    sender.send((leg, sequence) => simulation.transmit(leg, sequence, packet, now))
+    sender.send((leg, feed, sequence) => simulation.transmit(leg, feed, sequence, packet, now))
   }
 
-  var meter = Meter(rate)
-  while simulation.deliver(on_air) is some(got) { meter.record(got.leg, got.sequence, got.time) }
-  var merger = Merger<Int>.new(meter.timing(margin: interval))
+  var meter = Meter(ours, rate)
+  while simulation.deliver(on_air) is some(got) {
+    meter.record(got.leg, got.feed, got.sequence, got.time)
+  }
+
+  var merger = Merger<Int>.new(ours, meter.timing(margin: interval))
   var seen = Match {
     ring_size: merger.ring_size(),
     first_packet: merger.schedule.first_sequence -% first_sequence,
@@ -56,7 +60,7 @@ fn play(faults: [Fault]) -> Match {
     now = merger.next_release()
     while simulation.deliver(now) is some(got) {
       _ = seen.first_arrivals.get_or_insert(got.payload, got.time)
-      merger.receive(got.leg, got.sequence, got.payload, got.time)
+      merger.receive(got.leg, got.feed, got.sequence, got.payload, got.time)
     }
 
     seen.most_overflow = max(seen.most_overflow, merger.overflow_size())

@@ -1,6 +1,9 @@
 // A few odd copies among those that are measured mustn't change how the feed goes on air.
-import seamless { Leg, Merger, Meter, Rate, Schedule, Timing, microsecond, millisecond, second }
+import seamless {
+  FeedId, Leg, Merger, Meter, Rate, Schedule, Timing, microsecond, millisecond, second,
+}
 
+const ours = FeedId(7)
 const interval = 100 * microsecond
 const on_air = 2 * second
 
@@ -34,9 +37,9 @@ fn Arrival.sequence(self) -> u32 { first_sequence +% u32.wrap(@packet) }
 
 // Measures the last second before going on air.
 fn measure(legs: [Leg], odd: [Arrival]) -> Meter {
-  var meter = Meter(Rate(10_000))
+  var meter = Meter(ours, Rate(10_000))
   for got in (odd + steady_feed(legs, on_air - second, on_air)).sorted_by(each => each.time) {
-    meter.record(got.leg, got.sequence(), got.time)
+    meter.record(got.leg, ours, got.sequence(), got.time)
   }
 
   meter
@@ -63,9 +66,9 @@ test "one foreign packet or slow copy changes neither the ring nor the start" {
 
 test "after a foreign packet, only the copies of measured packets are late" {
   meter = measure(Leg.all, [odd_copy(:red, -900 * millisecond, on_air - second / 2)])
-  var merger = Merger<Int>.new(meter.timing(margin: millisecond))
+  var merger = Merger<Int>.new(ours, meter.timing(margin: millisecond))
   for got in steady_feed(Leg.all, on_air, on_air + second) {
-    merger.receive(got.leg, got.sequence(), got.packet, got.time)
+    merger.receive(got.leg, ours, got.sequence(), got.packet, got.time)
     while merger.poll(got.time) is some(event) { expect event is :packet(_, _) }
   }
 

@@ -1,9 +1,11 @@
 // A second stadium started with ours, and so numbers its packets alike.
-import seamless { Counts, Leg, Merger, Protection, Rate, Schedule, Timing, millisecond, second }
+import seamless {
+  Counts, FeedId, Leg, Merger, Protection, Rate, Schedule, Timing, millisecond, second,
+}
 import ./usual_feed { Arrival, arrival, measure, our_copies, ours, theirs }
 
 // Each payload says whose packet it is, and which.
-type Payload = (u32, Int)
+type Payload = (FeedId, Int)
 
 data Broadcast {
   merger: Merger<Payload>,
@@ -13,12 +15,12 @@ data Broadcast {
 
 // Measures for a second, and then stays on air until packet 4,999 has had its turn.
 fn broadcast(copies: [Arrival]) -> Broadcast {
-  var seen = Broadcast { merger: Merger<Payload>.new(measure(copies).timing(millisecond)) }
+  var seen = Broadcast { merger: Merger<Payload>.new(ours, measure(copies).timing(millisecond)) }
   var to_come = copies.filter(got => got.time >= second).sorted_by(got => -got.time), turn = 0
   while turn < 4_999 {
     now = seen.merger.next_release()
     while to_come.last() is some(got) and got.time <= now {
-      seen.merger.receive(got.leg, u32(got.packet), (got.feed, got.packet), got.time)
+      seen.merger.receive(got.leg, got.feed, u32(got.packet), (got.feed, got.packet), got.time)
       _ = to_come.pop()
     }
 

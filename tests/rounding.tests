@@ -1,7 +1,10 @@
 // At most rates, packets aren't a whole number of nanoseconds apart, so their times are rounded.
 import seamless {
-  Leg, Merger, Meter, Network, Plan, Rate, Schedule, Sender, Simulation, millisecond, second,
+  FeedId, Leg, Merger, Meter, Network, Plan, Rate, Schedule, Sender, Simulation, millisecond,
+  second,
 }
+
+const ours = FeedId(7)
 
 test "at 3,000 packets a second, a network with no jitter needs no margin" {
   var network = Network()
@@ -9,18 +12,24 @@ test "at 3,000 packets a second, a network with no jitter needs no margin" {
   network.connect("s", "t", 12 * millisecond)
   var fibers = Simulation<()>.new(network, Plan.disjoint(network, "s", "t"))
   rate = Rate(3_000)
-  var sender = Sender(Schedule { rate, start: 0 })
+  var sender = Sender(ours, Schedule { rate, start: 0 })
   for _ in 0..6_000 {
     now = sender.next_send()
-    sender.send((leg, sequence) => fibers.transmit(leg, sequence, (), now))
+    sender.send((leg, feed, sequence) => fibers.transmit(leg, feed, sequence, (), now))
   }
 
-  var meter = Meter(rate)
-  while fibers.deliver(second) is some(got) { meter.record(got.leg, got.sequence, got.time) }
-  var merger = Merger<()>.new(meter.timing(margin: 0))
+  var meter = Meter(ours, rate)
+  while fibers.deliver(second) is some(got) {
+    meter.record(got.leg, got.feed, got.sequence, got.time)
+  }
+
+  var merger = Merger<()>.new(ours, meter.timing(margin: 0))
   while merger.next_release() < 2 * second {
     now = merger.next_release()
-    while fibers.deliver(now) is some(got) { merger.receive(got.leg, got.sequence, (), got.time) }
+    while fibers.deliver(now) is some(got) {
+      merger.receive(got.leg, got.feed, got.sequence, (), got.time)
+    }
+
     while merger.poll(now) is some(event) { expect event is :packet(_, _) }
   }
 
@@ -38,11 +47,11 @@ test "at any rate, later copies over steady paths have the whole margin on both 
   margin: u8,
 ) {
   sent = Schedule { rate: Rate(packets, per: packets + spare_time), start: 0 }
-  var meter = Meter(sent.rate)
+  var meter = Meter(ours, sent.rate)
   next = Int(joined_at) + measured
   for packet in Int(joined_at)..next {
     for leg in Leg.all {
-      meter.record(leg, u32(packet), Int(sent.time_of(packet)) + delays[Int(leg)])
+      meter.record(leg, ours, u32(packet), Int(sent.time_of(packet)) + delays[Int(leg)])
     }
   }
 

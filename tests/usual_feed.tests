@@ -1,12 +1,12 @@
 // Helpers for a feed of 1,000 packets a second, which are numbered from 0 and sent from time 0.
-import seamless { Leg, Meter, Rate, millisecond, second }
+import seamless { FeedId, Leg, Meter, Rate, millisecond, second }
 
-pub const ours: u32 = 7
-pub const theirs: u32 = 8
+pub const ours = FeedId(7)
+pub const theirs = FeedId(8)
 
-pub data Arrival { leg: Leg, feed: u32, packet: Int, time: Int }
+pub data Arrival { leg: Leg, feed: FeedId, packet: Int, time: Int }
 
-pub fn arrival(leg: Leg, feed: u32, packet: Int, delay_ms: Int) -> Arrival {
+pub fn arrival(leg: Leg, feed: FeedId, packet: Int, delay_ms: Int) -> Arrival {
   Arrival { leg, feed, packet, time: (packet + delay_ms) * millisecond }
 }
 
@@ -18,9 +18,9 @@ pub fn our_copies(count: Int) -> List<Arrival> {
 
 // Measures the copies that come in the first second.
 pub fn measure(copies: [Arrival]) -> Meter {
-  var meter = Meter(Rate(1_000))
+  var meter = Meter(ours, Rate(1_000))
   for got in copies.sorted_by(got => got.time) {
-    if got.time < second { meter.record(got.leg, u32(got.packet), got.time) }
+    if got.time < second { meter.record(got.leg, got.feed, u32(got.packet), got.time) }
   }
 
   meter
