@@ -3,10 +3,11 @@ import ./src/merger { Event, Merger, Verdict }
 import ./src/meter { Meter }
 import ./src/protection { Health, Leg, Protection }
 import ./src/schedule { Nanos, Schedule, ticks_per_nanosecond }
+import ./src/sender { FeedId }
 
 // A copy is named by its packet's true index, of which the merger only sees the sequence number.
 pub type Call = receive(Arrival) | poll(Nanos) | nudge(Int)
-pub data Arrival { leg: Leg, index: Int, payload: Int, time: Nanos }
+pub data Arrival { leg: Leg, feed: FeedId, index: Int, payload: Int, time: Nanos }
 
 // How much later these calls make every release.
 spec fn total_shift(calls: [Call]) -> Int {
@@ -62,19 +63,15 @@ fn make_call(edit merger: Merger<Int>, call: Call) -> Event<Int>? {
 }
 
 fn deliver(edit merger: Merger<Int>, got: Arrival) -> Verdict {
-  merger.receive(
-    got.leg,
-    merger.feed,
-    merger.schedule.sequence_of(got.index),
-    got.payload,
-    got.time,
-  )
+  merger.receive(got.leg, got.feed, merger.schedule.sequence_of(got.index), got.payload, got.time)
 }
 
 // Whatever happened earlier, a copy that arrives before its release time leaves its packet waiting,
 // and so `run` lets it out in its turn.
 pub fn timely_copy_is_kept(edit merger: Merger<Int>, earlier: [Call], got: Arrival) {
   spec due = (old merger).schedule.time_of(got.index)
+
+  proved require got.feed == merger.feed
 
   // No poll so far has reached the packet's release time, as the nudges had left it by then. A
   // nudge can't bring back a packet whose turn has passed.
@@ -110,6 +107,24 @@ proof fn timely_copy_is_in_cycle(schedule: Schedule, max_wait: Nanos, got: Arriv
   }
 }
 
+// A payload that only other feeds have sent never comes out. Returns whether it did.
+pub fn shows_foreign_payload(edit merger: Merger<Int>, calls: [Call], payload: Int) -> Bool {
+  proved require every index: Int { merger.waiting(index) != payload }
+  proved require every call in calls {
+    if call is :receive(got) and got.payload == payload { got.feed != merger.feed }
+  }
+
+  claim not result
+
+  for call in calls {
+    invariant every index: Int { merger.waiting(index) != payload }
+
+    if make_call(edit merger, call) is some(:packet(_, shown)) and shown == payload { return true }
+  }
+
+  false
+}
+
 // However often sequence numbers have wrapped, a packet's first copy isn't called a duplicate.
 // Returns none if some copy comes over half a cycle from its time, when no merger could place it.
 pub fn verdict_on_fresh_packet(
@@ -119,7 +134,7 @@ pub fn verdict_on_fresh_packet(
 ) -> Verdict? {
   proved require merger.waiting(got.index) is none
   proved require every call in earlier {
-    if call is :receive(other) { other.index != got.index }
+    if call is :receive(other) { other.feed != merger.feed or other.index != got.index }
   }
 
   claim result is not some(:duplicate)
@@ -134,10 +149,12 @@ pub fn verdict_on_fresh_packet(
   if is_out_of_cycle(merger, got) { none } else { deliver(edit merger, got) }
 }
 
+// Another feed's copy is never placed, so the laws allow it any number and time.
 fn is_out_of_cycle(merger: Merger<Int>, got: Arrival) -> Bool {
-  claim result == not merger.schedule.is_in_cycle(got.index, got.time)
+  claim result == (got.feed == merger.feed and not merger.schedule.is_in_cycle(got.index, got.time))
 
-  not -(1 << 31) <= got.index - merger.schedule.first_after(got.time) < 1 << 31
+  got.feed == merger.feed
+    and not -(1 << 31) <= got.index - merger.schedule.first_after(got.time) < 1 << 31
 }
 
 // If all but a few of a path's measured copies took from its delay to `jitter` more, the ring is
@@ -180,6 +197,11 @@ pub fn stays_useless(edit merger: Merger<Int>, leg: Leg, calls: [Call]) -> Bool 
   proved require every index: Int { not merger.has_come_by(leg, index) }
   claim if result and merger.next_index() >= (old merger).next_index() + tolerance.misses {
     not merger.protection().relies_on(leg)
+  }
+
+  // Another feed's copies count as nothing.
+  claim result or any call in calls {
+    call is :receive(got) and got.leg == leg and got.feed == (old merger).feed
   }
 
   for call in calls {
@@ -261,7 +283,7 @@ pub fn news_while_path_delivers(
     invariant merger.health(leg).has_failed == (before.has_failed and merger.health(leg).debt > 0)
     invariant before.has_failed or every protection in news { protection.relies_on(leg) }
 
-    if call is :receive(got) and got.leg == leg {
+    if call is :receive(got) and got.leg == leg and got.feed == merger.feed {
       if is_out_of_cycle(merger, got) { return none }
       if merger.schedule.time_of(got.index) - got.time <= merger.max_wait { brought.add(got.index) }
     }

@@ -2,7 +2,6 @@
 import ./src/merger { Timing }
 import ./src/protection { Tolerance }
 import ./src/schedule { Rate }
-import ./src/sender { FeedId }
 
 const ours = FeedId(7)
 
@@ -16,12 +15,12 @@ fn new_merger() -> Merger<Int> {
 }
 
 // The calls for these packets, when each comes in time by each of `legs`.
-fn feed(legs: [Leg], from: Int, until: Int) -> List<Call> {
+fn feed(legs: [Leg], from: Int, until: Int, id: FeedId = ours) -> List<Call> {
   var calls = List<Call>()
   for index in from..until {
     time = 100 + 10 * index
     for leg in legs {
-      calls.push(:receive(Arrival { leg, index, payload: index, time }))
+      calls.push(:receive(Arrival { leg, feed: id, index, payload: index, time }))
     }
 
     calls.extend([:poll(time), :nudge(1), :poll(time), :nudge(-1)])
@@ -46,6 +45,13 @@ test "a run across the wrap gives every packet its turn, and the next copy is fr
   expect run(edit merger, feed([:blue, :red], 2, 4))
     == [:lost(0xffff_fffd), :lost(0xffff_fffe), :packet(0xffff_ffff, 2)]
 
-  got = Arrival { leg: :red, index: 6, payload: 6, time: 150 }
+  got = Arrival { leg: :red, feed: ours, index: 6, payload: 6, time: 150 }
   expect verdict_on_fresh_packet(edit merger, feed([:red], 4, 6), got) == :accepted
+}
+
+test "another feed's copies are no protection, and don't come out" {
+  var merger = new_merger()
+  expect stays_useless(edit merger, :blue, feed([:blue], 0, 4, id: FeedId(8)))
+  expect merger.protection() == :neither
+  expect not shows_foreign_payload(edit merger, feed([:red], 4, 8, id: FeedId(8)), payload: 5)
 }

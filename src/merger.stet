@@ -13,7 +13,8 @@ pub type Verdict =
   | accepted   // It's the packet's first copy, and will come out.
   | duplicate  // Another copy is already waiting.
   | late       // The packet's turn has passed, whether or not another copy came in time.
-  | stray      // It's too far ahead to belong to this feed.
+  | stray      // It's too far ahead of the schedule to be kept.
+  | foreign    // It carries another feed's id.
 
 pub type Event<Payload: Owned> =
   | packet(u32, Payload)
@@ -25,6 +26,7 @@ pub data Counts {
   missed: Int = 0,  // Packets whose turn came without this path's copy.
   late: Int = 0,
   strays: Int = 0,
+  foreign: Int = 0,
 }
 
 type Waiting<Payload: Owned> { payload: Payload, has_come_by: [Bool; 2] }
@@ -83,7 +85,7 @@ pub fn Merger.new(
     not result.has_news() and every leg: Leg {
       result.health(leg) is Health { debt: 0, has_failed: false, .. }
         and result.health(leg).tolerance == tolerance
-        and result.counts(leg) is Counts { missed: 0, late: 0, strays: 0 }
+        and result.counts(leg) is Counts { missed: 0, late: 0, strays: 0, foreign: 0 }
     }
   }
 
@@ -101,7 +103,7 @@ pub fn Merger.new(
 pub fn Merger.receive(
   edit self,
   leg: Leg,
-  _feed: FeedId,
+  feed: FeedId,
   sequence: u32,
   take payload: Payload,
   now: Nanos,
@@ -109,9 +111,12 @@ pub fn Merger.receive(
   spec before = old self
   spec packet = before.schedule.index_at(sequence, now, guess: before.next_index())
 
-  claim (result is :stray) == (before.schedule.time_of(packet) > now + before.max_wait)
-  claim (result is :late) == (result is not :stray and packet < before.next_index())
-  claim (result is :duplicate) == (result is not :stray and before.waiting(packet) is not none)
+  claim (result is :foreign) == (feed != before.feed)
+  claim (result is :stray)
+    == (result is not :foreign and before.schedule.time_of(packet) > now + before.max_wait)
+  claim (result is :late) == (result is not :foreign | :stray and packet < before.next_index())
+  claim (result is :duplicate)
+    == (result is not :foreign | :stray and before.waiting(packet) is not none)
   claim if result is :accepted { identical(@waiting(packet), some(old payload)) }
   claim every other: Int {
     (result is :accepted and other == packet) or identical(@waiting(other), before.waiting(other))
@@ -135,6 +140,14 @@ pub fn Merger.receive(
     counts.missed == earlier.missed
       and counts.late == earlier.late + one_if(path == leg and result is :late)
       and counts.strays == earlier.strays + one_if(path == leg and result is :stray)
+      and counts.foreign == earlier.foreign + one_if(path == leg and result is :foreign)
+  }
+
+  // Another feed's copy leaves no trace but that count.
+  claim if feed != before.feed {
+    identical(self, Merger { ..before, legs: @legs }) and every at, state in @legs {
+      state == LegState { ..before.legs[at], counts: state.counts }
+    }
   }
 
   claim @has_news() == before.has_news()

@@ -317,3 +317,43 @@ test "it agrees with a model" (hold: Small, before_wrap: Small, steps: List<Step
     for leg in Leg.all { expect merger.counts(leg) == counts[Int(leg)] }
   }
 }
+
+type Bit = Int where 0 <= it < 32
+
+// A copy whose id differs from ours in one bit. It comes among ours, or with any number and time.
+data Intruder { leg: Leg, bit: Bit, ahead: Ahead, anyhow: (u32, Nanos)? }
+
+test "a merger that also gets another feed acts like one that doesn't" (
+  hold: Small,
+  steps: List<(Intruder, Step)>,
+) {
+  var plain = new_merger(hold), mixed = new_merger(hold), now = 80, foreign = [0, 0]
+  for payload, (intruder, step) in steps {
+    theirs = FeedId(u32(ours) ^ (1 << intruder.bit))
+    (number, time) = intruder.anyhow else (u32.wrap(plain.next_index() + intruder.ahead), now)
+    expect mixed.receive(intruder.leg, theirs, number, -1, time) == :foreign
+    foreign[Int(intruder.leg)] += 1
+
+    match step {
+      :arrive(leg, ahead) => {
+        sequence = u32.wrap(plain.next_index() + ahead)
+        expect mixed.receive(leg, ours, sequence, payload, now)
+          == plain.receive(leg, ours, sequence, payload, now)
+      }
+      :nudge(shift) => {
+        mixed.nudge(shift)
+        plain.nudge(shift)
+      }
+      :wait(span) => {
+        now += span
+        expect drain(edit mixed, now) == drain(edit plain, now)
+      }
+    }
+
+    expect mixed.difference() == plain.difference()
+    for leg in Leg.all {
+      expect mixed.slack(leg) == plain.slack(leg) and mixed.health(leg) == plain.health(leg)
+      expect mixed.counts(leg) == Counts { ..plain.counts(leg), foreign: foreign[Int(leg)] }
+    }
+  }
+}

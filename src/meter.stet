@@ -41,14 +41,15 @@ pub fn Meter.new(feed: FeedId, rate: Rate, max_difference: Nanos = second) -> Me
 
 // Notes a copy that arrived at `now`. One whose delay is over `max_difference` from the average
 // so far is left out as a stray, since it belongs to another feed.
-pub fn Meter.record(edit self, leg: Leg, _feed: FeedId, sequence: u32, now: Nanos) {
+pub fn Meter.record(edit self, leg: Leg, feed: FeedId, sequence: u32, now: Nanos) {
   spec before = old self
 
   claim @feed == before.feed and @rate == before.rate and @max_difference == before.max_difference
-  claim if before.baseline is none { @has_only(leg, sequence, now) }
+  claim if feed != before.feed { identical(self, before) }
+  claim if feed == before.feed and before.baseline is none { @has_only(leg, sequence, now) }
 
   // A copy is measured against its own packet's time, however long the paths have been silent.
-  claim if before.baseline is some(old_baseline) {
+  claim if feed == before.feed and before.baseline is some(old_baseline) {
     every packet: Int {
       taken = now - old_baseline.time_of(packet)
       if old_baseline.sequence_of(packet) == sequence
@@ -60,7 +61,7 @@ pub fn Meter.record(edit self, leg: Leg, _feed: FeedId, sequence: u32, now: Nano
   }
 
   // A stray changes nothing but their count, until they outnumber the copies that were measured.
-  claim if before.baseline is some(old_baseline) {
+  claim if feed == before.feed and before.baseline is some(old_baseline) {
     packet = old_baseline.index_at(sequence, now, guess: before.newest_index)
     taken = now - old_baseline.time_of(packet)
     if before.is_near_average(taken) {

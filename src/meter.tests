@@ -115,3 +115,23 @@ test "the timing fits any delays exactly" (red: [u8; 3], blue: [u8; 3]) {
   (least, most) = (Int(try concat([red, blue]).min()), Int(try concat([red, blue]).max()))
   expect meter.timing(0) == timing_of(start: 1_030 + most, hold: most - least)
 }
+
+type Answer = given(Timing) | refused(MeterError)
+
+fn Meter.answer(self) -> Answer {
+  timing = @timing(margin: 0) catch e { return :refused(e) }
+  :given(timing)
+}
+
+test "another feed's copies leave a meter as it was" (
+  other: FeedId,
+  copies: List<(Bool, Leg, u8, u8)>,
+) {
+  theirs = if other == ours { FeedId(8) } else { other }
+  var plain = new_meter(), mixed = new_meter()
+  for (is_ours, leg, sequence, now) in copies {
+    if is_ours { plain.record(leg, ours, sequence, now) }
+    mixed.record(leg, if is_ours { ours } else { theirs }, sequence, now)
+    expect mixed.difference() == plain.difference() and mixed.answer() == plain.answer()
+  }
+}

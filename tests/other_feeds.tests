@@ -44,6 +44,8 @@ test "another feed that leaks onto a path stays off the air" {
   leak = List.filled_by(1_000, at => arrival(:red, theirs, 2_000 + at, 3))
   seen = broadcast(our_copies(5_000) + leak)
   expect seen.is_our_whole_match() and seen.warnings == []
+  expect seen.merger.counts(:red) == Counts { foreign: 1_000 }
+  expect seen.merger.counts(:blue).foreign == 0
 }
 
 test "a path that's switched to another feed is reported, just as if it were cut" {
