@@ -2,7 +2,6 @@
 
 ## Open questions
 - **Is the feed sent at a constant packet rate?** SPEC.md says "steady", and this package takes that to mean so. A packet's release time follows from its sequence number alone.
-- **Can another feed's packets reach the studio's ports?** Copies carry no feed id, and aren't compared. A foreign packet that's numbered up to `hold` plus `max_early` ahead goes on air in place of the real one, with no warning. Two senders that start together from the default `first_sequence` of 0 would do that to each other. The caller has to filter by feed, or else `receive` needs an id.
 - **What if a copy comes earlier than the ring has room for?** A tight ring can't hold it, yet it came before its release time. It waits in an overflow table, which is empty while the paths behave as measured.
 - **How early is too early?** A copy over `max_early` (a second, by default) ahead of the timing is refused as a stray, or another feed could fill the memory. This is the one exception to rule 1.
 - **When is a slow copy odd, and when is it part of the path?** The meter leaves out up to 16 at each end of a path's range. A longer burst counts as the path's delay, and the ring is sized for it: at 1,000 packets a second, one stall of 50 ms turns 10 slots into 60. The alternative is to leave out a share of the copies, which would make more of them late on air. A real copy that's as slow as an odd one will be late on air, and the other path has to cover for it.
@@ -18,13 +17,14 @@
 4. The ring is barely larger than the difference in delay requires, even if a few measured copies were odd.
 5. Two routes with no shared link are found whenever they exist. Otherwise they share only what every route has to use.
 6. When a path stops protecting the feed, the studio is warned, even though the picture is still perfect. A healthy path raises no warning, and a mended one is trusted again.
+7. A copy with another feed's id never comes out, never counts as protection and never changes a measurement.
 
 ## Other rules
 - The packets that the meter measures don't come out. The feed starts with the first one that it hasn't seen, or if an odd copy was numbered further ahead, with the first that can't have come yet.
 - The meter allows one odd copy at each end for every ten copies on the busier path, up to 16. A path that has brought no more than twice that many counts as unheard.
 - The meter leaves out a copy whose delay is over `max_difference` (a second, by default) from the average so far, and starts again if those are the majority.
 - A copy that arrives after its release time, but before the poll for it, still comes out, and counts as in time for its path.
-- `slack` and `difference` leave out a copy whose packet was due over `hold` plus `max_early` before the last one released. It's still counted as late, even if it's foreign.
+- `slack` and `difference` leave out a copy whose packet was due over `hold` plus `max_early` before the last one released. It's still counted as late.
 - A nudge can't bring back a packet whose turn has passed.
 - A sequence number stands for the packet that's due nearest to when its copy arrives.
 - If two copies of a packet differ, the first one wins. They aren't compared.

@@ -70,13 +70,15 @@ demo/main.stet is a longer match, with four kinds of trouble. Build it with `ste
 |-|-|
 | `Plan.disjoint` | Finds a red and a blue route with no shared link, or fails and names the links that every route needs. Among such pairs it takes the fewest shared nodes, and then the least total delay. |
 | `Plan.least_shared` | The same, but shares the links that it has to, and lists them. |
-| `Sender` | Paces packets at a constant `Rate`, and gives each a 32-bit sequence number. |
+| `Sender` | Paces packets at a constant `Rate`, and gives each its feed's id and a 32-bit sequence number. |
 | `Simulation` | Carries copies link by link, through cuts, loss, jitter and changes of delay. |
 | `Meter` | Measures the `difference()` in delay, and turns it into a `Timing`. Give it a margin that covers jitter and the time between your polls. Unless both ends share a clock, measure for seconds and not minutes, since drift counts as jitter. |
-| `Merger.receive` | Takes a copy, and says whether it was accepted, a duplicate, late or a stray. |
+| `Merger.receive` | Takes a copy, and says whether it was accepted, a duplicate, late, a stray or foreign. |
 | `Merger.poll` | Returns the next packet, loss or change of protection that's due. |
 | `Merger.difference`, `slack`, `counts` | Keep measuring the paths while the feed is on air. A path has no `slack` once it has been silent for about a second, or is that far behind. |
 | `Merger.nudge` | Moves the schedule. Unless both ends share a clock, as by PTP or GPS, use it to keep `slack` level. Nudge a little at a time, since `slack` is from one copy, and go by the other path when one has none. |
+
+**Each feed has a 32-bit `FeedId`,** which you choose, and which has to travel with every copy. A meter and a merger each serve one id. The meter ignores a copy with any other, and the merger only counts it, as `foreign` for its path. Two senders with one id can't be told apart, so one's packets can go on air in place of the other's.
 
 **The ring** has a slot for each packet that's sent in the measured difference plus twice your margin, and one more. A copy that comes earlier than that waits in an overflow table. One that's over a second earlier still is a stray, unless you raise `max_early`.
 
@@ -90,7 +92,8 @@ demo/main.stet is a longer match, with four kinds of trouble. Build it with `ste
 Unless it says that there's no panic, each of these is about calls that return.
 
 **Merging** (proved.stet, src/merger.stet). These hold for any series of `receive`, `poll` and `nudge` calls. They're checked with Int payloads, and assume that each copy comes within 2^31 packets of its own release time, which is 35 minutes at a million a second. An outage, or a gap between polls, can be of any length.
-- If a copy arrives before any poll has reached its release time, and isn't so early as to be a stray, its packet comes out. The payload is that of the first copy with its number, so keep other feeds' packets away from the merger.
+- If a copy with the merger's id arrives before any poll has reached its release time, and isn't so early as to be a stray, its packet comes out. The payload is that of the first such copy with its number.
+- A copy with any other id is foreign, whatever its number and time. It never comes out, and changes nothing but its path's count of them.
 - Each packet has exactly one turn, in order, and never ahead of its time.
 - A packet's first copy is never called a duplicate, however often sequence numbers have wrapped.
 - A nudge moves every release by exactly its shift, and changes nothing else.
@@ -98,17 +101,18 @@ Unless it says that there's no panic, each of these is about calls that return.
 - `Merger.new` only refuses a `hold` and `max_early` that together span over 2^31 - 1 packets, or more than the clock.
 
 **Warnings** (proved.stet, src/protection.stet), for the same calls.
-- A path that brings nothing in time for `misses` turns in a row stops counting as protection, and the next poll reports any such change.
+- A path that brings nothing in time for `misses` turns in a row stops counting as protection, and the next poll reports any such change. Foreign copies count as nothing.
 - So does one that has that many misses, however they're spread, before it has delivered enough to cancel one. With fewer, a path that had a clean record is still trusted.
 - A trusted path that brings every packet in time raises no warning, whatever the other one does.
 - A failed path that does so is trusted again just when it has canceled its misses.
-- Each miss, late copy and stray is counted once, for its own path, and nothing else changes `counts`.
+- Each miss, late copy, stray and foreign copy is counted once, for its own path, and nothing else changes `counts`.
 
 **Measuring** (src/meter.stet, src/delays.stet, proved.stet). These are about the copies that the meter has kept, and the delays that their sequence numbers imply. "A few" is the allowance for odd copies above. The margin is yours, plus 2 ns for rounding if packets aren't a whole number of nanoseconds apart.
 - If all but a few of each path's copies vary by at most some jitter, `hold` is at most the difference in delay, plus twice the margin, plus three times that jitter. That's so however far off the few are, and it carries over to the ring's size.
 - All but a few of each path's copies would have come within `hold` of their release, with the margin to spare on both sides. A path that wasn't heard is taken to be like the other, apart from the expected difference.
 - The first release is no later than `hold` and one packet after the last copy that was measured. The feed starts after the newest packet, or else with one that can't have come yet.
-- A copy whose delay is within `max_difference` of all the others is kept, however often sequence numbers have wrapped. Strays change no measurement until they outnumber the copies that were kept.
+- A copy with another feed's id leaves the meter exactly as it was.
+- One with the meter's id whose delay is within `max_difference` of all the others is kept, however often sequence numbers have wrapped. Strays change no measurement until they outnumber the copies that were kept.
 
 **Planning** (src/plan.stet, src/survey.stet).
 - Both routes are real, and share only links that no route can avoid. Between two different nodes, a disjoint pair is found whenever there is one, and `least_shared` finds a plan whenever there's any route.

@@ -153,6 +153,11 @@ pub fn Merger.receive(
   claim @has_news() == before.has_news()
     and every path: Leg { @health(path) == before.health(path) }
 
+  if feed != @feed {
+    @legs[Int(leg)].counts.foreign += 1
+    return :foreign
+  }
+
   index = @schedule.index_at(sequence, now, guess: @ring.next)
   if @schedule.time_of(index) - now > @max_wait {
     @legs[Int(leg)].counts.strays += 1

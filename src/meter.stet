@@ -39,8 +39,8 @@ pub fn Meter.new(feed: FeedId, rate: Rate, max_difference: Nanos = second) -> Me
   Meter { feed, rate, max_difference }
 }
 
-// Notes a copy that arrived at `now`. One whose delay is over `max_difference` from the average
-// so far is left out as a stray, since it belongs to another feed.
+// Notes a copy that arrived at `now`, unless it's another feed's. One whose delay is over
+// `max_difference` from the average so far is left out as a stray.
 pub fn Meter.record(edit self, leg: Leg, feed: FeedId, sequence: u32, now: Nanos) {
   spec before = old self
 
@@ -79,6 +79,7 @@ pub fn Meter.record(edit self, leg: Leg, feed: FeedId, sequence: u32, now: Nanos
     }
   }
 
+  if feed != @feed { return }
   if @baseline is some(baseline) {
     index = baseline.index_at(sequence, now, guess: @newest_index)
     delay = Int(now - baseline.time_of(index))
