@@ -82,7 +82,7 @@ demo/main.stet is a longer match, with four kinds of trouble. Build it with `ste
 
 **The ring** has a slot for each packet that's sent in the measured difference plus twice your margin, and one more. A copy that comes earlier than that waits in an overflow table. One that's over a second earlier still is a stray, unless you raise `max_early`.
 
-**A few odd copies don't count** in the measurement, such as a foreign packet or one that was stuck in a queue. On each path, up to 16 may be oddly quick and 16 oddly slow, or fewer until the busier path has brought 160 copies. A copy is odd if it's further from the rest than they are from each other.
+**A few odd copies don't count** in the measurement, such as a misnumbered packet or one that was stuck in a queue. On each path, up to 16 may be oddly quick and 16 oddly slow, or fewer until the busier path has brought 160 copies. A copy is odd if it's further from the rest than they are from each other.
 
 **A path has failed** when it has 8 misses against it, where a miss is a copy that was lost or late. Each 1,000 copies in time cancel one, and the path is trusted again when none is left. `Tolerance` sets both numbers.
 

@@ -269,7 +269,7 @@ pub fn Merger.slack(self, leg: Leg) -> Int? {
 }
 
 // Whether a copy of this packet still says anything about its path. One that's further behind is
-// foreign, or from before a cut, or too slow to wait for without making strays of the other path's.
+// misnumbered, from before a cut, or too slow to wait for without making strays of the other's.
 fn Merger.is_recent(self, index: Int) -> Bool {
   index >= @ring.next or @schedule.time_of(@ring.next - 1) - @schedule.time_of(index) <= @max_wait
 }

@@ -156,7 +156,7 @@ test "a studio that nudges by the slower path's slack keeps its picture when tha
   expect merger.protection() == :only(:red) and merger.difference() is none
 }
 
-test "a foreign packet that's numbered far behind isn't taken for a path's delay" {
+test "a packet that's numbered far behind isn't taken for a path's delay" {
   var merger = new_merger(hold: 30)
   merger.receive(:red, ours, 0, 7, now: 90)
   merger.receive(:blue, ours, 0x9000_0000, 8, now: 90)
@@ -203,7 +203,7 @@ test "a late copy counts against the path that brought it" {
   expect merger.counts(timely) == Counts {}
 }
 
-test "a path that carries some other feed is no protection" {
+test "a path that only brings strays is no protection" {
   var merger = new_merger(hold: 30)
   expect run_with_blue(edit merger, index => index + 1_000) == [(4, :only(:red))]
   expect merger.counts(:blue) == Counts { missed: 30, strays: 30 }

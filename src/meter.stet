@@ -121,7 +121,7 @@ fn Meter.add(edit self, leg: Leg, index: Int, delay: Int, now: Nanos) {
 fn Meter.count(self, leg: Leg) -> Int { @delays[Int(leg)].count }
 
 // How many of a path's copies may be oddly quick, and how many oddly slow. It goes by the busier
-// path, so that a foreign packet can't pass for the feed on one that's down.
+// path, so that a misnumbered packet can't pass for the feed on one that's down.
 fn Meter.allowed_odd(self) -> OddCount { min(max(@count(:red), @count(:blue)) / 10, most_odd) }
 
 fn Meter.usual(self, leg: Leg) -> Usual? { @delays[Int(leg)].usual(@allowed_odd()) }
@@ -183,7 +183,7 @@ pub fn Meter.timing(self, margin: Nanos, expected_difference: Int? = none) -> Ti
   prove every leg: Leg { @lies_within(leg, least, most, expected) }
   baseline = @baseline else panic("the first copy sets the baseline")
 
-  // The newest copy may be a foreign one, numbered ahead of any that could have arrived yet.
+  // The newest copy may be a misnumbered one, numbered ahead of any that could have arrived yet.
   first = Int(min(@newest_index + 1, baseline.first_after(@latest_time - least)))
   allowance = i128(margin) + @rate.rounding()
   start = to_nanos(baseline.time_of(first) + most + allowance)

@@ -56,7 +56,7 @@ fn right_timing() -> Timing {
   Timing { schedule, hold: 9 * millisecond }
 }
 
-test "one foreign packet or slow copy changes neither the ring nor the start" {
+test "one misnumbered packet or slow copy changes neither the ring nor the start" {
   extra = each(-900 * millisecond, -2 * millisecond, 400 * millisecond)
   time = each(on_air - second, on_air - second / 2, on_air - interval)
   meter = measure(Leg.all, [odd_copy(each(Leg.all), extra, time)])
@@ -64,7 +64,7 @@ test "one foreign packet or slow copy changes neither the ring nor the start" {
   expect meter.difference() == 7 * millisecond
 }
 
-test "after a foreign packet, only the copies of measured packets are late" {
+test "after a misnumbered packet, only the copies of measured packets are late" {
   meter = measure(Leg.all, [odd_copy(:red, -900 * millisecond, on_air - second / 2)])
   var merger = Merger<Int>.new(ours, meter.timing(margin: millisecond))
   for got in steady_feed(Leg.all, on_air, on_air + second) {
@@ -85,14 +85,14 @@ test "sixteen slow copies are odd, and a seventeenth makes them part of the path
   expect measure(Leg.all, odd).timing(margin: millisecond).hold == hold
 }
 
-test "a foreign packet doesn't pass for a path that's down" {
+test "a misnumbered packet doesn't pass for a path that's down" {
   meter = measure([:red], [odd_copy(:blue, -900 * millisecond, on_air - second / 2)])
   expect meter.difference() is none
   expect meter.timing(millisecond) fails :unheard(:blue)
   expect meter.timing(millisecond, expected_difference: 7 * millisecond) == right_timing()
 }
 
-test "a foreign packet that comes first doesn't make either path a stray" {
+test "a misnumbered packet that comes first doesn't make either path a stray" {
   extra = each(-2_000, -1_000, -995, -993, 995, 1_000, 1_003, 1_007, 2_000) * millisecond
   meter = measure(Leg.all, [odd_copy(each(Leg.all), extra, on_air - second)])
   expect meter.timing(margin: millisecond) == right_timing()
