@@ -159,7 +159,12 @@ fn is_out_of_cycle(merger: Merger<Int>, got: Arrival) -> Bool {
 
 // If all but a few of a path's measured copies took from its delay to `jitter` more, the ring is
 // under two slots larger than the difference, the margins and three times the jitter need.
-pub fn ring_fits_the_difference(meter: Meter, margin: Nanos, expected: Int?) -> Merger<Int> {
+pub fn ring_fits_the_difference(
+  meter: Meter,
+  margin: Nanos,
+  expected: Int?,
+  max_jitter: Nanos,
+) -> Merger<Int> {
   claim if succeeds {
     spare = margin + result.schedule.rate.rounding()
     every red: Int {
@@ -175,7 +180,7 @@ pub fn ring_fits_the_difference(meter: Meter, margin: Nanos, expected: Int?) -> 
     }
   }
 
-  Merger<Int>.new(meter.feed, meter.timing(margin, expected))
+  Merger<Int>.new(meter.feed, meter.timing(margin, expected, max_jitter))
 }
 
 // If no poll is overdue, a copy that comes at most `hold` ahead of its time fits in the ring.

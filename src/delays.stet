@@ -62,7 +62,15 @@ fn keep_if_extreme(edit extremes: List<Int>, end: End, delay: Int, earlier: Proo
 // no others are left to judge them by.
 pub fn Delays.usual(self, allowed: OddCount) -> Usual? {
   claim (result is none) == (@all.size <= 2 * allowed)
-  claim if result is some(usual) { @all.has(usual.least) and @all.has(usual.most) }
+  claim if result is some(usual) {
+    @has_usual(usual.least, allowed) and @has_usual(usual.most, allowed)
+  }
+
+  claim if result is some(usual) {
+    every delay: Int {
+      if @has_usual(delay, allowed) { usual.least <= delay <= usual.most }
+    }
+  }
 
   claim if result is some(usual) {
     every from: i128 {
@@ -88,6 +96,14 @@ pub fn Delays.usual(self, allowed: OddCount) -> Usual? {
   proof is_not_reversed(@all, low, high)
   quick = count_beyond(@quickest[..allowed], :quick, low - (high - low))
   slow = count_beyond(@slowest[..allowed], :slow, high + (high - low))
+  prove @lie_within(low, high, allowed)
+  prove every delay in @all { delay >= @quickest[quick] or delay < low - (high - low) } by {
+    more_lie_beyond(@all, :quick, delay, @quickest[quick])
+  }
+
+  prove every delay in @all { delay <= @slowest[slow] or delay > high + (high - low) } by {
+    more_lie_beyond(@all, :slow, delay, @slowest[slow])
+  }
 
   var total = @total
   for delay in @quickest[..quick] + @slowest[..slow] { total -= delay }
@@ -105,6 +121,16 @@ fn count_beyond(extremes: [Int], end: End, limit: i128) -> Size {
 // Whether every delay is in this range, apart from at most `allowed` on each side.
 pub spec fn Delays.lie_within(self, low: Int, high: Int, allowed: Int) -> Bool {
   number_beyond(@all, :quick, low) <= allowed and number_beyond(@all, :slow, high) <= allowed
+}
+
+// Whether some copy took this long and isn't odd. It's odd if all but a few lie in some range, and
+// it's further from that range than the range is wide.
+pub spec fn Delays.has_usual(self, delay: Int, allowed: Int) -> Bool {
+  @all.has(delay) and every low: Int {
+    every high: Int {
+      if @lie_within(low, high, allowed) { low - (high - low) <= delay <= high + (high - low) }
+    }
+  }
 }
 
 spec fn number_beyond(all: [Int], end: End, limit: Int) -> Int {
@@ -132,4 +158,12 @@ spec fn are_extremes(extremes: [Int], end: End, all: [Int]) -> Bool {
 // If a range's ends were the wrong way round, every delay would be beyond one of them.
 proof fn is_not_reversed(all: [Int], low: Int, high: Int) {
   claim low <= high or number_beyond(all, :quick, low) + number_beyond(all, :slow, high) >= all.size
+}
+
+// If one of the delays is beyond a limit, more of them are beyond the limit than are beyond it.
+proof fn more_lie_beyond(all: [Int], end: End, delay: Int, limit: Int) {
+  claim if lies_beyond(end, delay, limit) {
+    number_beyond(all, end, limit)
+      >= number_beyond(all, end, delay) + if all.has(delay) { 1 } else { 0 }
+  }
 }

@@ -4,7 +4,7 @@
 import ./delays { Delays, OddCount, Usual, most_odd }
 import ./merger { Timing }
 import ./protection { Leg }
-import ./schedule { Nanos, Rate, Schedule, second }
+import ./schedule { Nanos, Rate, Schedule, millisecond, second }
 import ./sender { FeedId }
 
 pub type Meter {
@@ -21,12 +21,16 @@ pub type Meter {
 
 type Range { least: i128, most: i128 }
 
-pub type MeterError = unheard(Leg) | out_of_range
+pub type MeterError =
+  | unheard(Leg)
+  | unsteady(Leg, Int)  // With the path's spread, in nanoseconds.
+  | out_of_range
 
 MeterError is Shown {
   fn text(self) -> Text {
     match self {
       :unheard(leg) => "too little of the feed has arrived by the {leg} path"
+      :unsteady(leg, spread) => "the {leg} path's delay varied by {spread} ns, over max_jitter"
       :out_of_range => "the timing would go past the end of the clock"
     }
   }
@@ -134,8 +138,12 @@ pub fn Meter.difference(self) -> Int? { (try @usual(:blue)).mean - (try @usual(:
 // copy from now on.
 //
 // To go on air while one path is down, pass the difference that you expect when it returns.
-pub fn Meter.timing(self, margin: Nanos, expected_difference: Int? = none) -> Timing
-    fails MeterError {
+pub fn Meter.timing(
+  self,
+  margin: Nanos,
+  expected_difference: Int? = none,
+  max_jitter: Nanos = 10 * millisecond,
+) -> Timing fails MeterError {
   spec can_time = (@has_heard(:red) and @has_heard(:blue))
     or ((@has_heard(:red) or @has_heard(:blue)) and expected_difference is not none)
 
@@ -143,6 +151,30 @@ pub fn Meter.timing(self, margin: Nanos, expected_difference: Int? = none) -> Ti
   spec spare = margin + @rate.rounding()
 
   claim fails :unheard(_) == not can_time
+  claim fails :unsteady(_, _)
+    == (can_time and not (@is_steady(:red, max_jitter) and @is_steady(:blue, max_jitter)))
+
+  // The spread that's reported is the least limit that the path would have met.
+  claim if fails :unsteady(leg, spread) {
+    leg == (if @is_steady(:red, max_jitter) { Leg.blue } else { Leg.red })
+      and @is_steady(leg, spread)
+      and not @is_steady(leg, spread - 1)
+  }
+
+  // Whatever happened while measuring, it adds no more to the hold than the caller allowed for.
+  claim if succeeds {
+    if @has_heard(:red) and @has_heard(:blue) {
+      every red_delay: Int {
+        every blue_delay: Int {
+          if @has_usual(:red, red_delay) and @has_usual(:blue, blue_delay) {
+            result.hold <= (blue_delay - red_delay).abs() + 2 * max_jitter + 2 * spare
+          }
+        }
+      }
+    } else {
+      result.hold <= expected.abs() + max_jitter + 2 * spare
+    }
+  }
 
   // The hold is tied to the real difference, however far off a few copies were.
   claim if succeeds {
@@ -255,6 +287,20 @@ spec fn Meter.few(self) -> Int {
 }
 
 spec fn Meter.has_heard(self, leg: Leg) -> Bool { @measured(leg).size > 2 * @few() }
+
+// Whether the path was heard, and one of its copies that aren't odd took this long.
+spec fn Meter.has_usual(self, leg: Leg, delay: Int) -> Bool {
+  @has_heard(leg) and @delays[Int(leg)].has_usual(delay, @few())
+}
+
+// Whether no two of those delays differ by more than `limit`.
+spec fn Meter.is_steady(self, leg: Leg, limit: Int) -> Bool {
+  every quick: Int {
+    every slow: Int {
+      if @has_usual(leg, quick) and @has_usual(leg, slow) { slow - quick <= limit }
+    }
+  }
+}
 
 // Whether a path's delays are in this range, apart from a few on each side. One that wasn't heard
 // is taken to be like the other, with blue slower by `expected`.

@@ -108,6 +108,16 @@ test "a margin that's too long for the clock is refused" {
   expect meter.timing(0, each(Int.min_value(), Int.max_value())) fails :out_of_range
 }
 
+test "an unheard path is reported first, then an unsteady one, and then the clock's range" {
+  var meter = Meter(ours, Rate(1, per: 10))
+  meter.hear(:blue, [0, 0, 10 * millisecond + 1])
+  expect meter.timing(1 << 62) fails :unheard(:red)
+
+  // Red is then taken to be like blue, but it isn't blamed for that.
+  expect meter.timing(1 << 62, expected_difference: 0) fails :unsteady(:blue, 10_000_001)
+  expect meter.timing(1 << 62, expected_difference: 0, max_jitter: second) fails :out_of_range
+}
+
 test "the timing fits any delays exactly" (red: [u8; 3], blue: [u8; 3]) {
   var meter = new_meter()
   meter.hear(:red, [red[0], red[1], red[2]])
@@ -118,8 +128,8 @@ test "the timing fits any delays exactly" (red: [u8; 3], blue: [u8; 3]) {
 
 type Answer = given(Timing) | refused(MeterError)
 
-fn Meter.answer(self) -> Answer {
-  timing = @timing(margin: 0) catch e { return :refused(e) }
+fn Meter.answer(self, max_jitter: Nanos = second) -> Answer {
+  timing = @timing(margin: 0, max_jitter: max_jitter) catch e { return :refused(e) }
   :given(timing)
 }
 
@@ -133,5 +143,44 @@ test "another feed's copies leave a meter as it was" (
     if is_ours { plain.record(leg, ours, sequence, now) }
     mixed.record(leg, if is_ours { ours } else { theirs }, sequence, now)
     expect mixed.difference() == plain.difference() and mixed.answer() == plain.answer()
+  }
+}
+
+// The greatest delay less the least, apart from odd ones.
+fn spread_of(delays: [Int], allowed: Int) -> Int {
+  sorted = delays.sorted()
+  (low, high) = (sorted[allowed], sorted[sorted.size - 1 - allowed])
+  usual = sorted.filter(delay => 2 * low - high <= delay <= 2 * high - low)
+  usual[usual.size - 1] - usual[0]
+}
+
+type Ordinary = Int where 100 <= it < 120
+
+test "a limit refuses just the spreads that are over it, and changes no timing" (
+  ordinary: [[Ordinary; 40]; 2],
+  others: [List<u8>; 2],
+  difference: u16,
+) {
+  all = Leg.all.map(leg => {
+    ordinary[Int(leg)].map(delay => Int(delay)) + others[Int(leg)].map(delay => Int(delay))
+  })
+
+  var meter = Meter(ours, Rate(1, per: 10))
+  for leg in Leg.all {
+    for index, delay in all[Int(leg)] {
+      meter.record(leg, ours, u32(index), 10 * index + delay + Int(leg) * difference)
+    }
+  }
+
+  allowed = min(max(all[0].size, all[1].size) / 10, 16)
+  (red, blue) = (spread_of(all[0], allowed), spread_of(all[1], allowed))
+  for limit in [red - 1, red, blue - 1, blue].filter_map(limit => Nanos.of(limit)) {
+    if red > limit {
+      expect meter.answer(limit) == :refused(:unsteady(:red, red))
+    } else if blue > limit {
+      expect meter.answer(limit) == :refused(:unsteady(:blue, blue))
+    } else {
+      expect meter.answer(limit) == :given(meter.timing(0))
+    }
   }
 }

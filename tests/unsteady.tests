@@ -15,7 +15,10 @@ test "a measurement with a stall in it is refused" {
     if leg is :blue and 500 <= packet < 550 { 550 - packet } else { 0 }
   })
 
-  expect meter.timing(millisecond) fails _
+  spread = 50 * millisecond
+  expect meter.timing(millisecond) fails :unsteady(:blue, 50_000_000)
+  expect meter.timing(millisecond, max_jitter: spread - 1) fails :unsteady(:blue, 50_000_000)
+  expect meter.timing(millisecond, max_jitter: spread).hold == 59 * millisecond
 }
 
 test "so is one of ten minutes, from a sender that's 100 ppm slow" {
@@ -26,5 +29,25 @@ test "so is one of ten minutes, from a sender that's 100 ppm slow" {
     meter.record(:blue, ours, u32(packet), sent + 12 * millisecond)
   }
 
-  expect meter.timing(millisecond) fails _
+  expect meter.timing(millisecond) fails :unsteady(:red, 60_000_000)
+}
+
+test "sixteen slow copies are odd, and a seventeenth makes the path unsteady" {
+  sixteen =
+    measure_slowed((leg, packet) => if leg is :blue and 100 <= packet <= 115 { 400 } else { 0 })
+  expect sixteen.timing(millisecond).hold == 9 * millisecond
+
+  seventeen =
+    measure_slowed((leg, packet) => if leg is :blue and 100 <= packet <= 116 { 400 } else { 0 })
+  expect seventeen.timing(millisecond) fails :unsteady(:blue, 400_000_000)
+}
+
+test "jitter of 10 ms is allowed for" {
+  meter = measure_slowed((leg, packet) => if leg is :blue { packet % 2 * 10 } else { 0 })
+  expect meter.timing(millisecond).hold == 19 * millisecond
+}
+
+test "red is named if both paths are unsteady" {
+  meter = measure_slowed((leg, packet) => packet % 2 * if leg is :red { 11 } else { 20 })
+  expect meter.timing(millisecond) fails :unsteady(:red, 11_000_000)
 }
