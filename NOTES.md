@@ -4,8 +4,6 @@
 - **Is the feed sent at a constant packet rate?** SPEC.md says "steady", and this package takes that to mean so. A packet's release time follows from its sequence number alone.
 - **What if a copy comes earlier than the ring has room for?** A tight ring can't hold it, yet it came before its release time. It waits in an overflow table, which is empty while the paths behave as measured.
 - **How early is too early?** A copy over `max_early` (a second, by default) ahead of the timing is refused as a stray, or another feed could fill the memory. This is the one exception to rule 1.
-- **When is a slow copy odd, and when is it part of the path?** The meter leaves out up to 16 at each end of a path's range. A longer burst counts as the path's delay, and the ring is sized for it: at 1,000 packets a second, one stall of 50 ms turns 10 slots into 60. The alternative is to leave out a share of the copies, which would make more of them late on air. A real copy that's as slow as an odd one will be late on air, and the other path has to cover for it.
-- **Should the meter allow for a drifting clock?** It counts drift as jitter. With clocks 100 ppm apart, measuring for a second adds 0.1 ms to `hold`, but ten minutes adds 60 ms. The alternative is to go by the last few seconds alone.
 - **Should the schedule follow a path that gets slower?** It doesn't, since the output would then not be steady. The studio is warned, and can nudge the schedule or measure again. The ring keeps its size.
 - **Should the caller be told when a plan isn't the best one?** If the search for the best routes goes wrong, or a network has over 2^28 links, the plan still shares only the links that it has to. It may then have more delay and more shared nodes than it needs, and nothing says so. The alternative is to fail, and leave the feed with no plan.
 - **What counts as sharing?** Links and nodes. Two fibers in one duct count as separate links, so draw a known duct as one link.
@@ -18,10 +16,13 @@
 5. Two routes with no shared link are found whenever they exist. Otherwise they share only what every route has to use.
 6. When a path stops protecting the feed, the studio is warned, even though the picture is still perfect. A healthy path raises no warning, and a mended one is trusted again.
 7. A copy with another feed's id never comes out, never counts as protection and never changes a measurement.
+8. Whenever a timing is given, each heard path's spread is within the limit on jitter, and none is refused as unsteady when they all are.
 
 ## Other rules
 - The packets that the meter measures don't come out. The feed starts with the first one that it hasn't seen, or if an odd copy was numbered further ahead, with the first that can't have come yet.
 - The meter allows one odd copy at each end for every ten copies on the busier path, up to 16. A path that has brought no more than twice that many counts as unheard.
+- The timing has no room for odd copies. One that's as slow on air may be late, and the other path has to cover for it.
+- A spread is compared with the limit just as it was measured. If packets aren't a whole number of nanoseconds apart, rounding alone can add 1 ns to it.
 - The meter leaves out a copy whose delay is over `max_difference` (a second, by default) from the average so far, and starts again if those are the majority.
 - A copy that arrives after its release time, but before the poll for it, still comes out, and counts as in time for its path.
 - `slack` and `difference` leave out a copy whose packet was due over `hold` plus `max_early` before the last one released. It's still counted as late.

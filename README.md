@@ -80,9 +80,13 @@ demo/main.stet is a longer match, with four kinds of trouble. Build it with `ste
 
 **Each feed has a 32-bit `FeedId`,** which you choose, and which has to travel with every copy. A meter and a merger each serve one id. The meter ignores a copy with any other, and the merger only counts it, as `foreign` for its path. Two senders with one id can't be told apart, so one's packets can go on air in place of the other's.
 
-**The ring** has a slot for each packet that's sent in the measured difference plus twice your margin, and one more. A copy that comes earlier than that waits in an overflow table. One that's over a second earlier still is a stray, unless you raise `max_early`.
+**The ring** has a slot for each packet that's sent in the measured difference and jitter, plus twice your margin, and one more. A copy that comes earlier than that waits in an overflow table. One that's over a second earlier still is a stray, unless you raise `max_early`.
 
 **A few odd copies don't count** in the measurement, such as a misnumbered packet or one that was stuck in a queue. On each path, up to 16 may be oddly quick and 16 oddly slow, or fewer until the busier path has brought 160 copies. A copy is odd if it's further from the rest than they are from each other.
+
+**An unsteady measurement is refused.** A path's spread is its greatest delay less its least, apart from odd copies. If that's over `max_jitter`, which is 10 ms by default, `Meter.timing` fails with `:unsteady(leg, spread)`, and names red if both are over. How far apart the paths are doesn't matter. An unheard path is reported before this, and a timing that's out of range after it. When you're refused, either:
+- Measure again with a new `Meter`, since the old one remembers the stall. If the clocks drift, measure for less time.
+- Or accept the cost, and ask the same meter for `timing(margin, max_jitter: spread)`. The ring and the feed's delay then grow to allow for that spread.
 
 **A path has failed** when it has 8 misses against it, where a miss is a copy that was lost or late. Each 1,000 copies in time cancel one, and the path is trusted again when none is left. `Tolerance` sets both numbers.
 
@@ -108,6 +112,8 @@ Unless it says that there's no panic, each of these is about calls that return.
 - Each miss, late copy, stray and foreign copy is counted once, for its own path, and nothing else changes `counts`.
 
 **Measuring** (src/meter.stet, src/delays.stet, proved.stet). These are about the copies that the meter has kept, and the delays that their sequence numbers imply. "A few" is the allowance for odd copies above. The margin is yours, plus 2 ns for rounding if packets aren't a whole number of nanoseconds apart.
+- Unless it's refused for an unheard path, a timing is refused as unsteady just when a heard path's spread is over `max_jitter`. The refusal has that path, or red if both are over, and its exact spread.
+- `hold` is at most the difference between any red delay and any blue one that aren't odd, plus twice `max_jitter` and twice the margin. If a path wasn't heard, it's at most the expected difference, plus `max_jitter` and twice the margin.
 - If all but a few of each path's copies vary by at most some jitter, `hold` is at most the difference in delay, plus twice the margin, plus three times that jitter. That's so however far off the few are, and it carries over to the ring's size.
 - All but a few of each path's copies would have come within `hold` of their release, with the margin to spare on both sides. A path that wasn't heard is taken to be like the other, apart from the expected difference.
 - The first release is no later than `hold` and one packet after the last copy that was measured. The feed starts after the newest packet, or else with one that can't have come yet.
@@ -125,7 +131,7 @@ Unless it says that there's no panic, each of these is about calls that return.
 - That `hold` counts ordinary jitter exactly once, that far-off odd copies change it by nothing at all, and that an ordinary timing isn't refused as out of range.
 - That 2 ns is enough for rounding.
 - That an odd copy which comes first doesn't make real ones strays.
-- The defaults of `max_early`, `max_difference` and `Tolerance`.
+- The defaults of `max_early`, `max_difference`, `max_jitter` and `Tolerance`.
 - That steady loss over a long run raises a warning only above the tolerance. What each miss and delivery counts for is proved.
 - `Meter.difference`, the merger's `difference`, `slack` and `next_release`, the sender and the simulation.
 - That nothing outside the planner panics. Some indexes and sums are checked at run time.

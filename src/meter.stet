@@ -138,6 +138,9 @@ pub fn Meter.difference(self) -> Int? { (try @usual(:blue)).mean - (try @usual(:
 // copy from now on.
 //
 // To go on air while one path is down, pass the difference that you expect when it returns.
+//
+// It's refused if a path's delays, apart from the odd ones, spread over more than `max_jitter`.
+// Measure again with a new meter, or raise the limit and accept a longer hold.
 pub fn Meter.timing(
   self,
   margin: Nanos,
@@ -211,6 +214,8 @@ pub fn Meter.timing(
 
   red = @range(:red, expected_difference) else fail :unheard(:red)
   blue = @range(:blue, expected_difference) else fail :unheard(:blue)
+  @check_steady(:red, max_jitter)
+  @check_steady(:blue, max_jitter)
   (least, most) = (min(red.least, blue.least), max(red.most, blue.most))
   prove every leg: Leg { @lies_within(leg, least, most, expected) }
   baseline = @baseline else panic("the first copy sets the baseline")
@@ -223,6 +228,13 @@ pub fn Meter.timing(
     schedule: Schedule { rate: @rate, start, first_sequence: baseline.sequence_of(first) },
     hold: to_nanos(most - least + 2 * allowance),
   }
+}
+
+// This can't go by `range`, or a path that wasn't heard would be blamed for the other's jitter.
+fn Meter.check_steady(self, leg: Leg, max_jitter: Nanos) {
+  usual = @usual(leg) else return
+  spread = usual.most - usual.least
+  if spread > max_jitter { fail MeterError.unsteady(leg, spread) }
 }
 
 // A path's least and most delay. One that wasn't heard is taken to be like the other.

@@ -33,10 +33,23 @@ test "a meter takes any copy at any time" (
   var meter = Meter(ours, each_rate(), max_difference: each(0, second, end_of_clock))
   for (leg, sequence, now) in copies { meter.record(leg, ours, sequence, now) }
   _ = meter.difference()
-  timing = meter.timing(margin, expected_difference) catch e {
+  timing = meter.timing(margin, expected_difference, each(0, end_of_clock)) catch e {
     expect (e is :unheard(_)) == copies.is_empty()
     return
   }
 
   expect timing.hold >= 2 * margin
+}
+
+test "the widest spread that sequence numbers allow is reported" {
+  var meter = Meter(ours, Rate(1, per: 2 * second), max_difference: end_of_clock)
+
+  // These hold the average still, so that neither extreme is a stray.
+  for _ in 0..7 {
+    for leg in Leg.all { meter.record(leg, ours, 0, 0) }
+  }
+
+  meter.record(:red, ours, 0x8000_0000, 0)
+  meter.record(:red, ours, 0x8000_0001, 0)
+  expect meter.timing(0, max_jitter: end_of_clock) fails :unsteady(:red, 8_589_934_590_000_000_000)
 }

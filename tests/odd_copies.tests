@@ -82,7 +82,7 @@ test "sixteen slow copies are odd, and a seventeenth makes them part of the path
     count,
     at => odd_copy(:blue, 400 * millisecond, on_air - (at + 1) * interval),
   )
-  expect measure(Leg.all, odd).timing(margin: millisecond).hold == hold
+  expect measure(Leg.all, odd).timing(margin: millisecond, max_jitter: second).hold == hold
 }
 
 test "a misnumbered packet doesn't pass for a path that's down" {
