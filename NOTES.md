@@ -1,15 +1,10 @@
 # Notes
 
 ## Open questions
-- **Is the feed sent at a constant packet rate?** SPEC.md says "steady", and this package takes that to mean so. A packet's release time follows from its sequence number alone.
-- **What if a copy comes earlier than the ring has room for?** A tight ring can't hold it, yet it came before its release time. It waits in an overflow table, which is empty while the paths behave as measured.
-- **How early is too early?** A copy over `max_early` (a second, by default) ahead of the timing is refused as a stray, or another feed could fill the memory. This is the one exception to rule 1.
 - **Should the schedule follow a path that gets slower?** It doesn't, since the output would then not be steady. The studio is warned, and can nudge the schedule or measure again. The ring keeps its size.
-- **Should the caller be told when a plan isn't the best one?** If the search for the best routes goes wrong, or a network has over 2^28 links, the plan still shares only the links that it has to. It may then have more delay and more shared nodes than it needs, and nothing says so. The alternative is to fail, and leave the feed with no plan.
-- **What counts as sharing?** Links and nodes. Two fibers in one duct count as separate links, so draw a known duct as one link.
 
 ## Rules that must always hold
-1. If either copy of a packet arrives before its release time, the packet comes out.
+1. If either copy of a packet arrives before its release time, the packet comes out. The one exception is a copy over `max_early` (a second, by default) ahead of the timing, which is refused as a stray.
 2. No packet comes out twice, out of order or ahead of its time.
 3. Sequence wraparound never makes a fresh packet look like a duplicate.
 4. The ring is barely larger than the difference in delay requires, even if a few measured copies were odd.
@@ -19,6 +14,8 @@
 8. Whenever a timing is given, each heard path's spread is within the limit on jitter, and none is refused as unsteady when they all are.
 
 ## Other rules
+- The feed is sent at a constant rate, so a packet's release time follows from its sequence number alone.
+- A copy that comes earlier than the ring has room for waits in the overflow, up to `max_early`.
 - The packets that the meter measures don't come out. The feed starts with the first one that it hasn't seen, or if an odd copy was numbered further ahead, with the first that can't have come yet.
 - The meter allows one odd copy at each end for every ten copies on the busier path, up to 16. A path that has brought no more than twice that many counts as unheard.
 - The timing has no room for odd copies. One that's as slow on air may be late, and the other path has to cover for it.
@@ -32,3 +29,5 @@
 - A sender that restarts its numbering needs a new meter and merger. The old merger reports that both paths have failed.
 - Packets are between 1 ns and 2 s apart, and a link's delay is under 2^32 ns (4.3 s).
 - Links carry packets both ways, with the same delay. Red is never the slower route in a plan.
+- Routes can share links and nodes, and nothing else. Two fibers in one duct count as separate links, so a known duct is drawn as one link.
+- A fallback plan isn't flagged. If the search for the best routes goes wrong, or a network has over 2^28 links, the plan still shares only the links that it has to, but may have more delay and more shared nodes than it needs.
