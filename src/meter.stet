@@ -224,6 +224,7 @@ pub fn Meter.timing(
   first = Int(min(@newest_index + 1, baseline.first_after(@latest_time - least)))
   allowance = i128(margin) + @rate.rounding()
   start = to_nanos(baseline.time_of(first) + most + allowance)
+  prove baseline.time_of(first) + @rate.offset(-1) <= @latest_time - least
   Timing {
     schedule: Schedule { rate: @rate, start, first_sequence: baseline.sequence_of(first) },
     hold: to_nanos(most - least + 2 * allowance),
@@ -232,6 +233,14 @@ pub fn Meter.timing(
 
 // This can't go by `range`, or a path that wasn't heard would be blamed for the other's jitter.
 fn Meter.check_steady(self, leg: Leg, max_jitter: Nanos) {
+  claim succeeds == @is_steady(leg, max_jitter)
+  claim if fails {
+    fails :unsteady(path, found)
+      and path == leg
+      and @is_steady(leg, found)
+      and not @is_steady(leg, found - 1)
+  }
+
   usual = @usual(leg) else return
   spread = usual.most - usual.least
   if spread > max_jitter { fail MeterError.unsteady(leg, spread) }
