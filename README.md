@@ -105,7 +105,7 @@ Unless it says that there's no panic, each of these is about calls that return.
 - `Merger.new` only refuses a `hold` and `max_early` that together span over 2^31 - 1 packets, or more than the clock.
 
 **Warnings** (proved.stet, src/protection.stet), for the same calls.
-- A path that brings nothing in time for `misses` turns in a row stops counting as protection, and the next poll reports any such change. Foreign copies count as nothing.
+- A path that brings nothing of the merger's feed in time for `misses` turns in a row stops counting as protection, and the next poll reports any such change.
 - So does one that has that many misses, however they're spread, before it has delivered enough to cancel one. With fewer, a path that had a clean record is still trusted.
 - A trusted path that brings every packet in time raises no warning, whatever the other one does.
 - A failed path that does so is trusted again just when it has canceled its misses.

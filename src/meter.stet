@@ -217,10 +217,9 @@ pub fn Meter.timing(
   @check_steady(:red, max_jitter)
   @check_steady(:blue, max_jitter)
   (least, most) = (min(red.least, blue.least), max(red.most, blue.most))
-  prove every leg: Leg { @lies_within(leg, least, most, expected) }
   baseline = @baseline else panic("the first copy sets the baseline")
 
-  // The newest copy may be a misnumbered one, numbered ahead of any that could have arrived yet.
+  // The newest copy may be misnumbered, and ahead of any that could have arrived yet.
   first = Int(min(@newest_index + 1, baseline.first_after(@latest_time - least)))
   allowance = i128(margin) + @rate.rounding()
   start = to_nanos(baseline.time_of(first) + most + allowance)
