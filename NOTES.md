@@ -1,20 +1,23 @@
 # Notes
 
 ## Open questions
-- **Should the schedule follow a path that gets slower?** It doesn't, since the output would then not be steady. The studio is warned, and can nudge the schedule or measure again. The ring keeps its size.
+- **Should a jump need more than a few copies behind it?** It doesn't, since a review judges unheard paths as the meter does. So while both paths are cut, one copy that was stuck in a queue can make the schedule jump by as long as it was stuck. If that's about the longest hold plus `max_early` (1.1 s by default), the feed's copies are all strays when it returns, and no review sees them. The studio is told that both paths have failed, and has to nudge the schedule back or measure again.
+- **Should a margin and an expected difference that need more than the longest hold be refused?** They aren't. The longest hold limits the hold, and not the aim. So while one path is left out, the other's copies wait in the overflow, or become strays if the settings need over `max_early` more.
 
 ## Rules that must always hold
-1. If either copy of a packet arrives before its release time, the packet comes out. The one exception is a copy over `max_early` (a second, by default) ahead of the timing, which is refused as a stray.
+1. If either copy of a packet arrives before its release time, the packet comes out. That's so however the schedule moves and the ring changes. The one exception is a stray, which is a copy that comes over `max_early` (a second, by default) sooner than the hold allows for. A merger that follows goes by its longest hold.
 2. No packet comes out twice, out of order or ahead of its time.
 3. Sequence wraparound never makes a fresh packet look like a duplicate.
-4. The ring is barely larger than the difference in delay requires, even if a few measured copies were odd.
+4. The ring is barely larger than the difference in delay requires, even if a few measured copies were odd. A merger that follows also makes room for how far its schedule is later than its aim, and never holds more than its longest hold.
 5. Two routes with no shared link are found whenever they exist. Otherwise they share only what every route has to use.
 6. When a path stops protecting the feed, the studio is warned, even though the picture is still perfect. A healthy path raises no warning, and a mended one is trusted again.
 7. A copy with another feed's id never comes out, never counts as protection and never changes a measurement.
 8. Whenever a timing is given, each heard path's spread is within the limit on jitter, and none is refused as unsteady when they all are.
+9. Apart from nudges and the jump after a second of losses, over any run of turns the schedule moves by at most the slew times their intervals, plus 1 ns. Only nudges move it in a merger that doesn't follow.
+10. Memory doesn't grow with the match's length.
 
 ## Other rules
-- The feed is sent at a constant rate, so a packet's release time follows from its sequence number alone.
+- The feed is sent at a constant rate, so a packet's release time follows from its sequence number and the schedule alone.
 - A copy that comes earlier than the ring has room for waits in the overflow, up to `max_early`.
 - The packets that the meter measures don't come out. The feed starts with the first one that it hasn't seen, or if an odd copy was numbered further ahead, with the first that can't have come yet.
 - The meter allows one odd copy at each end for every ten copies on the busier path, up to 16. A path that has brought no more than twice that many counts as unheard.
@@ -22,8 +25,12 @@
 - A spread is compared with the limit just as it was measured. If packets aren't a whole number of nanoseconds apart, rounding alone can add 1 ns to it.
 - The meter leaves out a copy whose delay is over `max_difference` (a second, by default) from the average so far, and starts again if those are the majority.
 - A copy that arrives after its release time, but before the poll for it, still comes out, and counts as in time for its path.
-- `slack` and `difference` leave out a copy whose packet was due over `hold` plus `max_early` before the last one released. It's still counted as late.
-- A nudge can't bring back a packet whose turn has passed.
+- `slack` and `difference` leave out a copy whose packet was due over `hold` plus `max_early` before the last one released. It's still counted as late. A merger that follows goes by its longest hold, and its reviews leave out the same copies.
+- Neither a nudge nor a move of the schedule can bring back a packet whose turn has passed.
+- A review compares averages in whole nanoseconds, so two that are less than one apart can tie.
+- A review counts every copy, so one that a path brings twice counts twice. It has no `max_difference`.
+- A moving schedule keeps its fraction of a nanosecond if it turns around, and drops it at a turn that leaves it on the aim.
+- The jump doesn't need a new aim. It's made even if the review used neither path.
 - A sequence number stands for the packet that's due nearest to when its copy arrives.
 - If two copies of a packet differ, the first one wins. They aren't compared.
 - A sender that restarts its numbering needs a new meter and merger. The old merger reports that both paths have failed.
