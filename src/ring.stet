@@ -10,6 +10,7 @@ pub type Ring<T: Owned> {
   pub readonly next: Int,  // The index that `advance` gives up next.
   head: Size,              // That index's slot.
 } where head < slots.size, next >= 0
+  claim every index, _ in @overflow { index >= @next + @slots.size }
 
 pub fn Ring.new(capacity: Size) -> Ring<T> {
   require capacity > 0
@@ -58,6 +59,30 @@ pub fn Ring.advance(edit self) -> T? {
   @head = if @head + 1 == @slots.size { 0 } else { @head + 1 }
   @next += 1
   item
+}
+
+// Changes the number of slots. Items move to or from the overflow, and none is lost. No spare
+// memory is kept.
+pub fn Ring.resize(edit self, capacity: Size) {
+  require capacity > 0
+  claim every index: Int { identical(@get(index), (old self).get(index)) }
+  claim @next == old @next and @capacity() == capacity
+
+  if capacity == @slots.size { return }
+  @slots.rotate_left(@head)
+  @head = 0
+  if capacity > @slots.size { @slots.reserve_exact(capacity - @slots.size) }
+  while @slots.size != capacity {
+    invariant every index: Int { identical(@get(index), (old self).get(index)) }
+
+    if @slots.size < capacity {
+      @slots.push(@overflow.swap_remove(@next + @slots.size))
+    } else if @slots.pop() is some(some(item)) {
+      @overflow[@next + @slots.size] = item
+    }
+  }
+
+  @slots.shrink_to_fit()
 }
 
 fn Ring.slot_of(self, ahead: Size) -> Size {
