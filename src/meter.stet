@@ -1,7 +1,7 @@
 // Measures the two paths before the feed goes on air, to choose a merger's timing.
 //
 // It needs nothing from the sender's clock, since each delay is relative to the first copy's.
-import ./delays { Delays, OddCount, Usual, most_odd }
+import ./delays { Delays, Range, Usual, allowed_odd }
 import ./merger { Timing }
 import ./protection { Leg }
 import ./schedule { Nanos, Rate, Schedule, millisecond, second }
@@ -18,8 +18,6 @@ pub type Meter {
   strays: Int = 0,
 }
   claim if @baseline is some(baseline) { baseline.rate == @rate }
-
-type Range { least: i128, most: i128 }
 
 pub type MeterError =
   | unheard(Leg)
@@ -124,11 +122,7 @@ fn Meter.add(edit self, leg: Leg, index: Int, delay: Int, now: Nanos) {
 
 fn Meter.count(self, leg: Leg) -> Int { @delays[Int(leg)].count }
 
-// How many of a path's copies may be oddly quick, and how many oddly slow. It goes by the busier
-// path, so that a misnumbered packet can't pass for the feed on one that's down.
-fn Meter.allowed_odd(self) -> OddCount { min(max(@count(:red), @count(:blue)) / 10, most_odd) }
-
-fn Meter.usual(self, leg: Leg) -> Usual? { @delays[Int(leg)].usual(@allowed_odd()) }
+fn Meter.usual(self, leg: Leg) -> Usual? { @delays[Int(leg)].usual(allowed_odd(@delays)) }
 
 // How many nanoseconds slower blue is than red, on average.
 pub fn Meter.difference(self) -> Int? { (try @usual(:blue)).mean - (try @usual(:red)).mean }

@@ -1,0 +1,52 @@
+// Blue is expected to be 7 slower. A path may spread over 10, and the two together over 50.
+fn review_of(red: [Int], blue: [Int], expected_difference: Int = 7) -> Review {
+  var paths = [Delays(), Delays()]
+  for delay in red { paths[0].add(delay) }
+  for delay in blue { paths[1].add(delay) }
+  Review(paths, expected_difference, max_jitter: 10, max_width: 50)
+}
+
+fn outcome(findings: [Finding; 2], expected_difference: Int, least: Int, most: Int) -> Review {
+  Review { findings, expected_difference, range: Range { least, most } }
+}
+
+test "two steady paths are used, and their averages give the difference" {
+  expect review_of([0, 10], [40, 50]) == outcome([:used, :used], 40, 0, 50)
+  expect review_of([30], [20, 20, 23]) == outcome([:used, :used], -9, 20, 30)
+}
+
+test "a path that's left out is taken to be like the other, apart from the expected difference" {
+  expect review_of([20, 22], []) == outcome([:used, :unheard], 7, 20, 29)
+  expect review_of([0, 11], [20, 22]) == outcome([:unsteady, :used], 7, 13, 22)
+  expect review_of([20, 22], [], -7) == outcome([:used, :unheard], -7, 13, 22)
+  expect review_of([], [20, 22], -7) == outcome([:unheard, :used], -7, 20, 29)
+}
+
+test "the slower of two paths that are too far apart is left out" {
+  expect review_of([0, 10], [41, 51]) == outcome([:used, :too_slow], 7, 0, 17)
+  expect review_of([51], [0]) == outcome([:too_slow, :used], 7, -7, 0)
+}
+
+test "on a tie, that's blue" {
+  var red = Delays(), blue = Delays()
+  for delay in [0, 10] { red.add(delay) }
+  blue.add(5)
+  paths = each([red, blue], [blue, red])
+  expect Review(paths, 0, max_jitter: 10, max_width: 9).findings == [:used, :too_slow]
+}
+
+test "with neither path there's no range" {
+  expect review_of([], [0, 11])
+    == Review { findings: [:unheard, :unsteady], expected_difference: 7, range: none }
+}
+
+test "a few odd copies change nothing, and don't make a path heard" {
+  expect review_of(List.filled(18, 20) + [-900, 900], [30, 30, 30, 30])
+    == outcome([:used, :unheard], 7, 20, 27)
+}
+
+test "delays at the ends of the range don't overflow" {
+  (least, most) = (Int.min_value(), Int.max_value())
+  expect review_of([least, most], [most], least).findings == [:unsteady, :used]
+  expect review_of([least], [most]).findings == [:used, :too_slow]
+}
