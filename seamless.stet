@@ -2,14 +2,17 @@
 
 pub module
 
+import ./src/follower
 import ./src/merger
 import ./src/meter
 import ./src/network
 import ./src/plan
 import ./src/protection
+import ./src/review
 import ./src/schedule
 import ./src/sender
 import ./src/simulation
+import ./src/slew
 
 // Time and pace.
 pub const microsecond = schedule.microsecond
@@ -47,6 +50,12 @@ pub type Event<Payload: Owned> = merger.Event<Payload>
 pub type Timing = merger.Timing
 pub type Verdict = merger.Verdict
 pub type HoldTooLong = merger.HoldTooLong
+
+// Following.
+pub type Following = follower.Following
+pub type Slew = slew.Slew
+pub type Finding = review.Finding
+pub type HoldOverLimit = merger.HoldOverLimit
 
 // Protection.
 pub type Leg = protection.Leg

@@ -1,7 +1,9 @@
 // Rebuilds one steady feed from the copies that arrive over two paths.
+import ./follower { Follower, Following }
 import ./protection { Health, Leg, Protection, Tolerance, protection_of }
+import ./review { Finding }
 import ./ring { Ring }
-import ./schedule { Nanos, Schedule, end_of_time, second, ticks_per_nanosecond }
+import ./schedule { Nanos, Rate, Schedule, end_of_time, second, ticks_per_nanosecond }
 import ./sender { FeedId }
 
 // When packets are released, and how long before that the faster path's copies come. So `hold` is
@@ -37,10 +39,12 @@ type LegState { health: Health, counts: Counts = Counts {}, latest: Arrival? = n
 pub type Merger<Payload: Owned> {
   pub readonly feed: FeedId,
   pub readonly schedule: Schedule,
+  pub readonly hold: Nanos,
   pub readonly max_wait: Nanos,  // A copy that comes further ahead of its time is a stray.
   ring: Ring<Waiting<Payload>>,
   legs: [LegState; 2],
   announced: Protection = :both,
+  follower: Follower? = none,
 }
   claim @max_wait * ticks_per_nanosecond <= ((1 << 31) - 1) * @schedule.rate.interval_ticks
 
@@ -50,6 +54,12 @@ HoldTooLong is Shown {
   fn text(self) -> Text {
     "hold and max_early together span over half of all sequence numbers"
   }
+}
+
+pub data HoldOverLimit {}
+
+HoldOverLimit is Shown {
+  fn text(self) -> Text { "the timing's hold is over max_hold" }
 }
 
 // A copy may come up to `max_early` sooner than the timing allows for. None can arrive before it's
@@ -93,11 +103,29 @@ pub fn Merger.new(
   max_wait = Nanos.of(i128(timing.hold) + max_early) else fail HoldTooLong {}
   if rate.packets_in(max_wait) >= 1 << 31 { fail HoldTooLong {} }
 
-  // The extra slot is for a copy that arrives at the very moment when another packet is due.
-  slots = rate.packets_in(timing.hold) + 1
+  ring = Ring<Waiting<Payload>>.new(slots_for(timing.hold, rate))
   legs = [LegState { health: Health(tolerance) }; 2]
-  Merger { feed, schedule: timing.schedule, max_wait, ring: Ring(slots), legs }
+  Merger { feed, schedule: timing.schedule, hold: timing.hold, max_wait, ring, legs }
 }
+
+// A merger that reviews its paths every second, and fits its schedule and its ring to them. A copy
+// may come up to `max_early` sooner than the longest hold allows for.
+pub fn Merger.following(
+  feed: FeedId,
+  timing: Timing,
+  settings: Following,
+  max_early: Nanos = second,
+  tolerance: Tolerance = Tolerance {},
+) -> Merger<Payload> fails HoldOverLimit | HoldTooLong {
+  if timing.hold > settings.max_hold { fail HoldOverLimit {} }
+  past_hold = Nanos.of(i128(settings.max_hold) - timing.hold + max_early) else fail HoldTooLong {}
+  var merger = Merger<Payload>.new(feed, timing, max_early: past_hold, tolerance)
+  merger.follower = Follower(settings, timing.schedule)
+  merger
+}
+
+// The extra slot is for a copy that arrives at the very moment when another packet is due.
+fn slots_for(hold: Nanos, rate: Rate) -> Int { rate.packets_in(hold) + 1 }
 
 // Takes a copy that arrived at `now`. Its payload is dropped unless it's accepted.
 pub fn Merger.receive(
@@ -164,7 +192,11 @@ pub fn Merger.receive(
     return :stray
   }
 
-  if @is_recent(index) { @legs[Int(leg)].latest = Arrival { index, time: now } }
+  if @is_recent(index) {
+    @legs[Int(leg)].latest = Arrival { index, time: now }
+    if edit @follower is some(follower) { follower.record(leg, @schedule.rate, index, now) }
+  }
+
   if index < @ring.next {
     @legs[Int(leg)].counts.late += 1
     return :late
@@ -236,11 +268,21 @@ pub fn Merger.poll(edit self, now: Nanos) -> Event<Payload>? {
   sequence = @schedule.sequence_of(@ring.next)
   Waiting { payload, has_come_by } = @ring.advance() else {
     note_turn(edit @legs, [false, false])
+    @follow()
     return :lost(sequence)
   }
 
   note_turn(edit @legs, has_come_by)
+  @follow()
   :packet(sequence, payload)
+}
+
+fn Merger.follow(edit self) {
+  edit follower = @follower else return
+  if follower.note_turn(edit @schedule) is some(hold) {
+    @hold = hold
+    @ring.resize(slots_for(hold, @schedule.rate))
+  }
 }
 
 fn note_turn(edit legs: [LegState; 2], has_come_by: [Bool; 2]) {
@@ -280,8 +322,18 @@ pub fn Merger.difference(self) -> Int? { (try @slack(:red)) - (try @slack(:blue)
 // When the next packet is due, for a caller that sleeps between polls.
 pub fn Merger.next_release(self) -> Int { Int(@schedule.time_of(@ring.next)) }
 
-// Moves every release later by this many nanoseconds, or earlier if it's negative. If the sender's
-// clock isn't locked to this one, nudge a little at a time, so that `slack` stays level.
+// How many nanoseconds later the schedule still has to move, or minus how many earlier. It's 0 for
+// a merger that doesn't follow.
+pub fn Merger.shift_to_go(self) -> Int {
+  if @follower is some(follower) { Int(follower.aim - @schedule.start) } else { 0 }
+}
+
+// What the last review made of a path, if there has been one.
+pub fn Merger.finding(self, leg: Leg) -> Finding? { (try (try @follower).findings)[Int(leg)] }
+
+// Moves every release later by this many nanoseconds, or earlier if it's negative. A merger that
+// follows keeps its aim. For any other, if the sender's clock isn't locked to this one, nudge a
+// little at a time, so that `slack` stays level.
 pub fn Merger.nudge(edit self, shift: Int) {
   claim @has_setup_of(old self, shift)
   claim identical(self, Merger { ..old self, schedule: @schedule })

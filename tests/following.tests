@@ -1,0 +1,110 @@
+// A merger that follows keeps both paths useful when clocks drift and paths are rerouted.
+import seamless { Following, HoldOverLimit, microsecond, millisecond }
+import ./studio { Change, Studio, usual_settings }
+
+const longer_blue = Change { leg: :blue, from: 5_000, until: 30_000, delay_ms: 17 }
+
+test "there are no findings until a second's worth of turns has passed" {
+  var studio = Studio([])
+  expect studio.merger.hold == 9 * millisecond and studio.merger.shift_to_go() == 0
+  turns = studio.play(1_993)
+  expect turns[0].packet == 995 and turns.all(turn => turn.findings is [none, none])
+  expect studio.play(1_994)[0].findings is [some(:used), some(:used)]
+}
+
+test "sixteen slow copies are odd, and a seventeenth only makes the path unsteady" {
+  count = each(16, 17)
+  var studio = Studio([Change { leg: :blue, from: 3_100, until: 3_100 + count, delay_ms: 412 }])
+  for turn in studio.play(8_999) {
+    expect turn.delay == 13 * millisecond and turn.slots == 10
+    if turn.packet < 1_994 { continue }
+    expect turn.findings[0] == :used
+    expect turn.findings[1]
+      == if count == 17 and 3_994 <= turn.packet < 4_994 { :unsteady } else { :used }
+  }
+}
+
+test "with a slow sender, blue still covers for red a minute later" {
+  var studio = Studio([Change { leg: :red, from: 60_000, delay_ms: none }], sent_every: 1_000_020)
+  for turn in studio.play(119_999) {
+    expect 12_900 * microsecond <= turn.delay <= 13_100 * microsecond
+  }
+
+  expect studio.lost == [] and studio.warnings == [(60_007, :only(:blue))]
+}
+
+test "with a fast sender, a path that was cut has room to come back" {
+  cut = Change { leg: :blue, from: 10_000, until: 100_000, delay_ms: none }
+  var studio = Studio([cut], sent_every: 999_980)
+  for turn in studio.play(119_999) {
+    expect 12_900 * microsecond <= turn.delay <= 13_100 * microsecond and turn.slots <= 11
+  }
+
+  expect studio.lost == [] and studio.most_overflow == 0
+  expect studio.warnings == [(10_007, :only(:red)), (107_999, :both)]
+}
+
+test "the schedule follows a longer route, and comes back with it" {
+  var studio = Studio([longer_blue])
+  for turn in studio.play(44_999) {
+    later = (turn.packet - 5_994).clamp(0, 10_000) - (turn.packet - 30_994).clamp(0, 10_000)
+    expect turn.delay == 13 * millisecond + 500 * later
+    match turn.packet {
+      5_993 | 40_994 => expect turn.hold == 9 * millisecond and turn.slots == 10
+      5_994 => expect turn.hold == 14 * millisecond and turn.slots == 15
+      31_994 => expect turn.hold == 13_500 * microsecond
+      else => {}
+    }
+  }
+
+  expect studio.lost == [] and studio.most_overflow == 0
+  expect studio.warnings == [(5_007, :only(:red)), (21_993, :both)]
+}
+
+test "a nudge by what's still to go gets there at once" {
+  var studio = Studio([longer_blue])
+  _ = studio.play(5_994)
+  expect studio.merger.shift_to_go() == 4_999_500
+  studio.merger.nudge(4_999_500)
+  expect studio.merger.shift_to_go() == 0
+  expect studio.play(19_999).all(turn => turn.delay == 18 * millisecond)
+  expect studio.lost == [] and studio.warnings == [(5_007, :only(:red)), (13_994, :both)]
+}
+
+test "any other nudge is slowly undone" {
+  var studio = Studio([])
+  _ = studio.play(1_500)
+  studio.merger.nudge(millisecond)
+  expect studio.merger.shift_to_go() == -millisecond
+  for turn in studio.play(4_999) {
+    expect turn.delay == 13 * millisecond + 500 * max(3_501 - turn.packet, 0)
+  }
+}
+
+const far_blue = Change { leg: :blue, from: 5_000, delay_ms: 200 }
+
+test "a path that needs more than the longest hold is too slow" {
+  settings = each(usual_settings, Following { ..usual_settings, max_hold: 197 * millisecond - 1 })
+  var studio = Studio([far_blue], settings: settings)
+  for turn in studio.play(8_999) {
+    expect turn.delay == 13 * millisecond and turn.slots == 10
+    if turn.packet >= 5_994 { expect turn.findings is [some(:used), some(:too_slow)] }
+  }
+}
+
+test "one that needs just the longest hold is used" {
+  settings = Following { ..usual_settings, max_hold: 197 * millisecond }
+  var studio = Studio([far_blue], settings: settings)
+  turn = try studio.play(5_994).last()
+  expect turn.findings is [some(:used), some(:used)]
+  expect turn.hold == 197 * millisecond and turn.slots == 198
+}
+
+test "a longest hold under the timing's is refused" {
+  limit = 9 * millisecond
+  expect Studio([], settings: Following { ..usual_settings, max_hold: limit }) succeeds
+  expect Studio([], settings: Following {
+    ..usual_settings,
+    max_hold: limit - 1,
+  }) fails HoldOverLimit {}
+}
