@@ -24,6 +24,7 @@ pub type Follower {
   expected_difference: Int,
   pace: Pace,
   turns_per_review: Int,
+  losses_in_a_row: Int = 0,
 
   // These are since the last review.
   turns: Int = 0,
@@ -46,9 +47,19 @@ pub fn Follower.record(edit self, leg: Leg, rate: Rate, index: Int, now: Nanos) 
 }
 
 // Holds a review if one is due, and then moves the schedule. Returns the hold, if a review set it.
-pub fn Follower.note_turn(edit self, edit schedule: Schedule) -> Nanos? {
+pub fn Follower.note_turn(edit self, edit schedule: Schedule, was_lost: Bool) -> Nanos? {
   @turns += 1
-  hold = if @turns == @turns_per_review { @review(schedule) } else { none }
+  @losses_in_a_row = if was_lost { @losses_in_a_row + 1 } else { 0 }
+  var hold: Nanos? = none
+  if @turns == @turns_per_review {
+    hold = @review(schedule)
+
+    // With no picture to disturb, there's no reason to go slowly.
+    if @losses_in_a_row >= @turns_per_review and @aim > schedule.start {
+      schedule.start = Int(@aim)
+    }
+  }
+
   schedule.start += @pace.step(@aim - schedule.start)
   hold
 }

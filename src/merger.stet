@@ -268,18 +268,18 @@ pub fn Merger.poll(edit self, now: Nanos) -> Event<Payload>? {
   sequence = @schedule.sequence_of(@ring.next)
   Waiting { payload, has_come_by } = @ring.advance() else {
     note_turn(edit @legs, [false, false])
-    @follow()
+    @follow(was_lost: true)
     return :lost(sequence)
   }
 
   note_turn(edit @legs, has_come_by)
-  @follow()
+  @follow(was_lost: false)
   :packet(sequence, payload)
 }
 
-fn Merger.follow(edit self) {
+fn Merger.follow(edit self, was_lost: Bool) {
   edit follower = @follower else return
-  if follower.note_turn(edit @schedule) is some(hold) {
+  if follower.note_turn(edit @schedule, was_lost) is some(hold) {
     @hold = hold
     @ring.resize(slots_for(hold, @schedule.rate))
   }

@@ -81,6 +81,42 @@ test "any other nudge is slowly undone" {
   }
 }
 
+const cut_red = Change { leg: :red, from: 3_000, delay_ms: none }
+
+test "after a second with no picture, the schedule jumps" {
+  var studio = Studio([cut_red, Change { leg: :blue, from: 5_000, delay_ms: 17 }])
+  for turn in studio.play(19_999) {
+    expect turn.delay == match turn.packet {
+      0..=5_994 => 13 * millisecond
+      5_995..=6_994 => 13 * millisecond + 500 * (turn.packet - 5_994)
+      else => 18 * millisecond
+    }
+
+    expect turn.hold == 9 * millisecond
+    expect (turn.findings[0] == :unheard) == (turn.packet >= 3_994)
+  }
+
+  expect studio.lost == List.filled_by(1_995, at => 5_000 + at)
+}
+
+test "one packet in that second is enough to stop the jump" {
+  packet = each(5_995, 6_994)
+  one = Change { leg: :red, from: packet, until: packet + 1, delay_ms: 5 }
+  var studio = Studio([one, cut_red, Change { leg: :blue, from: 5_000, delay_ms: 17 }])
+  _ = studio.play(6_994)
+  expect studio.merger.shift_to_go() == 4_499_500
+}
+
+test "with both paths cut, it jumps to the aim that it had, but never to an earlier one" {
+  shift = each(-2 * millisecond, 2 * millisecond)
+  var studio = Studio([cut_red, Change { ..cut_red, leg: :blue }])
+  _ = studio.play(4_993)
+  studio.merger.nudge(shift)
+  turn = studio.play(4_994)[0]
+  expect turn.findings is [some(:unheard), some(:unheard)] and turn.hold == 9 * millisecond
+  expect studio.merger.shift_to_go() == if shift < 0 { 0 } else { 500 - shift }
+}
+
 const far_blue = Change { leg: :blue, from: 5_000, delay_ms: 200 }
 
 test "a path that needs more than the longest hold is too slow" {
