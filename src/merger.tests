@@ -99,6 +99,39 @@ test "the longest wait that sequence numbers can span is allowed, and a copy can
   expect merger.waiting(last) == 7
 }
 
+fn new_follower(max_hold: Nanos, max_early: Nanos = 50) -> Merger<Int> {
+  timing = Timing { schedule: Schedule { rate: Rate(1, per: 10), start: 1_000 }, hold: 30 }
+  settings = Following { margin: 0, expected_difference: 0, max_hold }
+  Merger<Int>.following(ours, timing, settings, max_early)
+}
+
+test "for a merger that follows, it's the longest hold that sequence numbers have to span" {
+  longest = 10 * ((1 << 31) - 1)
+  expect new_follower(max_hold: longest - 50) succeeds
+  expect new_follower(max_hold: each(longest - 49, 1 << 62)) fails HoldTooLong {}
+  expect new_follower(max_hold: 1 << 62, max_early: 1 << 62) fails HoldTooLong {}
+}
+
+test "the longest hold also decides which copies are strays, and which count for slack" {
+  var merger = new_follower(max_hold: 200)
+  expect merger.receive(:red, ours, 0, 7, now: 749) == :stray
+  expect merger.receive(:red, ours, 0, 7, now: 750) == :accepted
+  _ = drain(edit merger, 1_250)
+  expect merger.slack(:red) == 250
+  _ = drain(edit merger, 1_260)
+  expect merger.slack(:red) is none
+}
+
+test "a merger that doesn't follow has no reviews, and nowhere to go" {
+  timing = Timing { schedule: Schedule { rate: Rate(2), start: second }, hold: 30 }
+  var merger = Merger<Int>.new(ours, timing)
+  merger.receive(:red, ours, 0, 7, now: 0)
+  merger.nudge(5)
+  _ = drain(edit merger, 10 * second)
+  expect merger.finding(:red) is none and merger.shift_to_go() == 0
+  expect merger.hold == 30 and merger.schedule.start == second + 5
+}
+
 test "by default, a copy may come a second sooner than the timing allows for" {
   schedule = Schedule { rate: Rate(1_000), start: 5 * second }
   var merger = Merger<Int>.new(ours, Timing { schedule, hold: 30 })

@@ -1,5 +1,7 @@
 // Any time on the clock and any sequence number may come from outside, so none may cause a panic.
-import seamless { FeedId, Leg, Merger, Meter, Nanos, Rate, Schedule, Timing, second }
+import seamless {
+  FeedId, Following, Leg, Merger, Meter, Nanos, Rate, Schedule, Slew, Timing, second,
+}
 
 const ours = FeedId(7)
 const end_of_clock = 1 << 62
@@ -22,6 +24,29 @@ test "a merger takes any copy at any time" (start: Nanos, calls: List<Call>) {
     }
 
     expect (merger.difference() is none) == Leg.all.any(leg => merger.slack(leg) is none)
+  }
+}
+
+// At these rates, there's a review after every turn or every third one.
+test "so does one that follows" (
+  start: Nanos,
+  margin: u32,
+  expected_difference: i32,
+  slew_ppm: Slew,
+  calls: List<Call>,
+) {
+  schedule = Schedule { rate: each(Rate(1, per: 2 * second), Rate(3)), start }
+  settings = Following { margin, expected_difference, slew_ppm, max_jitter: each(0, end_of_clock) }
+  var merger = Merger<()>.following(ours, Timing { schedule, hold: 30 }, settings)
+  for call in calls {
+    match call {
+      :receive(leg, sequence, now) => merger.receive(leg, ours, sequence, (), now)
+      :poll(now) => _ = merger.poll(now)
+      :nudge(shift) => merger.nudge(shift)
+    }
+
+    _ = merger.shift_to_go()
+    expect merger.hold <= settings.max_hold
   }
 }
 
