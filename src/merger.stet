@@ -268,15 +268,16 @@ pub fn Merger.poll(edit self, now: Nanos) -> Event<Payload>? {
   sequence = @schedule.sequence_of(@ring.next)
   Waiting { payload, has_come_by } = @ring.advance() else {
     note_turn(edit @legs, [false, false])
-    @follow(was_lost: true)
+    if @follower is not none { @follow(was_lost: true) }
     return :lost(sequence)
   }
 
   note_turn(edit @legs, has_come_by)
-  @follow(was_lost: false)
+  if @follower is not none { @follow(was_lost: false) }
   :packet(sequence, payload)
 }
 
+// `poll` tests for a follower itself, which saves other mergers a call at every turn.
 fn Merger.follow(edit self, was_lost: Bool) {
   edit follower = @follower else return
   if follower.note_turn(edit @schedule, was_lost) is some(hold) {
