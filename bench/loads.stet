@@ -1,13 +1,21 @@
 // Large loads, each of which checks its results and prints how long it took.
 import random
-import seamless { FeedId, Merger, Network, Plan, Rate, Schedule, Timing, millisecond, second }
+import seamless {
+  FeedId, Following, Leg, Merger, Meter, Network, Plan, Rate, Schedule, Timing, microsecond,
+  millisecond, second,
+}
 
 const ours = FeedId(7)
 const difference = 20 * millisecond
 
-// Merges `seconds` of a feed. Red is cut for the second half, and blue trails it throughout.
+// How a merger keeps to its paths.
+pub type Mode = fixed | following
+
+// Merges `seconds` of a feed. Red is cut for the second half, and blue trails it throughout. For a
+// merger that follows, the sender is 20 ppm slow, so the schedule has to keep moving.
 pub fn time_feed<Payload: Owned>(
   title: Str,
+  mode: Mode,
   per_second: Int,
   seconds: Int,
   make: fn(Int) -> Payload,
@@ -15,17 +23,26 @@ pub fn time_feed<Payload: Owned>(
 ) {
   (count, interval) = (per_second * seconds, second / per_second)
   lag = difference / interval
-  schedule = Schedule { rate: Rate(per_second), start: difference, first_sequence: 0xffff_0000 }
-  var merger = Merger<Payload>.new(ours, Timing { schedule, hold: difference }), released = 0
+  margin = if mode is :following { millisecond } else { 0 }
+  rate = Rate(per_second)
+  schedule = Schedule { rate, start: difference + margin, first_sequence: 0xffff_0000 }
+  timing = Timing { schedule, hold: difference + 2 * margin }
+  var released = 0
+  var merger = match mode {
+    :fixed => Merger<Payload>.new(ours, timing)
+    :following =>
+      Merger<Payload>.following(ours, timing, Following { margin, expected_difference: difference })
+  }
 
   start = Clock.monotonic()
-  for tick in 0..count + lag {
-    now = tick * interval
+  for tick in 0..count + lag + margin / interval {
+    var now = tick * interval
+    if mode is :following { now += now / 50_000 }
     if tick < count / 2 {
       merger.receive(:red, ours, schedule.sequence_of(tick), make(tick), now)
     }
 
-    if tick >= lag {
+    if lag <= tick < count + lag {
       merger.receive(:blue, ours, schedule.sequence_of(tick - lag), make(tick - lag), now)
     }
 
@@ -40,9 +57,56 @@ pub fn time_feed<Payload: Owned>(
   if released != count { panic("a packet is missing") }
   each_ns = F64(elapsed.micros()) * 1000.0 / F64(count)
   Console.print(
-    "{title}: {count.with_commas()} packets in {elapsed}, {each_ns.to_fixed(1)} ns each"
+    "{title}, {mode}: {count.with_commas()} packets in {elapsed}, {each_ns.to_fixed(1)} ns each"
   )
   Console.print("  {merger.ring_size()} slots for a difference of {lag} packets")
+}
+
+// A million packets a second, where red takes 5 ms, and blue 12 ms until it's rerouted to take 17.
+// Checks every release, and times the polls that hold a review, since they may resize the ring.
+pub fn time_reroute<Payload: Owned>(title: Str, make: fn(Int) -> Payload) {
+  var meter = Meter(ours, Rate(1_000_000)), next_copy = [0, 0]
+  for leg in Leg.all {
+    while arrival(leg, next_copy[Int(leg)]) < second {
+      packet = next_copy[Int(leg)]
+      meter.record(leg, ours, u32(packet), arrival(leg, packet))
+      next_copy[Int(leg)] += 1
+    }
+  }
+
+  settings = Following { margin: millisecond, expected_difference: 7 * millisecond }
+  var merger = Merger<Payload>.following(ours, meter.timing(millisecond), settings)
+  var slowest_review = 0s
+  first = Int(merger.schedule.first_sequence)
+  for packet in first..16_000_000 {
+    now = merger.next_release()
+    for leg in Leg.all {
+      while arrival(leg, next_copy[Int(leg)]) <= now {
+        sent = next_copy[Int(leg)]
+        merger.receive(leg, ours, u32(sent), make(sent), arrival(leg, sent))
+        next_copy[Int(leg)] += 1
+      }
+    }
+
+    start = if (packet + 1 - first) % 1_000_000 == 0 { Clock.monotonic() } else { none }
+    if merger.poll(now) is not some(:packet(_, _)) { panic("a packet is missing") }
+    if start is some(time) {
+      slowest_review = max(slowest_review, Clock.monotonic() - time)
+    }
+
+    while merger.poll(now) is not none {}
+
+    // The review after packet 3,994,999 sets the aim, and each turn then moves half a nanosecond.
+    later = ((packet - 3_994_999) / 2).clamp(0, 5 * millisecond)
+    if now != packet * microsecond + 13 * millisecond + later { panic("a release is off its time") }
+  }
+
+  Console.print("{title}: the slowest review took {slowest_review}")
+}
+
+fn arrival(leg: Leg, packet: Int) -> Int {
+  delay_ms = if leg is :red { 5 } else if packet < 3_000_000 { 12 } else { 17 }
+  packet * microsecond + delay_ms * millisecond
 }
 
 // A plan with more than `least_delay` in all means that the search failed, and the survey stood in.
