@@ -33,7 +33,13 @@ pub data Counts {
 
 type Waiting<Payload: Owned> { payload: Payload, has_come_by: [Bool; 2] }
 type Arrival { index: Int, time: Nanos }
-type LegState { health: Health, counts: Counts = Counts {}, latest: Arrival? = none }
+
+type LegState {
+  health: Health,
+  counts: Counts = Counts {},
+  latest: Arrival? = none,
+  announced_failed: Bool = false,  // Whether it had failed when `poll` last told of a change.
+}
 
 // The merger only moves payloads, so one can be bytes, or the index of a buffer in a pool.
 pub type Merger<Payload: Owned> {
@@ -43,7 +49,6 @@ pub type Merger<Payload: Owned> {
   pub readonly max_wait: Nanos,  // A copy that comes further ahead of its time is a stray.
   ring: Ring<Waiting<Payload>>,
   legs: [LegState; 2],
-  announced: Protection = :both,
   follower: Follower? = none,
 }
   claim @max_wait * ticks_per_nanosecond <= ((1 << 31) - 1) * @schedule.rate.interval_ticks
@@ -259,32 +264,32 @@ pub fn Merger.poll(edit self, now: Nanos) -> Event<Payload>? {
   // A change of protection stays news until it's told.
   claim if not before.has_news() { @has_news() == (@protection() != before.protection()) }
 
-  if @announced != @protection() {
-    @announced = @protection()
-    return :protection(@announced)
+  if @legs[0].has_news() or @legs[1].has_news() {
+    for edit state in @legs { state.announced_failed = state.health.has_failed }
+    return :protection(@protection())
   }
 
   if now < @schedule.time_of(@ring.next) { return none }
   sequence = @schedule.sequence_of(@ring.next)
+
+  // This goes before the payload is taken, since holding one across it would cost a copy.
+  if edit @follower is some(follower) {
+    if follower.note_turn(edit @schedule, was_lost: @ring.get(@ring.next) is none) is some(hold) {
+      @hold = hold
+      @ring.resize(slots_for(hold, @schedule.rate))
+    }
+  }
+
   Waiting { payload, has_come_by } = @ring.advance() else {
     note_turn(edit @legs, [false, false])
-    if @follower is not none { @follow(was_lost: true) }
     return :lost(sequence)
   }
 
   note_turn(edit @legs, has_come_by)
-  if @follower is not none { @follow(was_lost: false) }
   :packet(sequence, payload)
 }
 
-// `poll` tests for a follower itself, which saves other mergers a call at every turn.
-fn Merger.follow(edit self, was_lost: Bool) {
-  edit follower = @follower else return
-  if follower.note_turn(edit @schedule, was_lost) is some(hold) {
-    @hold = hold
-    @ring.resize(slots_for(hold, @schedule.rate))
-  }
-}
+fn LegState.has_news(self) -> Bool { @announced_failed != @health.has_failed }
 
 fn note_turn(edit legs: [LegState; 2], has_come_by: [Bool; 2]) {
   for leg in 0..2 {
@@ -364,7 +369,9 @@ pub spec fn Merger.has_come_by(self, leg: Leg, index: Int) -> Bool {
 }
 
 // Whether the protection has changed since `poll` last told of it.
-pub spec fn Merger.has_news(self) -> Bool { @announced != @protection() }
+pub spec fn Merger.has_news(self) -> Bool {
+  protection_of(@legs[0].announced_failed, @legs[1].announced_failed) != @protection()
+}
 
 // Whether the two are set up alike, except that this one releases each packet `shift` later.
 pub spec fn Merger.has_setup_of(self, other: Merger<Payload>, shift: Int) -> Bool {
