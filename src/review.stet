@@ -23,6 +23,55 @@ pub fn Review.new(
   max_jitter: Nanos,
   max_width: i128,
 ) -> Review {
+  claim every leg: Leg {
+    (result.findings[Int(leg)] is :unheard) == not is_heard(paths, leg)
+      and (result.findings[Int(leg)] is :unsteady) == not are_within(paths, leg, leg, max_jitter)
+  }
+
+  // Of two steady paths, one is always used, and both are just when they fit the width together.
+  claim (result.range is not none) == (result.is_used(:red) or result.is_used(:blue))
+  claim if every leg: Leg {
+    is_heard(paths, leg) and are_within(paths, leg, leg, max_jitter)
+  } {
+    result.range is not none
+      and (result.is_used(:red) and result.is_used(:blue)) == every quick: Leg {
+        every slow: Leg { are_within(paths, quick, slow, max_width) }
+      }
+  } else {
+    every finding in result.findings { finding is not :too_slow }
+  }
+
+  // The range has room for each copy of a used path, unless it's odd.
+  claim if result.range is some(range) {
+    every leg: Leg {
+      every delay: Int {
+        if result.is_used(leg) and has_usual(paths, leg, delay) {
+          range.least <= delay <= range.most
+        }
+      }
+    }
+  }
+
+  // Neither odd copies nor a path that's left out can stretch it.
+  claim if result.range is some(range) {
+    if result.is_used(:red) and result.is_used(:blue) {
+      (has_usual(paths, :red, range.least) or has_usual(paths, :blue, range.least))
+        and (has_usual(paths, :red, range.most) or has_usual(paths, :blue, range.most))
+    } else {
+      (leg, extra) = if result.is_used(:red) {
+        (Leg.red, expected_difference)
+      } else {
+        (Leg.blue, -expected_difference)
+      }
+
+      has_usual(paths, leg, range.least - min(extra, 0))
+        and has_usual(paths, leg, range.most - max(extra, 0))
+    }
+  }
+
+  claim result.expected_difference == expected_difference
+    or (result.is_used(:red) and result.is_used(:blue))
+
   red = paths[Int(Leg.red)].usual(allowed_odd(paths))
   blue = paths[Int(Leg.blue)].usual(allowed_odd(paths))
   var findings = [judge_alone(red, max_jitter), judge_alone(blue, max_jitter)]
@@ -52,4 +101,25 @@ fn judge_alone(path: Usual?, max_jitter: Nanos) -> Finding {
 // One path's delays, together with those of another that's like it but `extra` slower.
 fn with_room_for_other(own: Usual, extra: i128) -> Range {
   Range { least: own.least + min(extra, 0), most: own.most + max(extra, 0) }
+}
+
+spec fn Review.is_used(self, leg: Leg) -> Bool { @findings[Int(leg)] is :used }
+
+// One for every ten copies on the busier path, and sixteen at most.
+spec fn few(paths: [Delays; 2]) -> Int { min(max(paths[0].all.size, paths[1].all.size) / 10, 16) }
+
+spec fn is_heard(paths: [Delays; 2], leg: Leg) -> Bool { paths[Int(leg)].all.size > 2 * few(paths) }
+
+// Whether the path was heard, and one of its copies that aren't odd took this long.
+pub spec fn has_usual(paths: [Delays; 2], leg: Leg, delay: Int) -> Bool {
+  is_heard(paths, leg) and paths[Int(leg)].has_usual(delay, few(paths))
+}
+
+// Whether no such delay on the `slow` path is over `limit` more than one on the `quick` path.
+spec fn are_within(paths: [Delays; 2], quick: Leg, slow: Leg, limit: Int) -> Bool {
+  every least: Int {
+    every most: Int {
+      if has_usual(paths, quick, least) and has_usual(paths, slow, most) { most - least <= limit }
+    }
+  }
 }
