@@ -2,8 +2,9 @@
 import ./src/merger { Event, Merger, Verdict }
 import ./src/meter { Meter }
 import ./src/protection { Health, Leg, Protection }
-import ./src/schedule { Nanos, Schedule, ticks_per_nanosecond }
+import ./src/schedule { Nanos, Schedule, second, ticks_per_nanosecond }
 import ./src/sender { FeedId }
+import ./src/slew { parts_per_nanosecond }
 
 // A copy is named by its packet's true index, of which the merger only sees the sequence number.
 pub type Call = receive(Arrival) | poll(Nanos) | nudge(Int)
@@ -17,7 +18,8 @@ spec fn total_shift(calls: [Call]) -> Int {
 // Makes the calls, and returns each packet's turn. Turns come once each, and in order.
 pub fn run(edit merger: Merger<Int>, calls: [Call]) -> List<Event<Int>> {
   claim is_output(result, old merger, merger)
-  claim merger.has_setup_of(old merger, total_shift(calls))
+  claim merger.has_settings_of(old merger)
+  claim if merger.settings() is none { merger.has_setup_of(old merger, total_shift(calls)) }
 
   var turns = List<Event<Int>>()
   for call in calls {
@@ -71,7 +73,7 @@ fn deliver(edit merger: Merger<Int>, got: Arrival) -> Verdict {
 pub fn timely_copy_is_kept(edit merger: Merger<Int>, earlier: [Call], got: Arrival) {
   spec due = (old merger).schedule.time_of(got.index)
 
-  proved require got.feed == merger.feed
+  proved require got.feed == merger.feed and merger.settings() is none
 
   // No poll so far has reached the packet's release time, as the nudges had left it by then. A
   // nudge can't bring back a packet whose turn has passed.
@@ -97,6 +99,66 @@ pub fn timely_copy_is_kept(edit merger: Merger<Int>, earlier: [Call], got: Arriv
 
   proof timely_copy_is_in_cycle(merger.schedule, merger.max_wait, got)
   _ = deliver(edit merger, got)
+}
+
+// The same holds for a merger that follows, however its schedule moves and its ring changes.
+// Returns false if a poll reaches the packet's release time as it then stands, or it's a stray.
+pub fn timely_copy_is_kept_while_moving(
+  edit merger: Merger<Int>,
+  earlier: [Call],
+  got: Arrival,
+) -> Bool {
+  proved require got.feed == merger.feed and merger.next_index() <= got.index
+  claim if result
+      and (got.time <= merger.schedule.time_of(got.index)
+        or merger.schedule.is_in_cycle(got.index, got.time)) {
+    merger.waiting(got.index) is not none
+  }
+
+  for call in earlier {
+    invariant merger.feed == got.feed and merger.next_index() <= got.index
+
+    if call is :poll(now) and now >= merger.schedule.time_of(got.index) { return false }
+    _ = make_call(edit merger, call)
+  }
+
+  if merger.schedule.time_of(got.index) - got.time > merger.max_wait { return false }
+  proof timely_copy_is_in_cycle(merger.schedule, merger.max_wait, got)
+  _ = deliver(edit merger, got)
+  true
+}
+
+// Returns how far these calls move the schedule, there and back, apart from nudges and jumps. That
+// is less than the slew times the turns' intervals, plus 1 ns. A move only counts as a jump if it's
+// later, and at a review that comes after a second's worth of losses.
+pub fn distance_slewed(edit merger: Merger<Int>, calls: [Call], earlier_losses: Size) -> Int {
+  spec first = (old merger).next_index()
+  spec parts_per_turn =
+    ((old merger).settings()?.slew_ppm else 0) * (old merger).schedule.rate.interval_ticks
+
+  proved require merger.settings() is not none and merger.losses_in_a_row() == earlier_losses
+  claim (result - 1) * parts_per_nanosecond < (merger.next_index() - first) * parts_per_turn
+
+  per_second = merger.schedule.rate.packets_in(second)
+  var distance = 0, losses: Int = earlier_losses
+  for call in calls {
+    invariant merger.has_settings_of(old merger) and merger.losses_in_a_row() == losses
+    invariant distance * parts_per_nanosecond + merger.carried()
+      <= (old merger).carried() + (merger.next_index() - first) * parts_per_turn
+
+    start = merger.schedule.start
+    event = make_call(edit merger, call)
+    moved = merger.schedule.start - start
+    if event is some(:packet(_, _)) { losses = 0 }
+    if event is some(:lost(_)) {
+      losses += 1
+      if moved > 0 and losses >= per_second and merger.next_index() % per_second == 0 { continue }
+    }
+
+    if call is not :nudge(_) { distance += moved.abs() }
+  }
+
+  distance
 }
 
 // `Merger.new` keeps the longest wait under half a cycle, so a timely copy can always be placed.

@@ -1,7 +1,8 @@
 // Some of the laws only speak of runs that meet a condition. These tests show that real runs do.
+import ./src/follower { Following }
 import ./src/merger { Timing }
 import ./src/protection { Tolerance }
-import ./src/schedule { Rate }
+import ./src/schedule { Rate, millisecond }
 
 const ours = FeedId(7)
 
@@ -54,4 +55,49 @@ test "another feed's copies are no protection, and don't come out" {
   expect stays_useless(edit merger, :blue, feed([:blue], 0, 4, id: FeedId(8)))
   expect merger.protection() == :neither
   expect not shows_foreign_payload(edit merger, feed([:red], 4, 8, id: FeedId(8)), payload: 5)
+}
+
+// Packets are due every half second from 1 s. A review comes after every second turn, and aims to
+// release each copy as it comes. A turn moves the schedule by up to 50 ms.
+fn new_follower() -> Merger<Int> {
+  timing = Timing { schedule: Schedule { rate: Rate(2), start: second }, hold: 0 }
+  settings = Following { margin: 0, expected_difference: 0, slew_ppm: 100_000 }
+  Merger<Int>.following(ours, timing, settings)
+}
+
+fn red_copy(index: Int, time_ms: Int) -> Arrival {
+  Arrival { leg: :red, feed: ours, index, payload: index, time: time_ms * millisecond }
+}
+
+// A copy that's 200 ms early, and the two turns that end with its review.
+const early_start: List<Call> = [
+  :receive(red_copy(0, 800)),
+  :poll(second),
+  :poll(1_500 * millisecond),
+]
+
+test "a copy is kept until a poll reaches its release time, which has moved" {
+  var merger = new_follower()
+  expect timely_copy_is_kept_while_moving(
+    edit merger,
+    early_start + [:poll(1_950 * millisecond - 1)],
+    red_copy(2, 1_950),
+  )
+  expect run(edit merger, [:poll(1_950 * millisecond)]) == [:packet(2, 2)]
+
+  merger = new_follower()
+  expect not timely_copy_is_kept_while_moving(
+    edit merger,
+    early_start + [:poll(1_950 * millisecond)],
+    red_copy(2, 1_950),
+  )
+}
+
+test "the distance that's slewed leaves out nudges and the jump, and nothing else" {
+  var merger = new_follower()
+  expect distance_slewed(edit merger, early_start + [:nudge(-second)], 0) == 50 * millisecond
+
+  // Two more losses end in a jump back to the aim. Only the first turn's move counts.
+  expect distance_slewed(edit merger, [:poll(9 * second), :poll(9 * second)], 1) == 50 * millisecond
+  expect merger.schedule.start == 800 * millisecond
 }

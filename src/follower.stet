@@ -4,7 +4,7 @@
 // doesn't depend on the present schedule, so no move or nudge changes a measurement.
 import ./delays { Delays }
 import ./protection { Leg }
-import ./review { Finding, Review }
+import ./review { Finding, Review, has_usual }
 import ./schedule { Nanos, Rate, Schedule, millisecond, second }
 import ./slew { Pace, Slew }
 
@@ -22,9 +22,9 @@ pub type Follower {
   pub readonly aim: i128,  // The start that the schedule is moving toward.
   pub readonly findings: [Finding; 2]? = none,
   expected_difference: Int,
-  pace: Pace,
+  pub readonly pace: Pace,
   turns_per_review: Int,
-  losses_in_a_row: Int = 0,
+  pub readonly losses_in_a_row: Int = 0,
 
   // These are since the last review.
   turns: Int = 0,
@@ -65,6 +65,38 @@ pub fn Follower.note_turn(edit self, edit schedule: Schedule, was_lost: Bool) ->
 }
 
 fn Follower.review(edit self, schedule: Schedule) -> Nanos? {
+  spec before = old self
+  spec spare = before.settings.margin + schedule.rate.rounding()
+  spec longest = before.settings.max_hold
+  spec found = Review(
+    before.delays,
+    before.expected_difference,
+    before.settings.max_jitter,
+    longest - 2 * spare,
+  )
+
+  claim @findings == found.findings and @expected_difference == found.expected_difference
+  claim if found.range is some(range) {
+    @aim == range.most + spare
+      and result == min(spare + max(@aim, schedule.start) - range.least, longest)
+  } else {
+    @aim == before.aim and result is none
+  }
+
+  // Copies like a used path's come within the hold, with the margin on either side, all the way to
+  // the aim. Only the longest hold can cut that short.
+  claim every leg: Leg {
+    every delay: Int {
+      if found.findings[Int(leg)] is :used and has_usual(before.delays, leg, delay) {
+        delay + spare <= @aim
+          and result is some(hold)
+          and min(max(@aim, schedule.start) - delay + spare, longest) <= hold <= longest
+      }
+    }
+  }
+
+  claim every path in @delays { path.all == [] }
+
   Following { margin, max_jitter, max_hold, .. } = @settings
   allowance = i128(margin) + schedule.rate.rounding()
   review = Review(@delays, @expected_difference, max_jitter, max_width: max_hold - 2 * allowance)
@@ -76,4 +108,27 @@ fn Follower.review(edit self, schedule: Schedule) -> Nanos? {
   range = try review.range
   @aim = range.most + allowance
   Int(min(allowance + max(@aim, schedule.start) - range.least, max_hold))
+}
+
+// Whether this is set up for a feed at this rate, which has had this many turns.
+pub spec fn Follower.is_in_step(self, rate: Rate, turns_so_far: Int) -> Bool {
+  @pace.parts_per_turn() == @settings.slew_ppm * rate.interval_ticks
+    and @turns_per_review == rate.packets_in(second)
+    and @turns == turns_so_far % @turns_per_review
+}
+
+// Whether a turn that took the schedule's start from `from` to `to` moved it as it should. It jumps
+// to a later aim if a review ends a whole second of losses, and otherwise goes at the pace.
+pub spec fn Follower.has_moved(self, before: Follower, from: Int, to: Int, was_lost: Bool) -> Bool {
+  @losses_in_a_row == (if was_lost { before.losses_in_a_row + 1 } else { 0 })
+    and if @turns == 0 and @losses_in_a_row >= @turns_per_review and @aim > from {
+      to == @aim and @pace.carried == 0
+    } else {
+      @pace.follows(before.pace, @aim - from, to - from)
+    }
+}
+
+// Whether the two only differ in the delays that they've kept.
+pub spec fn Follower.has_course_of(self, other: Follower) -> Bool {
+  identical(self, Follower { ..other, delays: @delays })
 }

@@ -52,6 +52,10 @@ pub type Merger<Payload: Owned> {
   follower: Follower? = none,
 }
   claim @max_wait * ticks_per_nanosecond <= ((1 << 31) - 1) * @schedule.rate.interval_ticks
+  claim @is_sized_for(@hold)
+  claim if @follower is some(follower) {
+    @hold <= follower.settings.max_hold and follower.is_in_step(@schedule.rate, @ring.next)
+  }
 
 pub data HoldTooLong {}
 
@@ -86,7 +90,9 @@ pub fn Merger.new(
   claim if succeeds {
     result.feed == feed
       and result.schedule == timing.schedule
+      and result.hold == timing.hold
       and result.is_sized_for(timing.hold)
+      and result.follower is none
       and result.max_wait == longest_wait
       and result.next_index() == 0
       and result.overflow_size() == 0
@@ -122,6 +128,25 @@ pub fn Merger.following(
   max_early: Nanos = second,
   tolerance: Tolerance = Tolerance {},
 ) -> Merger<Payload> fails HoldOverLimit | HoldTooLong {
+  spec longest_wait = settings.max_hold + max_early
+
+  claim fails HoldOverLimit {} == (timing.hold > settings.max_hold)
+  claim succeeds
+    == (timing.hold <= settings.max_hold
+      and longest_wait <= end_of_time
+      and longest_wait * ticks_per_nanosecond
+        <= ((1 << 31) - 1) * timing.schedule.rate.interval_ticks)
+
+  claim if succeeds {
+    result.feed == feed
+      and result.schedule == timing.schedule
+      and result.hold == timing.hold
+      and result.max_wait == longest_wait
+      and result.settings() == settings
+      and result.follower is some(follower)
+      and follower.aim == timing.schedule.start
+  }
+
   if timing.hold > settings.max_hold { fail HoldOverLimit {} }
   past_hold = Nanos.of(i128(settings.max_hold) - timing.hold + max_early) else fail HoldTooLong {}
   var merger = Merger<Payload>.new(feed, timing, max_early: past_hold, tolerance)
@@ -156,6 +181,10 @@ pub fn Merger.receive(
   }
 
   claim @next_index() == before.next_index() and @has_setup_of(before, shift: 0)
+  claim if before.follower is some(was) {
+    @follower is some(follower) and follower.has_course_of(was)
+  }
+
   claim if packet < @next_index() + @ring_size() { @overflow_size() == before.overflow_size() }
 
   // A path gets the credit for its own timely copies, whether or not they came first.
@@ -221,6 +250,9 @@ pub fn Merger.poll(edit self, now: Nanos) -> Event<Payload>? {
   spec before = old self
   spec turn = before.next_index()
   spec is_turn = result is some(:packet(_, _) | :lost(_))
+  spec is_review = is_turn
+    and before.follower is not none
+    and (turn + 1) % before.schedule.rate.packets_in(second) == 0
 
   claim (result is some(:protection(_))) == before.has_news()
   claim if result is some(:protection(news)) { news == @protection() and not @has_news() }
@@ -238,7 +270,23 @@ pub fn Merger.poll(edit self, now: Nanos) -> Event<Payload>? {
     index < @next_index() or identical(@waiting(index), before.waiting(index))
   }
 
-  claim @has_setup_of(before, shift: 0) and @overflow_size() <= before.overflow_size()
+  // Only a turn of a merger that follows moves the schedule, and only a review changes the ring.
+  claim @has_settings_of(before)
+  claim if not is_turn or before.follower is none {
+    @has_setup_of(before, shift: 0) and identical(@follower, before.follower)
+  }
+
+  claim if not is_review {
+    @hold == before.hold
+      and @ring_size() == before.ring_size()
+      and @overflow_size() <= before.overflow_size()
+      and @follower?.aim == before.follower?.aim
+  }
+
+  claim if is_turn and before.follower is some(was) {
+    @follower is some(follower)
+      and follower.has_moved(was, before.schedule.start, @schedule.start, result is some(:lost(_)))
+  }
 
   // Each turn counts for a path if its copy is there, and against it otherwise.
   claim every leg: Leg {
@@ -375,13 +423,28 @@ pub spec fn Merger.has_news(self) -> Bool {
 
 // Whether the two are set up alike, except that this one releases each packet `shift` later.
 pub spec fn Merger.has_setup_of(self, other: Merger<Payload>, shift: Int) -> Bool {
-  @schedule.start == other.schedule.start + shift
-    and @schedule.rate == other.schedule.rate
+  @has_settings_of(other)
+    and @schedule.start == other.schedule.start + shift
+    and @hold == other.hold
+    and @ring_size() == other.ring_size()
+}
+
+// The same, apart from what following changes.
+pub spec fn Merger.has_settings_of(self, other: Merger<Payload>) -> Bool {
+  @schedule.rate == other.schedule.rate
     and @schedule.first_sequence == other.schedule.first_sequence
     and @feed == other.feed
     and @max_wait == other.max_wait
-    and @ring_size() == other.ring_size()
+    and @settings() == other.settings()
 }
+
+// How it follows its paths, if it does.
+pub spec fn Merger.settings(self) -> Following? { @follower?.settings }
+
+// The fraction of a nanosecond that the schedule's next move will start with.
+pub spec fn Merger.carried(self) -> Int { @follower?.pace.carried else 0 }
+
+pub spec fn Merger.losses_in_a_row(self) -> Int { @follower?.losses_in_a_row else 0 }
 
 spec fn one_if(condition: Bool) -> Int {
   if condition { 1 } else { 0 }
