@@ -65,6 +65,38 @@ only blue is left
 ```
 demo/main.stet is a longer match, with four kinds of trouble. Build it with `stet build demo/main.stet -o tmp/demo`, and run `tmp/demo`.
 
+## Following the paths
+That merger keeps the schedule that it started with. If the sender's clock drifts, or a path is rerouted, the slower path soon stops being any protection. To have the merger follow its paths, import `Following`, and make it like this:
+
+```stet
+  settings = Following { margin: millisecond, expected_difference: plan.difference() }
+  var merger = Merger<Text>.following(ours, timing, settings), shown = 0
+```
+
+The rest stays the same. Receiving a copy never moves the schedule, so you can still sleep until `next_release()`.
+
+| Setting | Default | What it is |
+|-|-|-|
+| `margin` | | The time to spare after the slowest copy, and before the quickest. |
+| `expected_difference` | | How much slower blue is than red, until a review has used both. |
+| `slew_ppm` | 500 | How fast the schedule may move, from 1 to 100,000 parts per million. Check a number from outside with `Slew.of`. |
+| `max_jitter` | 10 ms | The most that a path's spread may be. |
+| `max_hold` | 100 ms | The longest hold. One under the timing's is refused with `HoldOverLimit`. It takes the hold's place in the rules on strays, `slack` and `HoldTooLong`. |
+
+After each second's worth of turns, a review measures the copies that have come since the last one, late ones too, as a meter would:
+1. It leaves out a path that's `:unheard` or `:unsteady`. If two remain, but need more than `max_hold`, the slower is `:too_slow`.
+2. If both are `:used`, they give the new expected difference. If one is, the other is taken to be like it, apart from that difference, so it has room to come back. If neither is, the aim and the hold stay as they are.
+3. It aims to release each packet the margin after the greatest delay.
+4. It sets the hold to the margin, plus the quickest copy's wait by the schedule or the aim, whichever is later, up to `max_hold`. The ring is resized at once, and what doesn't fit waits in the overflow.
+
+After each turn, the schedule moves toward the aim by the slew times the interval between packets, so by default 5 ms takes 10 seconds. It only jumps if the aim is later and every turn since the last review was a loss.
+
+| Read | For |
+|-|-|
+| `merger.hold` | The present hold. |
+| `merger.shift_to_go()` | How far the schedule still has to move, which is negative if it's earlier. A nudge doesn't change the aim, so nudge by this to get there at once. |
+| `merger.finding(leg)` | What the last review made of a path, or none before the first. |
+
 ## The parts
 | Call | What it does |
 |-|-|
@@ -76,7 +108,7 @@ demo/main.stet is a longer match, with four kinds of trouble. Build it with `ste
 | `Merger.receive` | Takes a copy, and says whether it was accepted, a duplicate, late, a stray or foreign. |
 | `Merger.poll` | Returns the next packet, loss or change of protection that's due. |
 | `Merger.difference`, `slack`, `counts` | Keep measuring the paths while the feed is on air. A path has no `slack` once it has been silent for about a second, or is that far behind. |
-| `Merger.nudge` | Moves the schedule. Unless both ends share a clock, as by PTP or GPS, use it to keep `slack` level. Nudge a little at a time, since `slack` is from one copy, and go by the other path when one has none. |
+| `Merger.nudge` | Moves the schedule. Unless the merger follows, or both ends share a clock, as by PTP or GPS, use it to keep `slack` level. Nudge a little at a time, since `slack` is from one copy, and go by the other path when one has none. |
 
 **Each feed has a 32-bit `FeedId`,** which you choose, and which has to travel with every copy. A meter and a merger each serve one id. The meter ignores a copy with any other, and the merger only counts it, as `foreign` for its path. Two senders with one id can't be told apart, so one's packets can go on air in place of the other's.
 
@@ -90,19 +122,34 @@ demo/main.stet is a longer match, with four kinds of trouble. Build it with `ste
 
 **A path has failed** when it has 8 misses against it, where a miss is a copy that was lost or late. Each 1,000 copies in time cancel one, and the path is trusted again when none is left. `Tolerance` sets both numbers.
 
-**Speed.** A payload can be any type. Merging takes 20 to 35 ns a packet if it's a buffer's number, and about 130 ns if it's an array of 1,316 bytes. Planning takes a second for a million links. bench/main.stet measures these, with a match of 5.4 billion packets that goes through every sequence number.
+**Speed.** A payload can be any type. These are typical times for a packet, with both its copies, on a machine whose runs vary by up to 40%:
+
+| Payload | Not following | Following a drifting sender |
+|-|-|-|
+| A buffer's number, at 10 Gb/s | 32 ns | 52 ns |
+| An array of 1,316 bytes, at 100 Mb/s | 100 ns | 140 ns |
+| The same, at 10 Gb/s | 210 ns | 225 ns |
+
+A review that resizes the ring moves every slot, within one poll. For 14,000 slots that took 0.06 ms with buffer numbers and 4 ms with arrays, so give a fast feed buffer numbers. Planning takes a second for a million links. bench/main.stet measures these, with a match of 5.4 billion packets that goes through every sequence number.
 
 ## What's proved
 Unless it says that there's no panic, each of these is about calls that return.
 
-**Merging** (proved.stet, src/merger.stet). These hold for any series of `receive`, `poll` and `nudge` calls. They're checked with Int payloads, and assume that each copy comes within 2^31 packets of its own release time, which is 35 minutes at a million a second. An outage, or a gap between polls, can be of any length.
-- If a copy with the merger's id arrives before any poll has reached its release time, and isn't so early as to be a stray, its packet comes out. The payload is that of the first such copy with its number.
+**Merging** (proved.stet, src/merger.stet). These hold for any series of `receive`, `poll` and `nudge` calls, whether or not the merger follows. They're checked with Int payloads, and assume that each copy comes within 2^31 packets of its own release time, which is 35 minutes at a million a second. An outage, or a gap between polls, can be of any length.
+- If a copy with the merger's id arrives before any poll has reached its release time as it then stood, and isn't so early as to be a stray, its packet comes out. The payload is that of the first such copy with its number.
 - A copy with any other id is foreign, whatever its number and time. It never comes out, and changes nothing but its path's count of them.
 - Each packet has exactly one turn, in order, and never ahead of its time.
 - A packet's first copy is never called a duplicate, however often sequence numbers have wrapped.
-- A nudge moves every release by exactly its shift, and changes nothing else.
-- The ring is less than two slots larger than the timing's `hold` needs. While no poll is overdue, a copy that comes within `hold` of its time never goes to the overflow.
-- `Merger.new` only refuses a `hold` and `max_early` that together span over 2^31 - 1 packets, or more than the clock.
+- A nudge moves every release by exactly its shift, and changes nothing else. Nothing else moves the schedule or resizes the ring of a merger that doesn't follow.
+- The ring is less than two slots larger than the merger's `hold` needs, which starts as the timing's. While no poll is overdue, a copy that comes within `hold` of its time never goes to the overflow.
+- `Merger.new` only refuses a `hold` and `max_early` that together span over 2^31 - 1 packets, or more than the clock. `Merger.following` refuses the same of `max_hold` and `max_early`, and otherwise only a `max_hold` under the timing's hold.
+
+**Following** (proved.stet, src/merger.stet, src/follower.stet, src/review.stet, src/slew.stet), for the same calls.
+- Apart from nudges and the jump, over any run of turns the schedule moves by less than the slew times their intervals, plus 1 ns. Each turn takes it that far toward the aim, and stops on it. Receiving a copy never moves it.
+- It jumps just when the aim is later, at a review that ends a second's worth of losses.
+- The aim, the hold and the ring's size only change at the end of each second's worth of turns, and the hold is never over `max_hold`.
+- Of the delays that it's given, a review calls a path unheard or unsteady just when the meter's rules do. It uses both of two steady paths just when they fit in `max_hold`, and otherwise uses one.
+- The aim and the hold that it gives are those above, so odd copies and a path that's left out don't stretch them. Copies like a used path's have the margin to spare by the aim, and fit in the hold unless that's `max_hold`.
 
 **Warnings** (proved.stet, src/protection.stet), for the same calls.
 - A path that brings nothing of the merger's feed in time for `misses` turns in a row stops counting as protection, and the next poll reports any such change.
@@ -131,7 +178,10 @@ Unless it says that there's no panic, each of these is about calls that return.
 - That `hold` counts ordinary jitter exactly once, that far-off odd copies change it by nothing at all, and that an ordinary timing isn't refused as out of range.
 - That 2 ns is enough for rounding.
 - That an odd copy which comes first doesn't make real ones strays.
-- The defaults of `max_early`, `max_difference`, `max_jitter` and `Tolerance`.
+- That a review is given the right copies' delays, and that the merger takes up its aim, hold and findings. Also which path is the one that's too slow, the new expected difference, `shift_to_go` and `finding`. These are compared with a slow model.
+- The defaults of `max_early`, `max_difference`, `max_jitter`, `Following` and `Tolerance`.
 - That steady loss over a long run raises a warning only above the tolerance. What each miss and delivery counts for is proved.
 - `Meter.difference`, the merger's `difference`, `slack` and `next_release`, the sender and the simulation.
 - That nothing outside the planner panics. Some indexes and sums are checked at run time.
+
+That memory doesn't grow as a merger follows was only measured by hand, over 90 minutes of a feed whose ring and overflow kept changing.
