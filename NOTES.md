@@ -2,7 +2,7 @@
 
 ## Open questions
 - **Should a jump need more than a few copies behind it?** It doesn't, since a review judges unheard paths as the meter does. So while both paths are cut, one copy that was stuck in a queue can make the schedule jump by as long as it was stuck. If that's about the longest hold plus `max_early` (1.1 s by default), the feed's copies are all strays when it returns, and no review sees them. The studio is told that both paths have failed, and has to measure again.
-- **Should a margin and an expected difference that need more than the longest hold be refused?** They aren't. The longest hold limits the hold, and not the aim. So while one path is left out, the other's copies wait in the overflow, or become strays if the settings need over `max_early` more.
+- **Should a margin and an expected difference that need more than the longest hold be refused?** They aren't. The longest hold limits the hold, and not the aim. So while one path is left out, the other's copies wait in the overflow, or become strays if the settings need over `max_early` more. Settings that need a century or more can overflow the clock, and panic.
 
 ## Rules that must always hold
 1. If either copy of a packet arrives before its release time, the packet comes out. That's so however the schedule moves and the ring changes. The one exception is a stray, which is a copy that comes over `max_early` (a second, by default) sooner than the hold allows for. A merger that follows goes by its longest hold.

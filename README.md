@@ -145,7 +145,7 @@ Unless it says that there's no panic, each of these is about calls that return.
 - `Merger.new` only refuses a `hold` and `max_early` that together span over 2^31 - 1 packets, or more than the clock. `Merger.following` refuses the same of `max_hold` and `max_early`, and otherwise only a `max_hold` under the timing's hold.
 
 **Following** (proved.stet, src/merger.stet, src/follower.stet, src/review.stet, src/slew.stet), for the same calls.
-- Apart from nudges and the jump, over any run of turns the schedule moves by less than the slew times their intervals, plus 1 ns. Each turn takes it that far toward the aim, and stops on it. Receiving a copy never moves it.
+- Apart from nudges and the jump, over any run of turns the schedule moves by less than the slew times their intervals, plus 1 ns. Each turn takes it toward the aim at the full slew, and it stops exactly there. Receiving a copy never moves it.
 - It jumps just when the aim is later, at a review that ends a second's worth of losses.
 - The aim, the hold and the ring's size only change at the end of each second's worth of turns, and the hold is never over `max_hold`.
 - Of the delays that it's given, a review calls a path unheard or unsteady just when the meter's rules do. It uses both of two steady paths just when they fit in `max_hold`, and otherwise uses one.
@@ -182,6 +182,6 @@ Unless it says that there's no panic, each of these is about calls that return.
 - The defaults of `max_early`, `max_difference`, `max_jitter`, `Following` and `Tolerance`.
 - That steady loss over a long run raises a warning only above the tolerance. What each miss and delivery counts for is proved.
 - `Meter.difference`, the merger's `difference`, `slack` and `next_release`, the sender and the simulation.
-- That nothing outside the planner panics. Some indexes and sums are checked at run time.
+- That nothing outside the planner panics. Some indexes and sums are checked at run time. Following is only tried with a margin and an expected difference of up to a few seconds.
 
 That memory doesn't grow as a merger follows was only measured by hand, over 90 minutes of a feed whose ring and overflow kept changing.
