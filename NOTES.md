@@ -1,13 +1,14 @@
 # Notes
 
 ## Open questions
-- **Should a jump need more than a few copies behind it?** It doesn't, since a review judges unheard paths as the meter does. So while both paths are cut, one copy that was stuck in a queue can make the schedule jump by as long as it was stuck. If that's about the longest hold plus `max_early` (1.1 s by default), the feed's copies are all strays when it returns, and no review sees them. The studio is told that both paths have failed, and has to measure again.
-- **Should a margin and an expected difference that need more than the longest hold be refused?** They aren't. The longest hold limits the hold, and not the aim. So while one path is left out, the other's copies wait in the overflow, or become strays if the settings need over `max_early` more. Settings that need a century or more can overflow the clock, and panic.
+- **Is it acceptable that a 16-bit copy which is about a cycle late passes for a later packet?** Nothing in its number or its time tells it from that packet's own copy, which rule 1 has to keep. So it goes on air, and the real copies are called duplicates. It has to be late by 65,536 packets, less the hold and `max_early`. That's 64 s at 1,000 packets a second, but as little as 33 ms at a million. Likewise, a meter can't see whole cycles in the difference between the paths.
+- **Should one stuck copy still set the aim?** It does, though it no longer causes a jump. While both paths stay cut, the schedule slews toward that aim, by 0.5 ms a second by default. If the copy was stuck for 1.1 s and the outage lasts 37 minutes, the feed's copies are all strays when it returns. The studio is told that both paths have failed, and has to measure again.
+- **Should a jump need two copies at ten packets a second or fewer?** It doesn't. There, one copy is one for every ten turns, so it's enough even if it was stuck.
 
 ## Rules that must always hold
 1. If either copy of a packet arrives before its release time, the packet comes out. That's so however the schedule moves and the ring changes. The one exception is a stray, which is a copy that comes over `max_early` (a second, by default) sooner than the hold allows for. A merger that follows goes by its longest hold.
 2. No packet comes out twice, out of order or ahead of its time.
-3. Sequence wraparound never makes a fresh packet look like a duplicate.
+3. Sequence wraparound never makes a fresh packet look like a duplicate. The first open question has the one case that no merger can tell apart.
 4. The ring is barely larger than the difference in delay requires, even if a few measured copies were odd. A merger that follows also makes room for how far its schedule is later than its aim, and never holds more than its longest hold.
 5. Two routes with no shared link are found whenever they exist. Otherwise they share only what every route has to use.
 6. When a path stops protecting the feed, the studio is warned, even though the picture is still perfect. A healthy path raises no warning, and a mended one is trusted again.
@@ -15,6 +16,7 @@
 8. Whenever a timing is given, each heard path's spread is within the limit on jitter, and none is refused as unsteady when they all are.
 9. Apart from nudges and the jump after a second of losses, over any run of turns the schedule moves by at most the slew times their intervals, plus 1 ns. Only nudges move it in a merger that doesn't follow.
 10. Memory doesn't grow with the match's length.
+11. Every number that a 16-bit feed sends or reports is from 0 to 65,535, and each packet's is the next after the one before.
 
 ## Other rules
 - The feed is sent at a constant rate, so a packet's release time follows from its sequence number and the schedule alone.
@@ -30,8 +32,11 @@
 - A review compares averages in whole nanoseconds, so two that are less than one apart can tie.
 - A review counts every copy, so one that a path brings twice counts twice. It has no `max_difference`.
 - A moving schedule keeps its fraction of a nanosecond if it turns around, and drops it at a turn that leaves it on the aim.
-- The jump doesn't need a new aim. It's made even if the review used neither path.
+- A review only jumps if one path that it used brought a measured copy, odd or not, for every ten turns. That's rounded up, so 25 turns need 3, and the two paths' copies aren't added together.
+- Following is refused if twice the margin, plus the expected difference without its sign, is over the longest hold. The 2 ns for rounding don't count toward that, and the other refusals come first.
 - A sequence number stands for the packet that's due nearest to when its copy arrives.
+- Only the low 16 bits of a 16-bit feed's numbers count. A schedule's `first_sequence` still reads as it was written.
+- The hold and `max_early` together have to span under half of a feed's numbers, or a timely copy could be taken for an old one. So above about 32,000 packets a second, a 16-bit merger is refused until `max_early` is lowered.
 - If two copies of a packet differ, the first one wins. They aren't compared.
 - A sender that restarts its numbering needs a new meter and merger. The old merger reports that both paths have failed.
 - Packets are between 1 ns and 2 s apart, and a link's delay is under 2^32 ns (4.3 s).
