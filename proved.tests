@@ -97,7 +97,8 @@ test "the distance that's slewed leaves out nudges and the jump, and nothing els
   var merger = new_follower()
   expect distance_slewed(edit merger, early_start + [:nudge(-second)], 0) == 50 * millisecond
 
-  // Two more losses end in a jump back to the aim. Only the first turn's move counts.
-  expect distance_slewed(edit merger, [:poll(9 * second), :poll(9 * second)], 1) == 50 * millisecond
+  // Two more losses and a late copy end in a jump back to the aim. Only the first move counts.
+  calls: List<Call> = [:poll(9 * second), :receive(red_copy(2, 1_800)), :poll(9 * second)]
+  expect distance_slewed(edit merger, calls, 1) == 50 * millisecond
   expect merger.schedule.start == 800 * millisecond
 }

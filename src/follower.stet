@@ -20,7 +20,7 @@ pub data Following {
 pub type Follower {
   pub readonly settings: Following,
   pub readonly aim: i128,  // The start that the schedule is moving toward.
-  pub readonly findings: [Finding; 2]? = none,
+  findings: [Finding; 2]? = none,
   expected_difference: Int,
   pub readonly pace: Pace,
   turns_per_review: Int,
@@ -52,10 +52,11 @@ pub fn Follower.note_turn(edit self, edit schedule: Schedule, was_lost: Bool) ->
   @losses_in_a_row = if was_lost { @losses_in_a_row + 1 } else { 0 }
   var hold: Nanos? = none
   if @turns == @turns_per_review {
+    copies = [@delays[0].count, @delays[1].count]
     hold = @review(schedule)
 
     // With no picture to disturb, there's no reason to go slowly.
-    if @losses_in_a_row >= @turns_per_review and @aim > schedule.start {
+    if @losses_in_a_row >= @turns_per_review and @aim > schedule.start and @is_aim_backed(copies) {
       schedule.start = Int(@aim)
     }
   }
@@ -63,6 +64,15 @@ pub fn Follower.note_turn(edit self, edit schedule: Schedule, was_lost: Bool) ->
   schedule.start += @pace.step(@aim - schedule.start)
   hold
 }
+
+// Whether a path that the review used brought a copy for every ten turns. Fewer may just have been
+// stuck in a queue, and a jump to those could make strays of the feed's copies when it returns.
+fn Follower.is_aim_backed(self, copies: [Int; 2]) -> Bool {
+  Leg.all.any(leg => @finding(leg) == :used and copies[Int(leg)] >= @turns_per_review.ceil_div(10))
+}
+
+// What the last review made of a path, if there has been one.
+pub fn Follower.finding(self, leg: Leg) -> Finding? { (try @findings)[Int(leg)] }
 
 fn Follower.review(edit self, schedule: Schedule) -> Nanos? {
   spec before = old self
@@ -118,15 +128,26 @@ pub spec fn Follower.is_in_step(self, rate: Rate, turns_so_far: Int) -> Bool {
 }
 
 // Whether a turn that took the schedule's start from `from` to `to` moved it as it should. It jumps
-// to a later aim if a review ends a whole second of losses, and otherwise goes at the pace.
+// to a later aim if a review ends a whole second of losses, and used a path that brought a copy for
+// every ten turns. Otherwise it goes at the pace.
 pub spec fn Follower.has_moved(self, before: Follower, from: Int, to: Int, was_lost: Bool) -> Bool {
+  has_enough_copies = any leg: Leg {
+    @finding(leg) == :used and 10 * before.copies_measured(leg) >= @turns_per_review
+  }
+
   @losses_in_a_row == (if was_lost { before.losses_in_a_row + 1 } else { 0 })
-    and if @turns == 0 and @losses_in_a_row >= @turns_per_review and @aim > from {
-      to == @aim and @pace.carried == 0
-    } else {
-      @pace.follows(before.pace, @aim - from, to - from)
-    }
+    and if @turns == 0
+        and @losses_in_a_row >= @turns_per_review
+        and @aim > from
+        and has_enough_copies {
+          to == @aim and @pace.carried == 0
+        } else {
+          @pace.follows(before.pace, @aim - from, to - from)
+        }
 }
+
+// How many of a path's copies it has kept for the next review.
+pub spec fn Follower.copies_measured(self, leg: Leg) -> Int { @delays[Int(leg)].all.size }
 
 // Whether the two only differ in the delays that they've kept.
 pub spec fn Follower.has_course_of(self, other: Follower) -> Bool {

@@ -383,7 +383,7 @@ pub fn Merger.shift_to_go(self) -> Int {
 }
 
 // What the last review made of a path, if there has been one.
-pub fn Merger.finding(self, leg: Leg) -> Finding? { (try (try @follower).findings)[Int(leg)] }
+pub fn Merger.finding(self, leg: Leg) -> Finding? { (try @follower).finding(leg) }
 
 // Moves every release later by this many nanoseconds, or earlier if it's negative. A merger that
 // follows keeps its aim. For any other, if the sender's clock isn't locked to this one, nudge a

@@ -107,14 +107,67 @@ test "one packet in that second is enough to stop the jump" {
   expect studio.merger.shift_to_go() == 4_499_500
 }
 
-test "with both paths cut, it jumps to the aim that it had, but never to an earlier one" {
+const cut_blue = Change { ..cut_red, leg: :blue }
+
+test "a review that used neither path doesn't jump" {
   shift = each(-2 * millisecond, 2 * millisecond)
-  var studio = Studio([cut_red, Change { ..cut_red, leg: :blue }])
+  var studio = Studio([cut_red, cut_blue])
   _ = studio.play(4_993)
   studio.merger.nudge(shift)
   turn = studio.play(4_994)[0]
   expect turn.findings is [some(:unheard), some(:unheard)] and turn.hold == 9 * millisecond
-  expect studio.merger.shift_to_go() == if shift < 0 { 0 } else { 500 - shift }
+  expect studio.merger.shift_to_go() == 500 * shift.sign() - shift
+}
+
+test "one stuck copy in an outage causes no jump, and the feed comes back" {
+  stuck = Change { leg: :blue, from: 4_500, until: 4_501, delay_ms: 1_112 }
+  outage = [Change { ..cut_red, until: 8_000 }, Change { ..cut_blue, until: 8_000 }]
+  var studio = Studio([stuck] + outage)
+  for turn in studio.play(19_999) {
+    expect 13 * millisecond <= turn.delay <= 14 * millisecond
+    if turn.packet == 5_994 { expect turn.findings is [some(:unheard), some(:used)] }
+    if turn.packet >= 12_000 { expect turn.delay == 13 * millisecond }
+  }
+
+  expect studio.lost == List.filled_by(5_000, at => 3_000 + at)
+  expect studio.warnings == [(3_007, :neither), (15_999, :both)]
+}
+
+const late_burst = Change { leg: :blue, from: 6_000, until: 6_100, delay_ms: 17 }
+
+test "a copy for every ten turns is enough for a jump, even if some are odd" {
+  odd = Change { ..late_burst, until: 6_000 + each(0, 10), delay_ms: 400 }
+  var studio = Studio([odd, late_burst, cut_red, cut_blue])
+  expect studio.play(6_995).last()?.delay == 18 * millisecond
+}
+
+test "one copy fewer isn't, at that review or the next" {
+  var studio = Studio([Change { ..late_burst, until: 6_099 }, cut_red, cut_blue])
+  expect studio.play(6_995).last()?.delay == 13_000_500
+  expect studio.play(7_995).last()?.delay == 13_500_500
+}
+
+test "the two paths' copies don't add up to a jump" {
+  blue = Change { ..late_burst, until: 6_099 }
+  var studio = Studio([blue, Change { ..blue, leg: :red }, cut_red, cut_blue])
+  turn = try studio.play(6_995).last()
+  expect turn.findings is [some(:used), some(:used)] and turn.delay == 13_000_500
+}
+
+test "nor do those of a path that's left out" {
+  far_red = Change { ..late_burst, leg: :red, delay_ms: 400 }
+  var studio = Studio([Change { ..late_burst, until: 6_099 }, far_red, cut_red, cut_blue])
+  turn = try studio.play(6_995).last()
+  expect turn.findings is [some(:too_slow), some(:used)] and turn.delay == 13_000_500
+}
+
+test "it never jumps to an earlier aim" {
+  // The nudge lets some of blue's copies come before the review, though their turns are after it.
+  var studio = Studio([cut_red, Change { ..cut_blue, until: 4_995 }])
+  _ = studio.play(4_993)
+  studio.merger.nudge(200 * millisecond)
+  expect studio.play(4_994)[0].findings is [some(:unheard), some(:used)]
+  expect studio.merger.shift_to_go() == 500 - 200 * millisecond
 }
 
 const far_blue = Change { leg: :blue, from: 5_000, delay_ms: 200 }

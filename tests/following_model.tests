@@ -46,7 +46,11 @@ fn Model.take_turn(edit self) -> Event<Int> {
   if payload is not none { @has_shown = true }
   if @turn % @per_second == 0 {
     @review()
-    if not @has_shown { @start = max(@start, @aim) }
+    has_enough_copies = Leg.all.any(leg => {
+      @findings[Int(leg)] == :used and 10 * @delays.count(got => got.0 == leg) >= @per_second
+    })
+
+    if not @has_shown and has_enough_copies { @start = max(@start, @aim) }
     @has_shown = false
     @delays.clear()
   }
