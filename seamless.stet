@@ -56,6 +56,7 @@ pub type Following = follower.Following
 pub type Slew = slew.Slew
 pub type Finding = review.Finding
 pub type HoldOverLimit = merger.HoldOverLimit
+pub type SettingsOverLimit = merger.SettingsOverLimit
 
 // Protection.
 pub type Leg = protection.Leg

@@ -71,6 +71,14 @@ HoldOverLimit is Shown {
   fn text(self) -> Text { "the timing's hold is over max_hold" }
 }
 
+pub data SettingsOverLimit {}
+
+SettingsOverLimit is Shown {
+  fn text(self) -> Text {
+    "twice the margin, plus the expected difference, is over max_hold"
+  }
+}
+
 // A copy may come up to `max_early` sooner than the timing allows for. None can arrive before it's
 // sent, so no real copy is refused if that's at least the faster path's delay.
 pub fn Merger.new(
@@ -127,15 +135,18 @@ pub fn Merger.following(
   settings: Following,
   max_early: Nanos = second,
   tolerance: Tolerance = Tolerance {},
-) -> Merger<Payload> fails HoldOverLimit | HoldTooLong {
+) -> Merger<Payload> fails HoldOverLimit | HoldTooLong | SettingsOverLimit {
   spec longest_wait = settings.max_hold + max_early
+  spec can_wait = longest_wait <= end_of_time
+    and longest_wait * ticks_per_nanosecond <= ((1 << 31) - 1) * timing.schedule.rate.interval_ticks
 
   claim fails HoldOverLimit {} == (timing.hold > settings.max_hold)
+  claim fails HoldTooLong {} == (timing.hold <= settings.max_hold and not can_wait)
   claim succeeds
     == (timing.hold <= settings.max_hold
-      and longest_wait <= end_of_time
-      and longest_wait * ticks_per_nanosecond
-        <= ((1 << 31) - 1) * timing.schedule.rate.interval_ticks)
+      and can_wait
+      and 2 * settings.margin + settings.expected_difference <= settings.max_hold
+      and 2 * settings.margin - settings.expected_difference <= settings.max_hold)
 
   claim if succeeds {
     result.feed == feed
@@ -150,6 +161,8 @@ pub fn Merger.following(
   if timing.hold > settings.max_hold { fail HoldOverLimit {} }
   past_hold = Nanos.of(i128(settings.max_hold) - timing.hold + max_early) else fail HoldTooLong {}
   var merger = Merger<Payload>.new(feed, timing, max_early: past_hold, tolerance)
+  needed = 2 * i128(settings.margin) + i128(settings.expected_difference).abs()
+  if needed > settings.max_hold { fail SettingsOverLimit {} }
   merger.follower = Follower(settings, timing.schedule)
   merger
 }

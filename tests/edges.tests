@@ -36,7 +36,14 @@ test "so does one that follows" (
   calls: List<Call>,
 ) {
   schedule = Schedule { rate: each(Rate(1, per: 2 * second), Rate(3)), start }
-  settings = Following { margin, expected_difference, slew_ppm, max_jitter: each(0, end_of_clock) }
+  settings = Following {
+    margin,
+    expected_difference,
+    slew_ppm,
+    max_jitter: each(0, end_of_clock),
+    max_hold: max(second / 10, 2 * Int(margin) + Int(expected_difference).abs()),
+  }
+
   var merger = Merger<()>.following(ours, Timing { schedule, hold: 30 }, settings)
   for call in calls {
     match call {

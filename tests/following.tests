@@ -1,5 +1,7 @@
 // A merger that follows keeps both paths useful when clocks drift and paths are rerouted.
-import seamless { Following, HoldOverLimit, microsecond, millisecond }
+import seamless {
+  Following, HoldOverLimit, HoldTooLong, SettingsOverLimit, microsecond, millisecond,
+}
 import ./studio { Change, Studio, usual_settings }
 
 const longer_blue = Change { leg: :blue, from: 5_000, until: 30_000, delay_ms: 17 }
@@ -196,4 +198,28 @@ test "a longest hold under the timing's is refused" {
     ..usual_settings,
     max_hold: limit - 1,
   }) fails HoldOverLimit {}
+}
+
+test "so are a margin and an expected difference that need more than the longest hold" {
+  sign = each(1, -1)
+  most = Following {
+    margin: millisecond,
+    expected_difference: sign * 7 * millisecond,
+    max_hold: 9 * millisecond,
+  }
+
+  over = each(
+    Following { ..most, expected_difference: most.expected_difference + sign },
+    Following { ..most, margin: millisecond + 1 },
+    Following { ..most, margin: 1 << 62, expected_difference: Int.min_value() },
+  )
+
+  expect Studio([], settings: most) succeeds
+  expect Studio([], settings: over) fails SettingsOverLimit {}
+}
+
+test "the other refusals come before that one" {
+  over = Following { ..usual_settings, margin: 1 << 62 }
+  expect Studio([], settings: Following { ..over, max_hold: millisecond }) fails HoldOverLimit {}
+  expect Studio([], settings: Following { ..over, max_hold: 1 << 61 }) fails HoldTooLong {}
 }

@@ -1,8 +1,8 @@
 // Compares a merger that follows with a slow model, which keeps every copy in a list.
 import random
 import seamless {
-  Event, FeedId, Finding, Following, Leg, Merger, Rate, Schedule, Timing, Verdict, millisecond,
-  second,
+  Event, FeedId, Finding, Following, Leg, Merger, Rate, Schedule, SettingsOverLimit, Timing,
+  Verdict, millisecond, second,
 }
 
 const ours = FeedId(7)
@@ -135,7 +135,7 @@ test "a merger that follows agrees with a model" (seed: u32) {
   var rng = random.new(seed)
   per_second = [1, 3, 25, 30, 50][rng.below(5)]
   rate = Rate(per_second)
-  settings = Following {
+  var settings = Following {
     margin: rng.below(3) * 10 * millisecond,
     expected_difference: (rng.below(41) - 20) * 10 * millisecond,
     slew_ppm: [1, 500, 33_333, 100_000][rng.below(4)],
@@ -146,8 +146,14 @@ test "a merger that follows agrees with a model" (seed: u32) {
   (start, hold) = (110 * millisecond, 20 * millisecond)
   max_early = [0, 200 * millisecond, second][rng.below(3)]
   timing = Timing { schedule: Schedule { rate, start, first_sequence }, hold }
-  var merger = Merger<Int>.following(ours, timing, settings, max_early)
   difference = settings.expected_difference
+  needed = 2 * settings.margin + difference.abs()
+  if needed > settings.max_hold {
+    expect Merger<Int>.following(ours, timing, settings, max_early) fails SettingsOverLimit {}
+    settings.max_hold = needed
+  }
+
+  var merger = Merger<Int>.following(ours, timing, settings, max_early)
   var model = Model { settings, per_second, max_early, start, aim: start, hold, difference }
 
   for payload, got in troubled_feed(edit rng, rate) {
