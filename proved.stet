@@ -163,7 +163,7 @@ pub fn distance_slewed(edit merger: Merger<Int>, calls: [Call], earlier_losses: 
 
 // `Merger.new` keeps the longest wait under half a cycle, so a timely copy can always be placed.
 proof fn timely_copy_is_in_cycle(schedule: Schedule, max_wait: Nanos, got: Arrival) {
-  require max_wait * ticks_per_nanosecond <= ((1 << 31) - 1) * schedule.rate.interval_ticks
+  require schedule.can_span(max_wait)
   claim if 0 <= schedule.time_of(got.index) - got.time <= max_wait {
     schedule.is_in_cycle(got.index, got.time)
   }
@@ -215,8 +215,9 @@ pub fn verdict_on_fresh_packet(
 fn is_out_of_cycle(merger: Merger<Int>, got: Arrival) -> Bool {
   claim result == (got.feed == merger.feed and not merger.schedule.is_in_cycle(got.index, got.time))
 
+  half_cycle = merger.schedule.width.half_cycle()
   got.feed == merger.feed
-    and not -(1 << 31) <= got.index - merger.schedule.first_after(got.time) < 1 << 31
+    and not -half_cycle <= got.index - merger.schedule.first_after(got.time) < half_cycle
 }
 
 // If all but a few of a path's measured copies took from its delay to `jitter` more, the ring is

@@ -22,6 +22,7 @@ pub type Nanos = schedule.Nanos
 pub type Rate = schedule.Rate
 pub type InvalidRate = schedule.InvalidRate
 pub type Schedule = schedule.Schedule
+pub type SequenceWidth = schedule.SequenceWidth
 
 // Routes.
 pub type Network = network.Network

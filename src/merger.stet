@@ -51,7 +51,7 @@ pub type Merger<Payload: Owned> {
   legs: [LegState; 2],
   follower: Follower? = none,
 }
-  claim @max_wait * ticks_per_nanosecond <= ((1 << 31) - 1) * @schedule.rate.interval_ticks
+  claim @schedule.can_span(@max_wait)
   claim @is_sized_for(@hold)
   claim if @follower is some(follower) {
     @hold <= follower.settings.max_hold and follower.is_in_step(@schedule.rate, @ring.next)
@@ -90,10 +90,7 @@ pub fn Merger.new(
   spec longest_wait = timing.hold + max_early
 
   // It only refuses a wait that the clock or half of the sequence numbers can't span.
-  claim succeeds
-    == (longest_wait <= end_of_time
-      and longest_wait * ticks_per_nanosecond
-        <= ((1 << 31) - 1) * timing.schedule.rate.interval_ticks)
+  claim succeeds == (longest_wait <= end_of_time and timing.schedule.can_span(longest_wait))
 
   claim if succeeds {
     result.feed == feed
@@ -120,7 +117,7 @@ pub fn Merger.new(
 
   rate = timing.schedule.rate
   max_wait = Nanos.of(i128(timing.hold) + max_early) else fail HoldTooLong {}
-  if rate.packets_in(max_wait) >= 1 << 31 { fail HoldTooLong {} }
+  if rate.packets_in(max_wait) >= timing.schedule.width.half_cycle() { fail HoldTooLong {} }
 
   ring = Ring<Waiting<Payload>>.new(slots_for(timing.hold, rate))
   legs = [LegState { health: Health(tolerance) }; 2]
@@ -137,8 +134,7 @@ pub fn Merger.following(
   tolerance: Tolerance = Tolerance {},
 ) -> Merger<Payload> fails HoldOverLimit | HoldTooLong | SettingsOverLimit {
   spec longest_wait = settings.max_hold + max_early
-  spec can_wait = longest_wait <= end_of_time
-    and longest_wait * ticks_per_nanosecond <= ((1 << 31) - 1) * timing.schedule.rate.interval_ticks
+  spec can_wait = longest_wait <= end_of_time and timing.schedule.can_span(longest_wait)
 
   claim fails HoldOverLimit {} == (timing.hold > settings.max_hold)
   claim fails HoldTooLong {} == (timing.hold <= settings.max_hold and not can_wait)
@@ -446,6 +442,7 @@ pub spec fn Merger.has_setup_of(self, other: Merger<Payload>, shift: Int) -> Boo
 pub spec fn Merger.has_settings_of(self, other: Merger<Payload>) -> Bool {
   @schedule.rate == other.schedule.rate
     and @schedule.first_sequence == other.schedule.first_sequence
+    and @schedule.width == other.schedule.width
     and @feed == other.feed
     and @max_wait == other.max_wait
     and @settings() == other.settings()

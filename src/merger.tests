@@ -1,10 +1,15 @@
-import ./schedule { Rate, microsecond, millisecond }
+import ./schedule { Rate, SequenceWidth, microsecond, millisecond }
 
 const ours = FeedId(7)
 
 // Packets are due at 100, 110, 120 and so on. Five misses fail a path, and five deliveries mend it.
-fn new_merger(hold: Nanos, first_sequence: u32 = 0, max_early: Nanos = 50) -> Merger<Int> {
-  schedule = Schedule { rate: Rate(1, per: 10), start: 100, first_sequence }
+fn new_merger(
+  hold: Nanos,
+  first_sequence: u32 = 0,
+  max_early: Nanos = 50,
+  width: SequenceWidth = :bits32,
+) -> Merger<Int> {
+  schedule = Schedule { rate: Rate(1, per: 10), start: 100, first_sequence, width }
   Merger<Int>.new(ours, Timing { schedule, hold }, max_early, Tolerance {
     misses: 5,
     deliveries_per_miss: 1,
@@ -97,6 +102,36 @@ test "the longest wait that sequence numbers can span is allowed, and a copy can
   var merger = new_merger(hold: 30, max_early: 10 * last - 30)
   expect merger.receive(:red, ours, u32(last), 7, now: 100) == :accepted
   expect merger.waiting(last) == 7
+}
+
+test "with 16 bits, that's 32,767 packets" {
+  expect new_merger(hold: 30, max_early: 327_670 - 29, width: :bits16) fails HoldTooLong {}
+  var merger = new_merger(hold: 30, max_early: 327_670 - 30, width: :bits16)
+  expect merger.receive(:red, ours, 32_767, 7, now: 100) == :accepted
+  expect merger.waiting(32_767) == 7
+}
+
+test "packets with one 16-bit number each come out, though nobody polled between them" {
+  var merger = new_merger(hold: 30, width: :bits16)
+  for cycle in 0..3 {
+    expect merger.receive(:red, ours, 0, cycle, now: 90 + 655_360 * cycle) == :accepted
+  }
+
+  expect drain(edit merger, 100 + 655_360 * 2).filter(event => event is :packet(_, _))
+    == [:packet(0, 0), :packet(0, 1), :packet(0, 2)]
+}
+
+test "a stuck 16-bit copy is refused until it's a cycle late, less the longest wait" {
+  (lateness, verdict) = each(
+    (327_679, Verdict.late),
+    (327_680, Verdict.stray),
+    (655_360 - 81, Verdict.stray),
+    (655_360 - 80, Verdict.accepted),
+  )
+
+  var merger = new_merger(hold: 30, width: :bits16)
+  _ = drain(edit merger, 100 + lateness)
+  expect merger.receive(:red, ours, 0, 7, now: 100 + lateness) == verdict
 }
 
 fn new_follower(max_hold: Nanos, max_early: Nanos = 50) -> Merger<Int> {
@@ -285,7 +320,8 @@ test "slack and difference only come from recent copies" (hold: Small, steps: Li
 
 // The model keeps every copy for good, by a number that never wraps.
 test "it agrees with a model" (hold: Small, before_wrap: Small, steps: List<Step>) {
-  var merger = new_merger(hold, first_sequence: u32.wrap(-before_wrap))
+  width = each(SequenceWidth.all)
+  var merger = new_merger(hold, first_sequence: u32.wrap(-before_wrap), width: width)
   var first_copies = Map<Int, Int>(), now = 80, start = 100, turn = 0
   var timely = Set<(Leg, Int)>(), misses = Map<Leg, Int>(), failed = Set<Leg>()
   var counts = [Counts {}; 2]
@@ -317,7 +353,7 @@ test "it agrees with a model" (hold: Small, before_wrap: Small, steps: List<Step
         now += span
         var expected = List<Event<Int>>()
         while start + 10 * turn <= now {
-          sequence = u32.wrap(turn - before_wrap)
+          sequence = u32((turn - before_wrap).floor_mod(width.cycle))
           expected.push(match first_copies.get(turn) {
             some(first) => :packet(sequence, first)
             none => :lost(sequence)

@@ -1,8 +1,9 @@
 // When each packet of a constant-rate feed is due, and which sequence number it carries.
 //
 // A packet's index counts from the start of its schedule, and never wraps. Its sequence number is
-// what travels with it, and wraps at 32 bits. With 16 bits, an uncompressed feed would wrap every
-// 65 ms, and a copy on a congested path couldn't be told from a later packet.
+// what travels with it, and wraps at 32 bits, or at 16 if the user asks. That isn't the default,
+// since an uncompressed feed then wraps every 65 ms, and a copy on a congested path can't be told
+// from a later packet.
 
 // A time on the caller's clock, or a length of time, in nanoseconds. A Duration's microseconds are
 // too coarse for a million packets a second. Counted from 1970, the range lasts until 2116.
@@ -61,9 +62,22 @@ pub fn Rate.packets_in(self, span: Nanos) -> Int {
   Int((i128(span) * ticks_per_nanosecond + @interval_ticks - 1) / @interval_ticks)
 }
 
+// How many bits a feed's sequence numbers have. Any higher bits of a number are ignored.
+pub table SequenceWidth | cycle: Int {
+  bits16                | 1 << 16
+  bits32                | 1 << 32
+}
+
+pub fn SequenceWidth.half_cycle(self) -> Int { @cycle / 2 }
+
 // Packet 0 carries `first_sequence`, and is due at `start`. That can be before the clock's zero,
 // once a schedule has been nudged to keep up with a fast sender.
-pub data Schedule { rate: Rate, start: Int, first_sequence: u32 = 0 }
+pub data Schedule {
+  rate: Rate,
+  start: Int,
+  first_sequence: u32 = 0,
+  width: SequenceWidth = :bits32,
+}
 
 pub fn Schedule.time_of(self, index: Int) -> i128 { @start + @rate.offset(index) }
 
@@ -75,41 +89,62 @@ pub fn Schedule.first_after(self, time: i128) -> i128 {
 }
 
 pub fn Schedule.sequence_of(self, index: Int) -> u32 {
-  claim (@first_sequence + index - result) % (1 << 32) == 0
+  claim result == (@first_sequence + index).floor_mod(@width.cycle)
 
-  @first_sequence +% u32.wrap(index)
+  sequence = @first_sequence +% u32.wrap(index)
+  match @width {
+    :bits16 => u16.wrap(sequence)
+    :bits32 => sequence
+  }
 }
 
 // Of all the packets that carry this sequence number, returns the index of the one nearest `near`.
 pub fn Schedule.index_of(self, sequence: u32, near: Int) -> Int {
-  claim @sequence_of(result) == sequence and is_near(result, near)
+  claim @carries(result, sequence) and @is_near(result, near)
   claim every index: Int {
-    if @sequence_of(index) == sequence and is_near(index, near) { result == index }
+    if @carries(index, sequence) and @is_near(index, near) { result == index }
   }
 
-  near + i32.wrap(sequence -% @sequence_of(near))
+  ahead = sequence -% @first_sequence -% u32.wrap(near)
+  match @width {
+    :bits16 => near + i16.wrap(ahead)
+    :bits32 => near + i32.wrap(ahead)
+  }
 }
 
 // The same, for the one that's due nearest `now`. The clock keeps running through an outage, so no
 // gap can make a packet seem to be an old one. A good guess saves a division, and a bad one does no
 // harm.
 pub fn Schedule.index_at(self, sequence: u32, now: Nanos, guess: Int) -> Int {
-  claim @sequence_of(result) == sequence and @is_in_cycle(result, now)
+  claim @carries(result, sequence) and @is_in_cycle(result, now)
   claim every index: Int {
-    if @sequence_of(index) == sequence and @is_in_cycle(index, now) { result == index }
+    if @carries(index, sequence) and @is_in_cycle(index, now) { result == index }
   }
 
-  // Packets are at least a nanosecond apart, so one that's due this close to now is the nearest.
+  // Half a cycle takes at least this long, so a packet that's due closer to now is the nearest.
+  reach = @width.half_cycle() * (@rate.interval_ticks / ticks_per_nanosecond)
   guessed = @index_of(sequence, near: guess)
-  if -(1 << 31) < @time_of(guessed) - now < 1 << 31 { return guessed }
+  if -reach < @time_of(guessed) - now < reach { return guessed }
   @index_of(sequence, near: Int(@first_after(now)))
+}
+
+// Whether a packet has this sequence number, apart from any bits that the feed doesn't use.
+pub spec fn Schedule.carries(self, index: Int, sequence: u32) -> Bool {
+  @sequence_of(index) == sequence % @width.cycle
 }
 
 // Whether a packet is due within half a cycle of sequence numbers of this time. Only then can
 // anyone tell which packet a copy that comes at that time belongs to.
 pub spec fn Schedule.is_in_cycle(self, index: Int, time: Nanos) -> Bool {
-  is_near(index, @first_after(time))
+  @is_near(index, @first_after(time))
 }
 
 // Whether two packets are within half a cycle of sequence numbers.
-spec fn is_near(index: Int, near: Int) -> Bool { -(1 << 31) <= index - near < 1 << 31 }
+spec fn Schedule.is_near(self, index: Int, near: Int) -> Bool {
+  -@width.half_cycle() <= index - near < @width.half_cycle()
+}
+
+// Whether this much time is at least one packet short of half a cycle of sequence numbers.
+pub spec fn Schedule.can_span(self, wait: Int) -> Bool {
+  wait * ticks_per_nanosecond <= (@width.half_cycle() - 1) * @rate.interval_ticks
+}

@@ -31,11 +31,11 @@ test "sequence numbers wrap, and indexes don't" {
 }
 
 test "a sequence number is placed by the clock, whatever the guess" {
-  interval = each(1, 10)
-  schedule = Schedule { rate: Rate(1, per: interval), start: 0, first_sequence: 7 }
+  (interval, width) = (each(1, 10), each(SequenceWidth.all))
+  schedule = Schedule { rate: Rate(1, per: interval), start: 0, first_sequence: 7, width }
   next = 3 << 32
-  index = next + each(-(1 << 31), -1, 0, (1 << 31) - 1)
-  guess = each(0, index - (1 << 32), index, index + (1 << 32))
+  index = next + each(-width.half_cycle(), -1, 0, width.half_cycle() - 1)
+  guess = each(0, index - width.cycle, index, index + width.cycle)
   expect schedule.index_at(schedule.sequence_of(index), next * interval - 1, guess) == index
 }
 

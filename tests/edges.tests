@@ -1,6 +1,6 @@
 // Any time on the clock and any sequence number may come from outside, so none may cause a panic.
 import seamless {
-  FeedId, Following, Leg, Merger, Meter, Nanos, Rate, Schedule, Slew, Timing, second,
+  FeedId, Following, Leg, Merger, Meter, Nanos, Rate, Schedule, SequenceWidth, Slew, Timing, second,
 }
 
 const ours = FeedId(7)
@@ -12,8 +12,9 @@ fn each_rate() -> Rate { each(Rate(second), Rate(1, per: 2 * second), Rate(3_000
 type Call = receive(Leg, u32, Nanos) | poll(Nanos) | nudge(i32)
 
 test "a merger takes any copy at any time" (start: Nanos, calls: List<Call>) {
-  schedule = Schedule { rate: each_rate(), start }
-  var merger = Merger<()>.new(ours, Timing { schedule, hold: 30 })
+  schedule = Schedule { rate: each_rate(), start, width: each(SequenceWidth.all) }
+  max_early = Int(min(second, schedule.rate.offset(schedule.width.half_cycle() - 1) - 30))
+  var merger = Merger<()>.new(ours, Timing { schedule, hold: 30 }, max_early)
   for call in calls {
     match call {
       :receive(leg, sequence, now) => if merger.receive(leg, ours, sequence, (), now) is :accepted {
@@ -35,7 +36,12 @@ test "so does one that follows" (
   slew_ppm: Slew,
   calls: List<Call>,
 ) {
-  schedule = Schedule { rate: each(Rate(1, per: 2 * second), Rate(3)), start }
+  schedule = Schedule {
+    rate: each(Rate(1, per: 2 * second), Rate(3)),
+    start,
+    width: each(SequenceWidth.all),
+  }
+
   settings = Following {
     margin,
     expected_difference,

@@ -1,8 +1,8 @@
 // Compares a merger that follows with a slow model, which keeps every copy in a list.
 import random
 import seamless {
-  Event, FeedId, Finding, Following, Leg, Merger, Rate, Schedule, SettingsOverLimit, Timing,
-  Verdict, millisecond, second,
+  Event, FeedId, Finding, Following, Leg, Merger, Rate, Schedule, SequenceWidth, SettingsOverLimit,
+  Timing, Verdict, millisecond, second,
 }
 
 const ours = FeedId(7)
@@ -14,6 +14,7 @@ const nanosecond = 1_000_000 << 32
 data Model {
   settings: Following,
   per_second: Int,
+  width: SequenceWidth,
   max_early: Int,
   start: Int,
   aim: Int,
@@ -29,6 +30,10 @@ data Model {
 
 fn Model.sent(self, packet: Int) -> Int { Int(Rate(@per_second).offset(packet)) }
 
+fn Model.number(self, packet: Int) -> u32 {
+  u32((Int(first_sequence) + packet) % if @width is :bits16 { 65_536 } else { 1 << 32 })
+}
+
 fn Model.receive(edit self, leg: Leg, packet: Int, payload: Int, now: Int) -> Verdict {
   longest_wait = @settings.max_hold + @max_early
   if @start + @sent(packet) - now > longest_wait { return :stray }
@@ -40,7 +45,7 @@ fn Model.receive(edit self, leg: Leg, packet: Int, payload: Int, now: Int) -> Ve
 }
 
 fn Model.take_turn(edit self) -> Event<Int> {
-  sequence = first_sequence +% u32(@turn)
+  sequence = @number(@turn)
   payload = @first_copies.swap_remove(@turn)
   @turn += 1
   if payload is not none { @has_shown = true }
@@ -134,7 +139,7 @@ fn troubled_feed(edit rng: random.Rng, rate: Rate) -> List<Arrival> {
 test "a merger that follows agrees with a model" (seed: u32) {
   var rng = random.new(seed)
   per_second = [1, 3, 25, 30, 50][rng.below(5)]
-  rate = Rate(per_second)
+  (rate, width) = (Rate(per_second), each(SequenceWidth.all))
   var settings = Following {
     margin: rng.below(3) * 10 * millisecond,
     expected_difference: (rng.below(41) - 20) * 10 * millisecond,
@@ -145,7 +150,7 @@ test "a merger that follows agrees with a model" (seed: u32) {
 
   (start, hold) = (110 * millisecond, 20 * millisecond)
   max_early = [0, 200 * millisecond, second][rng.below(3)]
-  timing = Timing { schedule: Schedule { rate, start, first_sequence }, hold }
+  timing = Timing { schedule: Schedule { rate, start, first_sequence, width }, hold }
   difference = settings.expected_difference
   needed = 2 * settings.margin + difference.abs()
   if needed > settings.max_hold {
@@ -154,7 +159,7 @@ test "a merger that follows agrees with a model" (seed: u32) {
   }
 
   var merger = Merger<Int>.following(ours, timing, settings, max_early)
-  var model = Model { settings, per_second, max_early, start, aim: start, hold, difference }
+  var model = Model { settings, per_second, width, max_early, start, aim: start, hold, difference }
 
   for payload, got in troubled_feed(edit rng, rate) {
     // Some polls are overdue.
@@ -175,7 +180,7 @@ test "a merger that follows agrees with a model" (seed: u32) {
       model.start += shift
     }
 
-    sequence = first_sequence +% u32.wrap(got.packet)
+    sequence = model.number(got.packet)
     expect merger.receive(got.leg, got.feed, sequence, payload, got.time)
       == if got.feed == ours {
         model.receive(got.leg, got.packet, payload, got.time)
