@@ -4,12 +4,13 @@
 import ./delays { Delays, Range, Usual, allowed_odd }
 import ./merger { Timing }
 import ./protection { Leg }
-import ./schedule { Nanos, Rate, Schedule, millisecond, second }
+import ./schedule { Nanos, Rate, Schedule, SequenceWidth, millisecond, second }
 import ./sender { FeedId }
 
 pub type Meter {
   pub readonly feed: FeedId,
   rate: Rate,
+  width: SequenceWidth,
   max_difference: Nanos,
   baseline: Schedule? = none,  // When packets would arrive, if all were as quick as the first.
   newest_index: Int = 0,
@@ -17,7 +18,7 @@ pub type Meter {
   delays: [Delays; 2] = [Delays(), Delays()],
   strays: Int = 0,
 }
-  claim if @baseline is some(baseline) { baseline.rate == @rate }
+  claim if @baseline is some(baseline) { baseline.rate == @rate and baseline.width == @width }
 
 pub type MeterError =
   | unheard(Leg)
@@ -34,11 +35,17 @@ MeterError is Shown {
   }
 }
 
-pub fn Meter.new(feed: FeedId, rate: Rate, max_difference: Nanos = second) -> Meter {
+pub fn Meter.new(
+  feed: FeedId,
+  rate: Rate,
+  max_difference: Nanos = second,
+  width: SequenceWidth = :bits32,
+) -> Meter {
   claim result.feed == feed and result.rate == rate and result.max_difference == max_difference
+  claim result.width == width
   claim result.baseline is none and result.size() == 0 and result.strays == 0
 
-  Meter { feed, rate, max_difference }
+  Meter { feed, rate, width, max_difference }
 }
 
 // Notes a copy that arrived at `now`, unless it's another feed's. One whose delay is over
@@ -47,6 +54,7 @@ pub fn Meter.record(edit self, leg: Leg, feed: FeedId, sequence: u32, now: Nanos
   spec before = old self
 
   claim @feed == before.feed and @rate == before.rate and @max_difference == before.max_difference
+  claim @width == before.width
   claim if feed != before.feed { identical(self, before) }
   claim if feed == before.feed and before.baseline is none { @has_only(leg, sequence, now) }
 
@@ -54,7 +62,7 @@ pub fn Meter.record(edit self, leg: Leg, feed: FeedId, sequence: u32, now: Nanos
   claim if feed == before.feed and before.baseline is some(old_baseline) {
     every packet: Int {
       taken = now - old_baseline.time_of(packet)
-      if old_baseline.sequence_of(packet) == sequence
+      if old_baseline.carries(packet, sequence)
           and old_baseline.is_in_cycle(packet, now)
           and before.is_near_average(taken) {
         @measured(leg) == before.measured(leg) + [taken]
@@ -91,8 +99,8 @@ pub fn Meter.record(edit self, leg: Leg, feed: FeedId, sequence: u32, now: Nanos
   }
 
   // This is the first copy, or else the first was outvoted, and must itself have been a stray.
-  self = Meter(@feed, @rate, @max_difference)
-  @baseline = Schedule { rate: @rate, start: now, first_sequence: sequence }
+  self = Meter(@feed, @rate, @max_difference, @width)
+  @baseline = Schedule { rate: @rate, start: now, first_sequence: sequence, width: @width }
   @add(leg, 0, 0, now)
 }
 
@@ -201,6 +209,10 @@ pub fn Meter.timing(
     }
   }
 
+  claim if succeeds {
+    result.schedule.width == @width and result.schedule.first_sequence < @width.cycle
+  }
+
   // No copy can put off the start. It's within a hold and one packet of the last that was measured.
   claim if succeeds {
     result.schedule.time_of(-1) <= @latest_time + result.hold - spare
@@ -219,7 +231,7 @@ pub fn Meter.timing(
   start = to_nanos(baseline.time_of(first) + most + allowance)
   prove baseline.time_of(first) + @rate.offset(-1) <= @latest_time - least
   Timing {
-    schedule: Schedule { rate: @rate, start, first_sequence: baseline.sequence_of(first) },
+    schedule: Schedule { ..baseline, start, first_sequence: baseline.sequence_of(first) },
     hold: to_nanos(most - least + 2 * allowance),
   }
 }
@@ -285,7 +297,7 @@ spec fn Meter.measured(self, leg: Leg) -> [Int] { @delays[Int(leg)].all }
 spec fn Meter.size(self) -> Int { @measured(:red).size + @measured(:blue).size }
 
 spec fn Meter.has_only(self, leg: Leg, sequence: u32, now: Nanos) -> Bool {
-  @baseline == Schedule { rate: @rate, start: now, first_sequence: sequence }
+  @baseline == Schedule { rate: @rate, start: now, first_sequence: sequence, width: @width }
     and @measured(leg) == [0]
     and (@size(), @strays, @newest_index, @latest_time) == (1, 0, 0, now)
 }

@@ -68,7 +68,7 @@ test "a meter takes any copy at any time" (
   margin: Nanos,
   expected_difference: Int,
 ) {
-  var meter = Meter(ours, each_rate(), max_difference: each(0, second, end_of_clock))
+  var meter = Meter(ours, each_rate(), each(0, second, end_of_clock), each(SequenceWidth.all))
   for (leg, sequence, now) in copies { meter.record(leg, ours, sequence, now) }
   _ = meter.difference()
   timing = meter.timing(margin, expected_difference, each(0, end_of_clock)) catch e {

@@ -124,7 +124,7 @@ test "a review that used neither path doesn't jump" {
 test "one stuck copy in an outage causes no jump, and the feed comes back" {
   stuck = Change { leg: :blue, from: 4_500, until: 4_501, delay_ms: 1_112 }
   outage = [Change { ..cut_red, until: 8_000 }, Change { ..cut_blue, until: 8_000 }]
-  var studio = Studio([stuck] + outage)
+  var studio = Studio([stuck] + outage, width: each(:bits16, :bits32))
   for turn in studio.play(19_999) {
     expect 13 * millisecond <= turn.delay <= 14 * millisecond
     if turn.packet == 5_994 { expect turn.findings is [some(:unheard), some(:used)] }

@@ -1,27 +1,36 @@
-// A studio that measures the usual feed for a second, and then follows it.
+// A studio that measures the usual feed for a second, and then puts it on air.
 import seamless {
-  FeedId, Finding, Following, Leg, Merger, Meter, Protection, Rate, millisecond, second,
+  FeedId, Finding, Following, Leg, Merger, Meter, Protection, Rate, SequenceWidth, Tolerance,
+  millisecond, second,
 }
 
-const ours = FeedId(7)
+pub const ours = FeedId(7)
 
 pub const usual_settings = Following { margin: millisecond, expected_difference: 7 * millisecond }
 
 // These packets take this many milliseconds by one path, or never come.
-pub data Change { leg: Leg, from: Int, until: Int = Int.max_value(), delay_ms: Int? }
+pub data Change {
+  leg: Leg,
+  from: Int,
+  until: Int = Int.max_value(),
+  step: Int = 1,
+  delay_ms: Int?,
+  extra_ns: Int = 0,
+}
 
 data Arrival { leg: Leg, packet: Int, time: Int }
 
 // How long after its sending a packet had its turn, and what the studio read just after that.
 pub data Turn { packet: Int, delay: Int, hold: Int, slots: Int, findings: [Finding?; 2] }
 
-// Each payload is its packet's number.
+// Each payload is its packet's count, which never wraps.
 pub type Studio {
   pub merger: Merger<Int>,
   pub readonly lost: List<Int> = [],
   pub readonly warnings: List<(Int, Protection)> = [],  // Each is with the packet before it.
   pub readonly most_overflow: Int = 0,
   paths: Paths,
+  width: SequenceWidth,
   next_packet: Int,
 }
 
@@ -36,8 +45,8 @@ type Paths {
 fn Paths.deliver(edit self, now: Int) -> Arrival? {
   while @sent * @interval <= now {
     for leg in Leg.all {
-      delay_ms = @delay_ms(leg, @sent) else continue
-      time = @sent * @interval + delay_ms * millisecond
+      delay = @delay(leg, @sent) else continue
+      time = @sent * @interval + delay
       @on_the_way.push(Arrival { leg, packet: @sent, time }, comes_sooner)
     }
 
@@ -47,30 +56,46 @@ fn Paths.deliver(edit self, now: Int) -> Arrival? {
   if (try @on_the_way.peek()).time <= now { @on_the_way.pop(comes_sooner) } else { none }
 }
 
-fn Paths.delay_ms(self, leg: Leg, packet: Int) -> Int? {
+fn Paths.delay(self, leg: Leg, packet: Int) -> Int? {
   for change in @changes {
-    if change.leg == leg and change.from <= packet < change.until { return change.delay_ms }
+    if change.leg == leg
+        and change.from <= packet < change.until
+        and (packet - change.from) % change.step == 0 {
+      return (try change.delay_ms) * millisecond + change.extra_ns
+    }
   }
 
-  if leg is :red { 5 } else { 12 }
+  if leg is :red { 5 * millisecond } else { 12 * millisecond }
 }
 
 fn comes_sooner(a: Arrival, b: Arrival) -> Bool { a.time < b.time }
 
+fn number_of(packet: Int, width: SequenceWidth) -> u32 {
+  u32(if width is :bits16 { packet % 65_536 } else { packet })
+}
+
+// With no settings, its merger doesn't follow.
 pub fn Studio.new(
   changes: [Change],
   sent_every: Int = millisecond,
-  settings: Following = usual_settings,
+  settings: Following? = usual_settings,
+  width: SequenceWidth = :bits32,
+  tolerance: Tolerance = Tolerance {},
 ) -> Studio {
-  var paths = Paths { interval: sent_every, changes }, meter = Meter(ours, Rate(1_000))
+  var paths = Paths { interval: sent_every, changes }
+  var meter = Meter(ours, Rate(1_000), width: width)
   while paths.deliver(second - 1) is some(got) {
-    meter.record(got.leg, ours, u32(got.packet), got.time)
+    meter.record(got.leg, ours, number_of(got.packet, width), got.time)
   }
 
   timing = meter.timing(millisecond)
   Studio {
-    merger: Merger<Int>.following(ours, timing, settings),
+    merger: match settings {
+      some(following) => Merger<Int>.following(ours, timing, following, tolerance: tolerance)
+      none => Merger<Int>.new(ours, timing, tolerance: tolerance)
+    },
     paths,
+    width,
     next_packet: timing.schedule.first_sequence,
   }
 }
@@ -81,12 +106,12 @@ pub fn Studio.play(edit self, last_packet: Int) -> List<Turn> {
   while @next_packet <= last_packet {
     (packet, now) = (@next_packet, @merger.next_release())
     while @paths.deliver(now) is some(got) {
-      @merger.receive(got.leg, ours, u32(got.packet), got.packet, got.time)
+      @merger.receive(got.leg, ours, number_of(got.packet, @width), got.packet, got.time)
       @most_overflow = max(@most_overflow, @merger.overflow_size())
     }
 
-    event = @merger.poll(now)
-    expect event == :packet(u32(packet), packet) or event == :lost(u32(packet))
+    (event, number) = (@merger.poll(now), number_of(packet, @width))
+    expect event == :packet(number, packet) or event == :lost(number)
     if event is some(:lost(_)) { @lost.push(packet) }
     while @merger.poll(now) is some(other) {
       :protection(news) = other else panic("two packets were due at once")

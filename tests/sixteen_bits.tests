@@ -1,0 +1,56 @@
+// A feed whose numbers have 16 bits is measured and merged like any other.
+import seamless { FeedId, Merger, Meter, Protection, Rate, Tolerance, millisecond, second }
+import ./studio { Change, Studio, ours, usual_settings }
+import ./usual_feed { our_copies }
+
+test "the numbers can wrap while they're measured, and their higher bits don't count" {
+  higher_bits = each(0, 0xabcd_0000)
+  var meter = Meter(ours, Rate(1_000), width: :bits16)
+  for got in our_copies(1_000).sorted_by(got => got.time) {
+    number = (65_000 + got.packet) % 65_536 + got.packet % 2 * higher_bits
+    if got.time < second { meter.record(got.leg, ours, u32(number), got.time) }
+  }
+
+  var merger = Merger<Int>.new(ours, meter.timing(millisecond))
+  expect meter.difference() == 7 * millisecond
+  expect merger.hold == 9 * millisecond and merger.ring_size() == 10
+  expect merger.schedule.first_sequence == 459 and merger.next_release() == 1_008 * millisecond
+  merger.receive(:red, ours, 459, 995, now: second)
+  expect merger.poll(1_008 * millisecond) == :packet(459, 995)
+}
+
+// The studio checks each turn's number and payload.
+test "the feed stays on air through three wraps" {
+  (misses, warned_after) = each((8, 65_537), (3, 65_532))
+  changes = [
+    Change { leg: :red, from: 65_530, delay_ms: none },
+    Change { leg: :blue, from: 131_072, until: 131_073, delay_ms: none },
+  ]
+
+  settings = each(some(usual_settings), none)
+  var studio = Studio(changes, settings: settings, width: :bits16, tolerance: Tolerance { misses })
+  expect studio.play(199_999).all(turn => turn.delay == 13 * millisecond)
+  expect studio.lost == [131_072] and studio.warnings == [(warned_after, :only(:blue))]
+}
+
+test "copies on each side of the wrap get the usual verdicts" {
+  var studio = Studio([], settings: each(some(usual_settings), none), width: :bits16)
+  _ = studio.play(65_532)
+  now = 65_545 * millisecond
+  expect studio.merger.receive(:blue, ours, 65_530, -1, now) == :late
+  expect studio.merger.receive(:blue, ours, 2, -1, now) == :duplicate
+  expect studio.merger.receive(:blue, ours, 131_074, -1, now) == :duplicate
+  expect studio.merger.receive(:blue, ours, 2_000, -1, now) == :stray
+  expect studio.merger.receive(:blue, FeedId(8), 2, -1, now) == :foreign
+  _ = studio.play(68_000)
+  expect studio.lost == [] and studio.warnings == []
+}
+
+test "a review measures a spread exactly across the wrap" {
+  extra_ns = each(0, 1)
+  uneven = Change { leg: :blue, from: 65_000, step: 2, delay_ms: 22, extra_ns }
+  var studio = Studio([uneven], width: :bits16)
+  _ = studio.play(65_994)
+  expect studio.merger.finding(:red) == :used
+  expect studio.merger.finding(:blue) == if extra_ns == 0 { :used } else { :unsteady }
+}
