@@ -26,6 +26,7 @@
 - The timing has no room for odd copies. One that's as slow on air may be late, and the other path has to cover for it.
 - A spread is compared with the limit just as it was measured. If packets aren't a whole number of nanoseconds apart, rounding alone can add 1 ns to it.
 - The meter leaves out a copy whose delay is over `max_difference` (a second, by default) from the average so far, and starts again if those are the majority.
+- A 16-bit meter takes a number for the packet that puts its delay nearest that average. If several of the very first copies are about half a cycle off, and the paths differ by a good part of a cycle, it can still put them a cycle apart. The merger refuses that timing's hold as too long, so measure again.
 - A copy that arrives after its release time, but before the poll for it, still comes out, and counts as in time for its path.
 - `slack` and `difference` leave out a copy whose packet was due over `hold` plus `max_early` before the last one released. It's still counted as late. A merger that follows goes by its longest hold, and its reviews leave out the same copies.
 - Neither a nudge nor a move of the schedule can bring back a packet whose turn has passed.

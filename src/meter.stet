@@ -63,7 +63,7 @@ pub fn Meter.record(edit self, leg: Leg, feed: FeedId, sequence: u32, now: Nanos
     every packet: Int {
       taken = now - old_baseline.time_of(packet)
       if old_baseline.carries(packet, sequence)
-          and old_baseline.is_in_cycle(packet, now)
+          and before.centered(old_baseline).is_in_cycle(packet, now)
           and before.is_near_average(taken) {
         @measured(leg) == before.measured(leg) + [taken]
       }
@@ -72,7 +72,7 @@ pub fn Meter.record(edit self, leg: Leg, feed: FeedId, sequence: u32, now: Nanos
 
   // A stray changes nothing but their count, until they outnumber the copies that were measured.
   claim if feed == before.feed and before.baseline is some(old_baseline) {
-    packet = old_baseline.index_at(sequence, now, guess: before.newest_index)
+    packet = before.centered(old_baseline).index_at(sequence, now, guess: before.newest_index)
     taken = now - old_baseline.time_of(packet)
     if before.is_near_average(taken) {
       @baseline == old_baseline
@@ -91,7 +91,7 @@ pub fn Meter.record(edit self, leg: Leg, feed: FeedId, sequence: u32, now: Nanos
 
   if feed != @feed { return }
   if @baseline is some(baseline) {
-    index = baseline.index_at(sequence, now, guess: @newest_index)
+    index = @centered(baseline).index_at(sequence, now, guess: @newest_index)
     delay = Int(now - baseline.time_of(index))
     if @fits(delay) { return @add(leg, index, delay, now) }
     @strays += 1
@@ -102,6 +102,20 @@ pub fn Meter.record(edit self, leg: Leg, feed: FeedId, sequence: u32, now: Nanos
   self = Meter(@feed, @rate, @max_difference, @width)
   @baseline = Schedule { rate: @rate, start: now, first_sequence: sequence, width: @width }
   @add(leg, 0, 0, now)
+}
+
+// The arrivals by which a number is matched to a packet. Half a cycle of 16-bit numbers can be
+// within `max_difference`, and going by a first copy that's so far off would put the paths a cycle
+// apart. So those go by the average.
+fn Meter.centered(self, baseline: Schedule) -> Schedule {
+  spec sum = @measured(:red).sum() + @measured(:blue).sum()
+
+  claim result == Schedule { ..baseline, start: result.start }
+  claim result.start == baseline.start + if @width is :bits16 { sum / @size() } else { 0 }
+
+  if @width is :bits32 { return baseline }
+  average = Int(@total_delay() / (@count(:red) + @count(:blue)))
+  Schedule { ..baseline, start: baseline.start + average }
 }
 
 // This can't go by the first copy, which may be an odd one that's only near enough to one path.
@@ -118,8 +132,7 @@ fn Meter.fits(self, delay: Int) -> Bool {
   proof sum_is_near(@measured(:red), delay, @max_difference)
   proof sum_is_near(@measured(:blue), delay, @max_difference)
   count = i128(@count(:red)) + @count(:blue)
-  total = @delays[Int(Leg.red)].total + @delays[Int(Leg.blue)].total
-  (delay * count - total).abs() <= @max_difference * count
+  (delay * count - @total_delay()).abs() <= @max_difference * count
 }
 
 fn Meter.add(edit self, leg: Leg, index: Int, delay: Int, now: Nanos) {
@@ -129,6 +142,8 @@ fn Meter.add(edit self, leg: Leg, index: Int, delay: Int, now: Nanos) {
 }
 
 fn Meter.count(self, leg: Leg) -> Int { @delays[Int(leg)].count }
+
+fn Meter.total_delay(self) -> i128 { @delays[Int(Leg.red)].total + @delays[Int(Leg.blue)].total }
 
 fn Meter.usual(self, leg: Leg) -> Usual? { @delays[Int(leg)].usual(allowed_odd(@delays)) }
 

@@ -1,6 +1,7 @@
 // A few odd copies among those that are measured mustn't change how the feed goes on air.
 import seamless {
-  FeedId, Leg, Merger, Meter, Rate, Schedule, Timing, microsecond, millisecond, second,
+  FeedId, Leg, Merger, Meter, Rate, Schedule, SequenceWidth, Timing, microsecond, millisecond,
+  second,
 }
 
 const ours = FeedId(7)
@@ -96,4 +97,29 @@ test "a misnumbered packet that comes first doesn't make either path a stray" {
   extra = each(-2_000, -1_000, -995, -993, 995, 1_000, 1_003, 1_007, 2_000) * millisecond
   meter = measure(Leg.all, [odd_copy(each(Leg.all), extra, on_air - second)])
   expect meter.timing(margin: millisecond) == right_timing()
+}
+
+// Measures 30 ms of a feed so fast that half a cycle of 16-bit numbers is within `max_difference`.
+// The copy at `odd_at` is numbered this many packets `behind`.
+fn fast_timing(per_second: Int, width: SequenceWidth, odd_at: Int, behind: Int) -> Timing {
+  apart = second / per_second
+  var meter = Meter(ours, Rate(per_second), width: width)
+
+  // Red's copy comes last, so the packet after the newest is the first that can't have come yet.
+  for at in 0..=300 {
+    (leg, time) = (Leg.all[at % 2], 20 * millisecond + at * interval)
+    packet = (time - delay_of(leg)) / apart - if at == odd_at { behind } else { 0 }
+    meter.record(leg, ours, u32.wrap(packet), time)
+  }
+
+  meter.timing(margin: millisecond)
+}
+
+test "an odd 16-bit copy doesn't put the paths a cycle apart, even if it's half a cycle off" {
+  (per_second, odd_at) = (each(40_000, 100_000, 1_000_000), each(0, 1, 2, 150))
+  usual = fast_timing(per_second, :bits32, odd_at, behind: 0)
+  for behind in 8_192..57_344 by 128 {
+    expect fast_timing(per_second, :bits16, odd_at, behind)
+      == Timing { ..usual, schedule: Schedule { ..usual.schedule, width: :bits16 } }
+  }
 }
