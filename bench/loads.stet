@@ -1,8 +1,8 @@
 // Large loads, each of which checks its results and prints how long it took.
 import random
 import seamless {
-  FeedId, Following, Leg, Merger, Meter, Network, Plan, Rate, Schedule, Timing, microsecond,
-  millisecond, second,
+  FeedId, Following, Leg, Merger, Meter, Network, Plan, Rate, Schedule, SequenceWidth, Timing,
+  microsecond, millisecond, second,
 }
 
 const ours = FeedId(7)
@@ -20,18 +20,22 @@ pub fn time_feed<Payload: Owned>(
   seconds: Int,
   make: fn(Int) -> Payload,
   mark_of: fn(Payload) -> u8,
+  width: SequenceWidth = :bits32,
 ) {
   (count, interval) = (per_second * seconds, second / per_second)
   lag = difference / interval
   margin = if mode is :following { millisecond } else { 0 }
   rate = Rate(per_second)
-  schedule = Schedule { rate, start: difference + margin, first_sequence: 0xffff_0000 }
+  schedule = Schedule { rate, start: difference + margin, first_sequence: 0xffff_0000, width }
   timing = Timing { schedule, hold: difference + 2 * margin }
-  var released = 0
+
+  // At a million packets a second, half a cycle of 16-bit numbers is under 33 ms.
+  max_early = if width is :bits16 { 5 * millisecond } else { second }
+  var settings = Following { margin, expected_difference: difference }, released = 0
+  if width is :bits16 { settings.max_hold = 25 * millisecond }
   var merger = match mode {
-    :fixed => Merger<Payload>.new(ours, timing)
-    :following =>
-      Merger<Payload>.following(ours, timing, Following { margin, expected_difference: difference })
+    :fixed => Merger<Payload>.new(ours, timing, max_early)
+    :following => Merger<Payload>.following(ours, timing, settings, max_early)
   }
 
   start = Clock.monotonic()

@@ -29,6 +29,16 @@ fn main() {
       n => u32.wrap(n),
       n => u8.wrap(n),
     )
+
+    time_feed<u32>(
+      "The same with 16-bit sequence numbers",
+      mode,
+      1_000_000,
+      90 * 60,
+      n => u32.wrap(n),
+      n => u8.wrap(n),
+      :bits16,
+    )
   }
 
   time_reroute<[u8; 1316]>("A reroute at 10 Gb/s, as bytes", n => [u8.wrap(n); 1316])
