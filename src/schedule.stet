@@ -122,7 +122,11 @@ pub fn Schedule.index_at(self, sequence: u32, now: Nanos, guess: Int) -> Int {
   }
 
   // Half a cycle takes at least this long, so a packet that's due closer to now is the nearest.
-  reach = @width.half_cycle() * (@rate.interval_ticks / ticks_per_nanosecond)
+  reach = match @width {
+    :bits16 => (1 << 15) * (@rate.interval_ticks / ticks_per_nanosecond)
+    :bits32 => 1 << 31  // Packets are at least a nanosecond apart, and a constant is quicker.
+  }
+
   guessed = @index_of(sequence, near: guess)
   if -reach < @time_of(guessed) - now < reach { return guessed }
   @index_of(sequence, near: Int(@first_after(now)))
