@@ -3,7 +3,7 @@ import ./src/merger { Event, Merger, Verdict }
 import ./src/meter { Meter }
 import ./src/protection { Health, Leg, Protection }
 import ./src/schedule { Nanos, Schedule, second, ticks_per_nanosecond }
-import ./src/sender { FeedId }
+import ./src/sender { FeedId, Sender }
 import ./src/slew { parts_per_nanosecond }
 
 // A copy is named by its packet's true index, of which the merger only sees the sequence number.
@@ -48,6 +48,41 @@ spec fn is_output(turns: [Event<Int>], before: Merger<Int>, after: Merger<Int>) 
         }
       }
     }
+}
+
+// Makes the calls, and returns the numbers that a 16-bit merger reports its packets and losses by.
+pub fn numbers_reported(edit merger: Merger<Int>, calls: [Call]) -> List<u32> {
+  proved require merger.schedule.width is :bits16
+  claim count_in_16_bits(result)
+
+  run(edit merger, calls).map(turn => match turn {
+    :packet(number, _) | :lost(number) => number
+    :protection(_) => panic("a run only returns turns")
+  })
+}
+
+// Returns the numbers that a 16-bit sender gives its first packets on one path.
+pub fn numbers_sent(feed: FeedId, schedule: Schedule, leg: Leg, packets: Size) -> List<u32> {
+  proved require schedule.width is :bits16
+  claim result.size == packets and count_in_16_bits(result)
+  claim if packets > 0 { result[0] == schedule.first_sequence % 65_536 }
+
+  var sender = Sender(feed, schedule), numbers = List<u32>()
+  for sent in 0..packets {
+    invariant sender.sent == sent and numbers.size == sent
+    invariant every at, number in numbers { number == schedule.sequence_of(at) }
+
+    sender.send((path, _, number) => if path == leg { numbers.push(number) })
+  }
+
+  numbers
+}
+
+// Whether each number is from 0 to 65,535, and is the next after the one before.
+spec fn count_in_16_bits(numbers: [u32]) -> Bool {
+  (every number in numbers { number <= 65_535 }) and every at in 1..numbers.size {
+    numbers[at] == if numbers[at - 1] == 65_535 { 0 } else { numbers[at - 1] + 1 }
+  }
 }
 
 fn make_call(edit merger: Merger<Int>, call: Call) -> Event<Int>? {
@@ -130,19 +165,27 @@ pub fn timely_copy_is_kept_while_moving(
 
 // Returns how far these calls move the schedule, there and back, apart from nudges and jumps. That
 // is less than the slew times the turns' intervals, plus 1 ns. A move only counts as a jump if it's
-// later, and at a review that comes after a second's worth of losses.
-pub fn distance_slewed(edit merger: Merger<Int>, calls: [Call], earlier_losses: Size) -> Int {
+// later, at a review that comes after a second's worth of losses, and a path that the review used
+// has brought a copy for every ten turns since the last one.
+pub fn distance_slewed(
+  edit merger: Merger<Int>,
+  calls: [Call],
+  earlier_losses: Size,
+  earlier_copies: [Int; 2],
+) -> Int {
   spec first = (old merger).next_index()
   spec parts_per_turn =
     ((old merger).settings()?.slew_ppm else 0) * (old merger).schedule.rate.interval_ticks
 
   proved require merger.settings() is not none and merger.losses_in_a_row() == earlier_losses
+  proved require every leg: Leg { merger.copies_measured(leg) == earlier_copies[Int(leg)] }
   claim (result - 1) * parts_per_nanosecond < (merger.next_index() - first) * parts_per_turn
 
   per_second = merger.schedule.rate.packets_in(second)
-  var distance = 0, losses: Int = earlier_losses
+  var distance = 0, losses: Int = earlier_losses, copies = earlier_copies
   for call in calls {
     invariant merger.has_settings_of(old merger) and merger.losses_in_a_row() == losses
+    invariant every leg: Leg { merger.copies_measured(leg) <= copies[Int(leg)] }
     invariant distance * parts_per_nanosecond + merger.carried()
       <= (old merger).carried() + (merger.next_index() - first) * parts_per_turn
 
@@ -150,9 +193,14 @@ pub fn distance_slewed(edit merger: Merger<Int>, calls: [Call], earlier_losses: 
     event = make_call(edit merger, call)
     moved = merger.schedule.start - start
     if event is some(:packet(_, _)) { losses = 0 }
-    if event is some(:lost(_)) {
-      losses += 1
-      if moved > 0 and losses >= per_second and merger.next_index() % per_second == 0 { continue }
+    if event is some(:lost(_)) { losses += 1 }
+    if call is :receive(got) and got.feed == merger.feed { copies[Int(got.leg)] += 1 }
+    if event is some(:packet(_, _) | :lost(_)) and merger.next_index() % per_second == 0 {
+      has_enough_copies =
+        Leg.all.any(leg => merger.finding(leg) == :used and 10 * copies[Int(leg)] >= per_second)
+
+      copies = [0, 0]
+      if moved > 0 and losses >= per_second and has_enough_copies { continue }
     }
 
     if call is not :nudge(_) { distance += moved.abs() }
@@ -209,6 +257,18 @@ pub fn verdict_on_fresh_packet(
   }
 
   if is_out_of_cycle(merger, got) { none } else { deliver(edit merger, got) }
+}
+
+// A stuck 16-bit copy is refused, and so can't pass for a later packet, unless it's so late that
+// the next packet with its number could have come by then.
+pub fn verdict_on_stuck_copy(edit merger: Merger<Int>, got: Arrival) -> Verdict {
+  proved require merger.schedule.width is :bits16 and got.feed == merger.feed
+  proved require got.index < merger.next_index() < 1 << 62
+  proved require merger.schedule.time_of(got.index) <= got.time
+  proved require got.time + merger.max_wait < merger.schedule.time_of(got.index + 65_536)
+  claim result is :late | :stray
+
+  deliver(edit merger, got)
 }
 
 // Another feed's copy is never placed, so the laws allow it any number and time.

@@ -57,6 +57,16 @@ test "another feed's copies are no protection, and don't come out" {
   expect not shows_foreign_payload(edit merger, feed([:red], 4, 8, id: FeedId(8)), payload: 5)
 }
 
+test "a 16-bit run counts through the wrap, and refuses a copy that's most of a cycle late" {
+  schedule = Schedule { rate: Rate(1, per: 10), start: 100, first_sequence: 65_534, width: :bits16 }
+  var merger = Merger<Int>.new(ours, Timing { schedule, hold: 30 }, 50)
+  expect numbers_sent(ours, schedule, :blue, 3) == [65_534, 65_535, 0]
+  expect numbers_reported(edit merger, feed([:red], 0, 3)) == [65_534, 65_535, 0]
+
+  stuck = Arrival { leg: :blue, feed: ours, index: 0, payload: 0, time: 600_000 }
+  expect verdict_on_stuck_copy(edit merger, stuck) == :stray
+}
+
 // Packets are due every half second from 1 s. A review comes after every second turn, and aims to
 // release each copy as it comes. A turn moves the schedule by up to 50 ms.
 fn new_follower() -> Merger<Int> {
@@ -95,10 +105,11 @@ test "a copy is kept until a poll reaches its release time, which has moved" {
 
 test "the distance that's slewed leaves out nudges and the jump, and nothing else" {
   var merger = new_follower()
-  expect distance_slewed(edit merger, early_start + [:nudge(-second)], 0) == 50 * millisecond
+  expect distance_slewed(edit merger, early_start + [:nudge(-second)], 0, [0, 0])
+    == 50 * millisecond
 
   // Two more losses and a late copy end in a jump back to the aim. Only the first move counts.
   calls: List<Call> = [:poll(9 * second), :receive(red_copy(2, 1_800)), :poll(9 * second)]
-  expect distance_slewed(edit merger, calls, 1) == 50 * millisecond
+  expect distance_slewed(edit merger, calls, 1, [0, 0]) == 50 * millisecond
   expect merger.schedule.start == 800 * millisecond
 }

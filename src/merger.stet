@@ -194,6 +194,12 @@ pub fn Merger.receive(
     @follower is some(follower) and follower.has_course_of(was)
   }
 
+  // A review is only given copies that a path has really brought.
+  claim every path: Leg {
+    @copies_measured(path)
+      <= before.copies_measured(path) + one_if(path == leg and result is not :foreign | :stray)
+  }
+
   claim if packet < @next_index() + @ring_size() { @overflow_size() == before.overflow_size() }
 
   // A path gets the credit for its own timely copies, whether or not they came first.
@@ -295,6 +301,10 @@ pub fn Merger.poll(edit self, now: Nanos) -> Event<Payload>? {
   claim if is_turn and before.follower is some(was) {
     @follower is some(follower)
       and follower.has_moved(was, before.schedule.start, @schedule.start, result is some(:lost(_)))
+  }
+
+  claim every leg: Leg {
+    @copies_measured(leg) == if is_review { 0 } else { before.copies_measured(leg) }
   }
 
   // Each turn counts for a path if its copy is there, and against it otherwise.
@@ -455,6 +465,8 @@ pub spec fn Merger.settings(self) -> Following? { @follower?.settings }
 pub spec fn Merger.carried(self) -> Int { @follower?.pace.carried else 0 }
 
 pub spec fn Merger.losses_in_a_row(self) -> Int { @follower?.losses_in_a_row else 0 }
+
+pub spec fn Merger.copies_measured(self, leg: Leg) -> Int { @follower?.copies_measured(leg) else 0 }
 
 spec fn one_if(condition: Bool) -> Int {
   if condition { 1 } else { 0 }
