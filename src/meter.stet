@@ -244,6 +244,8 @@ pub fn Meter.timing(
   first = Int(min(@newest_index + 1, baseline.first_after(@latest_time - least)))
   allowance = i128(margin) + @rate.rounding()
   start = to_nanos(baseline.time_of(first) + most + allowance)
+
+  // The packet before the first could have come by now, which is what limits the start.
   prove baseline.time_of(first) + @rate.offset(-1) <= @latest_time - least
   Timing {
     schedule: Schedule { ..baseline, start, first_sequence: baseline.sequence_of(first) },
