@@ -35,7 +35,7 @@
 - A moving schedule keeps its fraction of a nanosecond if it turns around, and drops it at a turn that leaves it on the aim.
 - A review only jumps if one path that it used brought a measured copy, odd or not, for every ten turns. That's rounded up, so 25 turns need 3, and the two paths' copies aren't added together.
 - Following is refused if twice the margin, plus the expected difference without its sign, is over the longest hold. The 2 ns for rounding don't count toward that, and the other refusals come first.
-- A sequence number stands for the packet that's due nearest to when its copy arrives.
+- A sequence number stands for the packet that's due nearest to when its copy arrives. So a copy that's over half a cycle late counts as a stray, and not as late.
 - Only the low 16 bits of a 16-bit feed's numbers count. A schedule's `first_sequence` still reads as it was written.
 - The hold and `max_early` together have to span under half of a feed's numbers, or a timely copy could be taken for an old one. So above about 32,000 packets a second, a 16-bit merger is refused until `max_early` is lowered.
 - If two copies of a packet differ, the first one wins. They aren't compared.

@@ -81,7 +81,7 @@ The rest stays the same. Receiving a copy never moves the schedule, so you can s
 | `expected_difference` | | How much slower blue is than red, until a review has used both. |
 | `slew_ppm` | 500 | How fast the schedule may move, from 1 to 100,000 parts per million. Check a number from outside with `Slew.of`. |
 | `max_jitter` | 10 ms | The most that a path's spread may be. |
-| `max_hold` | 100 ms | The longest hold. One under the timing's is refused with `HoldOverLimit`. It takes the hold's place in the rules on strays, `slack` and `HoldTooLong`. |
+| `max_hold` | 100 ms | The longest hold. One under the timing's is refused with `HoldOverLimit`. It takes the hold's place in the rules on strays, `slack` and `HoldTooLong`. After those refusals, one under twice the margin, plus the expected difference without its sign, is refused with `SettingsOverLimit`. |
 
 After each second's worth of turns, a review measures the copies that have come since the last one, late ones too, as a meter would:
 1. It leaves out a path that's `:unheard` or `:unsteady`. If two remain, but need more than `max_hold`, the slower is `:too_slow`.
@@ -89,7 +89,7 @@ After each second's worth of turns, a review measures the copies that have come 
 3. It aims to release each packet the margin after the greatest delay.
 4. It sets the hold to the margin, plus the quickest copy's wait by the schedule or the aim, whichever is later, up to `max_hold`. The ring is resized at once, and what doesn't fit waits in the overflow.
 
-After each turn, the schedule moves toward the aim by the slew times the interval between packets, so by default 5 ms takes 10 seconds. It only jumps if the aim is later and every turn since the last review was a loss.
+After each turn, the schedule moves toward the aim by the slew times the interval between packets, so by default 5 ms takes 10 seconds. It only jumps if the aim is later, every turn since the last review was a loss, and a path that the review used brought a copy for every ten of those turns.
 
 | Read | For |
 |-|-|
@@ -97,12 +97,33 @@ After each turn, the schedule moves toward the aim by the slew times the interva
 | `merger.shift_to_go()` | How far the schedule still has to move, which is negative if it's earlier. A nudge doesn't change the aim, so nudge by this to get there at once. |
 | `merger.finding(leg)` | What the last review made of a path, or none before the first. |
 
+## 16-bit sequence numbers
+Numbers have 32 bits by default. For an encoder that numbers its packets as RTP does, tell the meter, and the sender if you use one:
+
+```stet
+  var sender = Sender(ours, Schedule { rate, start: 0, width: :bits16 })
+  var meter = Meter(ours, rate, width: :bits16)
+```
+
+The rest stays the same, since the meter's timing carries the choice to the merger. In a timing that you write by hand, give the `Schedule` that `width`. Pass numbers just as they come. Only their low 16 bits count, and packets and losses are reported from 0 to 65,535.
+
+A number stands for the packet that's due nearest to when its copy comes, so a fast feed has less time to spare:
+
+| Packets a second | A cycle of numbers | The most that the hold and `max_early` can add up to |
+|-|-|-|
+| 1,000 | 65.5 s | 32.7 s |
+| 30,000 | 2.18 s | 1.09 s |
+| 1,000,000 | 65.5 ms | 32.7 ms |
+
+- **Any more is refused with `HoldTooLong`.** The defaults fit up to about 29,000 packets a second. Above that, lower `max_early`, and `max_hold` too if you need to.
+- **Use 32 bits if a copy could be most of a cycle late.** One that's late by a cycle, less the hold and `max_early`, can't be told from the next packet with its number, and goes on air in its place. A meter can't tell that two paths are over half a cycle apart, either.
+
 ## The parts
 | Call | What it does |
 |-|-|
 | `Plan.disjoint` | Finds a red and a blue route with no shared link, or fails and names the links that every route needs. Among such pairs it takes the fewest shared nodes, and then the least total delay. |
 | `Plan.least_shared` | The same, but shares the links that it has to, and lists them. |
-| `Sender` | Paces packets at a constant `Rate`, and gives each its feed's id and a 32-bit sequence number. |
+| `Sender` | Paces packets at a constant `Rate`, and gives each its feed's id and a sequence number of 32 or 16 bits. |
 | `Simulation` | Carries copies link by link, through cuts, loss, jitter and changes of delay. |
 | `Meter` | Measures the `difference()` in delay, and turns it into a `Timing`. Give it a margin that covers jitter and the time between your polls. Unless both ends share a clock, measure for seconds and not minutes, since drift counts as jitter. |
 | `Merger.receive` | Takes a copy, and says whether it was accepted, a duplicate, late, a stray or foreign. |
@@ -126,27 +147,30 @@ After each turn, the schedule moves toward the aim by the slew times the interva
 
 | Payload | Not following | Following a drifting sender |
 |-|-|-|
-| A buffer's number, at 10 Gb/s | 32 ns | 52 ns |
-| An array of 1,316 bytes, at 100 Mb/s | 100 ns | 140 ns |
-| The same, at 10 Gb/s | 210 ns | 225 ns |
+| A buffer's number, at 10 Gb/s | 22 ns | 31 ns |
+| The same, with 16-bit sequence numbers | 21 ns | 31 ns |
+| An array of 1,316 bytes, at 100 Mb/s | 86 ns | 91 ns |
+| The same, at 10 Gb/s | 93 ns | 124 ns |
 
-A review that resizes the ring moves every slot, within one poll. For 14,000 slots that took 0.06 ms with buffer numbers and 4 ms with arrays, so give a fast feed buffer numbers. Planning takes a second for a million links. bench/main.stet measures these, with a match of 5.4 billion packets that goes through every sequence number.
+A review that resizes the ring moves every slot, within one poll. For 14,000 slots that took 0.05 ms with buffer numbers and 2 ms with arrays, so give a fast feed buffer numbers. Planning takes a second for a million links. bench/main.stet measures these, with a match of 5.4 billion packets that goes through every sequence number.
 
 ## What's proved
 Unless it says that there's no panic, each of these is about calls that return.
 
-**Merging** (proved.stet, src/merger.stet). These hold for any series of `receive`, `poll` and `nudge` calls, whether or not the merger follows. They're checked with Int payloads, and assume that each copy comes within 2^31 packets of its own release time, which is 35 minutes at a million a second. An outage, or a gap between polls, can be of any length.
+**Merging** (proved.stet, src/merger.stet). These hold for any series of `receive`, `poll` and `nudge` calls, with either width, whether or not the merger follows. They're checked with Int payloads, and assume that each copy comes within half a cycle of its own release time. That's 2^31 packets, or 35 minutes at a million a second, and with 16 bits it's 32,768 packets. An outage, or a gap between polls, can be of any length.
 - If a copy with the merger's id arrives before any poll has reached its release time as it then stood, and isn't so early as to be a stray, its packet comes out. The payload is that of the first such copy with its number.
 - A copy with any other id is foreign, whatever its number and time. It never comes out, and changes nothing but its path's count of them.
 - Each packet has exactly one turn, in order, and never ahead of its time.
 - A packet's first copy is never called a duplicate, however often sequence numbers have wrapped.
+- A 16-bit sender and merger only give numbers from 0 to 65,535, and each packet's is the next after the one before.
+- A 16-bit copy that comes after its turn is called late or a stray, even beyond half a cycle, until the next packet with its number would no longer be a stray.
 - A nudge moves every release by exactly its shift, and changes nothing else. Nothing else moves the schedule or resizes the ring of a merger that doesn't follow.
 - The ring is less than two slots larger than the merger's `hold` needs, which starts as the timing's. While no poll is overdue, a copy that comes within `hold` of its time never goes to the overflow.
-- `Merger.new` only refuses a `hold` and `max_early` that together span over 2^31 - 1 packets, or more than the clock. `Merger.following` refuses the same of `max_hold` and `max_early`, and otherwise only a `max_hold` under the timing's hold.
+- `Merger.new` only refuses a `hold` and `max_early` that together span over 2^31 - 1 packets, or 32,767 with 16 bits, or more than the clock. `Merger.following` refuses the same of `max_hold` and `max_early`, and otherwise only a `max_hold` under the timing's hold, or under twice the margin plus the expected difference without its sign.
 
 **Following** (proved.stet, src/merger.stet, src/follower.stet, src/review.stet, src/slew.stet), for the same calls.
 - Apart from nudges and the jump, over any run of turns the schedule moves by less than the slew times their intervals, plus 1 ns. Each turn takes it toward the aim at the full slew, and it stops exactly there. Receiving a copy never moves it.
-- It jumps just when the aim is later, at a review that ends a second's worth of losses.
+- It jumps just when the aim is later, at a review that ends a second's worth of losses and used a path with a measured copy for every ten turns. It never counts more copies than that path has brought since the last review.
 - The aim, the hold and the ring's size only change at the end of each second's worth of turns, and the hold is never over `max_hold`.
 - Of the delays that it's given, a review calls a path unheard or unsteady just when the meter's rules do. It uses both of two steady paths just when they fit in `max_hold`, and otherwise uses one.
 - The aim and the hold that it gives are those above, so odd copies and a path that's left out don't stretch them. Copies like a used path's have the margin to spare by the aim, and fit in the hold unless that's `max_hold`.
@@ -164,8 +188,9 @@ Unless it says that there's no panic, each of these is about calls that return.
 - If all but a few of each path's copies vary by at most some jitter, `hold` is at most the difference in delay, plus twice the margin, plus three times that jitter. That's so however far off the few are, and it carries over to the ring's size.
 - All but a few of each path's copies would have come within `hold` of their release, with the margin to spare on both sides. A path that wasn't heard is taken to be like the other, apart from the expected difference.
 - The first release is no later than `hold` and one packet after the last copy that was measured. The feed starts after the newest packet, or else with one that can't have come yet.
+- A timing has its meter's width, and a first number that fits it.
 - A copy with another feed's id leaves the meter exactly as it was.
-- One with the meter's id whose delay is within `max_difference` of all the others is kept, however often sequence numbers have wrapped. Strays change no measurement until they outnumber the copies that were kept.
+- One with the meter's id whose delay is within `max_difference` of all the others is kept, however often sequence numbers have wrapped. It's taken for the right packet if that delay is within half a cycle of the first copy's, or with 16 bits, of the average so far. Strays change no measurement until they outnumber the copies that were kept.
 
 **Planning** (src/plan.stet, src/survey.stet).
 - Both routes are real, and share only links that no route can avoid. Between two different nodes, a disjoint pair is found whenever there is one, and `least_shared` finds a plan whenever there's any route.
@@ -177,11 +202,11 @@ Unless it says that there's no panic, each of these is about calls that return.
 - That a plan has the fewest shared nodes and the least delay, against a search of all pairs in 3,000 small networks. Also its `shared_nodes`, and its routes' delays.
 - That `hold` counts ordinary jitter exactly once, that far-off odd copies change it by nothing at all, and that an ordinary timing isn't refused as out of range.
 - That 2 ns is enough for rounding.
-- That an odd copy which comes first doesn't make real ones strays.
+- That an odd copy which comes first doesn't make real ones strays, or put a 16-bit feed's paths a cycle apart.
 - That a review is given the right copies' delays, and that the merger takes up its aim, hold and findings. Also which path is the one that's too slow, the new expected difference, `shift_to_go` and `finding`. These are compared with a slow model.
 - The defaults of `max_early`, `max_difference`, `max_jitter`, `Following` and `Tolerance`.
 - That steady loss over a long run raises a warning only above the tolerance. What each miss and delivery counts for is proved.
-- `Meter.difference`, the merger's `difference`, `slack` and `next_release`, the sender and the simulation.
+- `Meter.difference`, the merger's `difference`, `slack` and `next_release`, the rest of the sender, and the simulation.
 - That nothing outside the planner panics. Some indexes and sums are checked at run time. Following is only tried with a margin and an expected difference of up to a few seconds.
 
 That memory doesn't grow as a merger follows was only measured by hand, over 90 minutes of a feed whose ring and overflow kept changing.
