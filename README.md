@@ -157,54 +157,60 @@ A review that resizes the ring moves every slot, within one poll. For 14,000 slo
 ## What's proved
 Unless it says that there's no panic, each of these is about calls that return.
 
-**Merging** (proved.stet, src/merger.stet). These hold for any series of `receive`, `poll` and `nudge` calls, with either width, whether or not the merger follows. They're checked with Int payloads, and assume that each copy comes within half a cycle of its own release time. That's 2^31 packets, or 35 minutes at a million a second, and with 16 bits it's 32,768 packets. An outage, or a gap between polls, can be of any length.
-- If a copy with the merger's id arrives before any poll has reached its release time as it then stood, and isn't so early as to be a stray, its packet comes out. The payload is that of the first such copy with its number.
+The rules on merging, following and warnings hold for any series of `receive`, `poll` and `nudge` calls, with either width, and with outages and gaps between polls of any length. They're proved with Int payloads, and share two limits:
+- **They assume that each copy comes within half a cycle of its own release time.** At a million packets a second, that's 35 minutes with 32 bits, but 33 ms with 16. A copy that's further off can pass for another packet, go on air in its place, and count as protection.
+- **They don't promise that a healthy path's copies are never strays.** A stray is judged by the schedule as it stands. So a merger that follows can move so much later that it refuses a good path, and stays off air. REVIEWS.md has examples, with stuck copies and with a low `max_early`.
+
+**Merging** (proved.stet, src/merger.stet), whether or not the merger follows.
+- If a copy with the merger's id arrives before a poll has reached its release time, and isn't a stray, its packet comes out. The payload is that of the first such copy.
 - A copy with any other id is foreign, whatever its number and time. It never comes out, and changes nothing but its path's count of them.
 - Each packet has exactly one turn, in order, and never ahead of its time.
 - A packet's first copy is never called a duplicate, however often sequence numbers have wrapped.
 - A 16-bit sender and merger only give numbers from 0 to 65,535, and each packet's is the next after the one before.
-- A 16-bit copy that comes after its turn is called late or a stray, even beyond half a cycle, until the next packet with its number would no longer be a stray.
+- A 16-bit copy that comes after its turn is refused, even if it's over half a cycle late. That lasts until it's late by a cycle, less the hold (or `max_hold`) and `max_early`.
 - A nudge moves every release by exactly its shift, and changes nothing else. Nothing else moves the schedule or resizes the ring of a merger that doesn't follow.
-- The ring is less than two slots larger than the merger's `hold` needs, which starts as the timing's. While no poll is overdue, a copy that comes within `hold` of its time never goes to the overflow.
+- The ring is less than two slots larger than the merger's `hold` needs, which starts as the timing's. While no poll is overdue, the ring has room for any copy that comes within `hold` of its time.
 - `Merger.new` only refuses a `hold` and `max_early` that together span over 2^31 - 1 packets, or 32,767 with 16 bits, or more than the clock. `Merger.following` refuses the same of `max_hold` and `max_early`, and otherwise only a `max_hold` under the timing's hold, or under twice the margin plus the expected difference without its sign.
 
-**Following** (proved.stet, src/merger.stet, src/follower.stet, src/review.stet, src/slew.stet), for the same calls.
+**Following** (proved.stet, src/merger.stet, src/follower.stet, src/review.stet, src/slew.stet). What a review makes of the delays that it's given is proved. That it's given the right ones, and that the merger takes up its answer, is only tested.
 - Apart from nudges and the jump, over any run of turns the schedule moves by less than the slew times their intervals, plus 1 ns. Each turn takes it toward the aim at the full slew, and it stops exactly there. Receiving a copy never moves it.
-- It jumps just when the aim is later, at a review that ends a second's worth of losses and used a path with a measured copy for every ten turns. It never counts more copies than that path has brought since the last review.
-- The aim, the hold and the ring's size only change at the end of each second's worth of turns, and the hold is never over `max_hold`.
-- Of the delays that it's given, a review calls a path unheard or unsteady just when the meter's rules do. It uses both of two steady paths just when they fit in `max_hold`, and otherwise uses one.
-- The aim and the hold that it gives are those above, so odd copies and a path that's left out don't stretch them. Copies like a used path's have the margin to spare by the aim, and fit in the hold unless that's `max_hold`.
+- The schedule jumps just when a review ends a second's worth of losses, the aim is later, and a used path has a measured copy for every ten turns. No more copies are measured than the path has brought since the last review, though repeats count.
+- The aim, the hold and the ring's size only change at the end of each second's worth of turns.
+- The hold is never over `max_hold`. That limits the ring, but a packet can wait longer in the overflow.
+- A review calls a path unheard or unsteady just when the meter's rules do. It uses both of two steady paths just when they fit in `max_hold`, and otherwise uses one.
+- A review's aim and hold are as in "Following the paths", so odd copies and a path that's left out don't stretch them. But no copy is odd until a path has brought ten since the last review, so in an outage one stuck copy can set the aim.
+- The aim leaves the margin to spare after a used path's copies, apart from odd ones. They fit in the hold too, unless `max_hold` cuts it short.
 
-**Warnings** (proved.stet, src/protection.stet), for the same calls.
+**Warnings** (proved.stet, src/protection.stet), whether or not the merger follows.
 - A path that brings nothing of the merger's feed in time for `misses` turns in a row stops counting as protection, and the next poll reports any such change.
 - So does one that has that many misses, however they're spread, before it has delivered enough to cancel one. With fewer, a path that had a clean record is still trusted.
-- A trusted path that brings every packet in time raises no warning, whatever the other one does.
+- A trusted path that brings every packet in time raises no warning, whatever the other one does. A stray, or a copy that only the meter was given, doesn't count as brought.
 - A failed path that does so is trusted again just when it has canceled its misses.
 - Each miss, late copy, stray and foreign copy is counted once, for its own path, and nothing else changes `counts`.
 
-**Measuring** (src/meter.stet, src/delays.stet, proved.stet). These are about the copies that the meter has kept, and the delays that their sequence numbers imply. "A few" is the allowance for odd copies above. The margin is yours, plus 2 ns for rounding if packets aren't a whole number of nanoseconds apart.
+**Measuring** (src/meter.stet, src/delays.stet, proved.stet). These are about the copies that the meter has kept, and the delays that their sequence numbers imply, which can be a whole cycle out on a fast 16-bit feed. "A few" is the allowance for odd copies above. The margin is yours, plus 2 ns for rounding if packets aren't a whole number of nanoseconds apart.
 - Unless it's refused for an unheard path, a timing is refused as unsteady just when a heard path's spread is over `max_jitter`. The refusal has that path, or red if both are over, and its exact spread.
 - `hold` is at most the difference between any red delay and any blue one that aren't odd, plus twice `max_jitter` and twice the margin. If a path wasn't heard, it's at most the expected difference, plus `max_jitter` and twice the margin.
 - If all but a few of each path's copies vary by at most some jitter, `hold` is at most the difference in delay, plus twice the margin, plus three times that jitter. That's so however far off the few are, and it carries over to the ring's size.
 - All but a few of each path's copies would have come within `hold` of their release, with the margin to spare on both sides. A path that wasn't heard is taken to be like the other, apart from the expected difference.
-- The first release is no later than `hold` and one packet after the last copy that was measured. The feed starts after the newest packet, or else with one that can't have come yet.
+- The first release is no later than `hold` and one packet after the last copy that was measured. The feed starts just after the newest packet, unless that one came sooner than the timing allows for. Then it starts with the first that isn't expected yet.
 - A timing has its meter's width, and a first number that fits it.
 - A copy with another feed's id leaves the meter exactly as it was.
-- One with the meter's id whose delay is within `max_difference` of all the others is kept, however often sequence numbers have wrapped. It's taken for the right packet if that delay is within half a cycle of the first copy's, or with 16 bits, of the average so far. Strays change no measurement until they outnumber the copies that were kept.
+- A copy with the meter's id whose delay is within `max_difference` of all the others is kept, however often sequence numbers have wrapped. It's taken for the right packet if that delay is within half a cycle of the first copy's, or with 16 bits, of the average so far. Strays change no measurement until they outnumber the copies that were kept.
 
 **Planning** (src/plan.stet, src/survey.stet).
 - Both routes are real, and share only links that no route can avoid. Between two different nodes, a disjoint pair is found whenever there is one, and `least_shared` finds a plan whenever there's any route.
 - It doesn't panic, unless a guard fails inside Stet's `graph` library or a route would take 292 years.
-- The search for the *best* pair uses that library, and isn't proved to be right or to finish. Its answer is checked on every call, and if it's wrong, you get the routes of a second search, which ignores delay and is proved to finish with a right answer.
+- The search for the *best* pair uses that library, and isn't proved to be right or to finish. Every call checks that its routes are real and share no link that they could avoid, but not that they're the best. If they fail, you get the routes of a second search, which ignores delay and shared nodes, and is proved to finish and to meet that check.
 
 ## What's only tested
 - That the search for the best pair finishes, trips no guard in the library and passes its check. The tests have networks of up to 150 nodes, and a grid of 179,400 links.
 - That a plan has the fewest shared nodes and the least delay, against a search of all pairs in 3,000 small networks. Also its `shared_nodes`, and its routes' delays.
 - That `hold` counts ordinary jitter exactly once, that far-off odd copies change it by nothing at all, and that an ordinary timing isn't refused as out of range.
 - That 2 ns is enough for rounding.
-- That an odd copy which comes first doesn't make real ones strays, or put a 16-bit feed's paths a cycle apart.
+- That an odd copy which comes first doesn't spoil the measurement of paths that are 7 ms apart. With 16 bits, a million packets a second and paths 20 ms apart, it can put them a cycle out (see REVIEWS.md).
 - That a review is given the right copies' delays, and that the merger takes up its aim, hold and findings. Also which path is the one that's too slow, the new expected difference, `shift_to_go` and `finding`. These are compared with a slow model.
-- The defaults of `max_early`, `max_difference`, `max_jitter`, `Following` and `Tolerance`.
+- The defaults of `max_early`, `max_difference`, `max_jitter`, `Following` and `Tolerance`, and that `Merger.following` uses the `Tolerance` that you give it.
 - That steady loss over a long run raises a warning only above the tolerance. What each miss and delivery counts for is proved.
 - `Meter.difference`, the merger's `difference`, `slack` and `next_release`, the rest of the sender, and the simulation.
 - That nothing outside the planner panics. Some indexes and sums are checked at run time. Following is only tried with a margin and an expected difference of up to a few seconds.
