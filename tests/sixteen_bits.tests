@@ -54,3 +54,20 @@ test "a review measures a spread exactly across the wrap" {
   expect studio.merger.finding(:red) == :used
   expect studio.merger.finding(:blue) == if extra_ns == 0 { :used } else { :unsteady }
 }
+
+const stalled_blue = Change { leg: :blue, from: 100_000, delay_ms: 1_300 }
+
+test "a stalled path puts no old packets on air" {
+  settings = each(some(usual_settings), none)
+  var studio = Studio([stalled_blue], settings: settings, width: :bits16, per_second: 29_000)
+  _ = studio.play(299_999)
+  expect studio.lost == [] and studio.warnings == [(100_007, :only(:red))]
+}
+
+test "one stalled copy is a stray" {
+  stuck = Change { ..stalled_blue, until: 100_001, delay_ms: 1_200 }
+  settings = each(some(usual_settings), none)
+  var studio = Studio([stuck], settings: settings, width: :bits16, per_second: 29_000)
+  _ = studio.play(299_999)
+  expect studio.lost == [] and studio.warnings == [] and studio.merger.counts(:blue).strays == 1
+}

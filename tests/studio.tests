@@ -1,7 +1,7 @@
 // A studio that measures the usual feed for a second, and then puts it on air.
 import seamless {
-  FeedId, Finding, Following, Leg, Merger, Meter, Protection, Rate, SequenceWidth, Tolerance,
-  millisecond, second,
+  FeedId, Finding, Following, Leg, Merger, Meter, Nanos, Protection, Rate, Schedule, SequenceWidth,
+  Tolerance, millisecond, second,
 }
 
 pub const ours = FeedId(7)
@@ -35,18 +35,13 @@ pub type Studio {
 }
 
 // Red takes 5 ms and blue 12, apart from the changes.
-type Paths {
-  interval: Int,
-  changes: List<Change>,
-  sent: Int = 0,
-  on_the_way: Heap<Arrival> = Heap(),
-}
+type Paths { pace: Rate, changes: List<Change>, sent: Int = 0, on_the_way: Heap<Arrival> = Heap() }
 
 fn Paths.deliver(edit self, now: Int) -> Arrival? {
-  while @sent * @interval <= now {
+  while @sent_at(@sent) <= now {
     for leg in Leg.all {
       delay = @delay(leg, @sent) else continue
-      time = @sent * @interval + delay
+      time = @sent_at(@sent) + delay
       @on_the_way.push(Arrival { leg, packet: @sent, time }, comes_sooner)
     }
 
@@ -55,6 +50,8 @@ fn Paths.deliver(edit self, now: Int) -> Arrival? {
 
   if (try @on_the_way.peek()).time <= now { @on_the_way.pop(comes_sooner) } else { none }
 }
+
+fn Paths.sent_at(self, packet: Int) -> Int { Int(@pace.offset(packet)) }
 
 fn Paths.delay(self, leg: Leg, packet: Int) -> Int? {
   for change in @changes {
@@ -74,21 +71,25 @@ fn number_of(packet: Int, width: SequenceWidth) -> u32 {
   u32(if width is :bits16 { packet % 65_536 } else { packet })
 }
 
-// With no settings, its merger doesn't follow.
+// With no settings, its merger doesn't follow. `sent_every` is for a sender that drifts.
 pub fn Studio.new(
   changes: [Change],
-  sent_every: Int = millisecond,
+  sent_every: Nanos? = none,
   settings: Following? = usual_settings,
   width: SequenceWidth = :bits32,
   tolerance: Tolerance = Tolerance {},
+  per_second: Int = 1_000,
 ) -> Studio {
-  var paths = Paths { interval: sent_every, changes }
-  var meter = Meter(ours, Rate(1_000), width: width)
+  rate = Rate(per_second)
+  pace = if sent_every is some(interval) { Rate(1, per: interval) } else { rate }
+  var paths = Paths { pace, changes }
+  var meter = Meter(ours, rate, width: width)
   while paths.deliver(second - 1) is some(got) {
     meter.record(got.leg, ours, number_of(got.packet, width), got.time)
   }
 
   timing = meter.timing(millisecond)
+  sending = Schedule { rate, start: 0, width }
   Studio {
     merger: match settings {
       some(following) => Merger<Int>.following(ours, timing, following, tolerance: tolerance)
@@ -96,7 +97,7 @@ pub fn Studio.new(
     },
     paths,
     width,
-    next_packet: timing.schedule.first_sequence,
+    next_packet: sending.index_of(timing.schedule.first_sequence, near: paths.sent),
   }
 }
 
@@ -122,7 +123,7 @@ pub fn Studio.play(edit self, last_packet: Int) -> List<Turn> {
     @next_packet += 1
     turns.push(Turn {
       packet,
-      delay: now - packet * @paths.interval,
+      delay: now - @paths.sent_at(packet),
       hold: @merger.hold,
       slots: @merger.ring_size(),
       findings: [@merger.finding(:red), @merger.finding(:blue)],
