@@ -1,5 +1,6 @@
 // Laws about whole runs of a merger. This file is only here for its proofs.
-import ./src/merger { Event, Merger, Verdict }
+import ./src/follower { Following }
+import ./src/merger { Event, Merger, Timing, Verdict }
 import ./src/meter { Meter }
 import ./src/protection { Health, Leg, Protection }
 import ./src/schedule { Nanos, Schedule, second, ticks_per_nanosecond }
@@ -269,6 +270,32 @@ pub fn verdict_on_stuck_copy(edit merger: Merger<Int>, got: Arrival) -> Verdict 
   claim result is :late | :stray
 
   deliver(edit merger, got)
+}
+
+// A studio that sets no limit on early copies is safe from those for 61,440 packets, less its hold,
+// at any rate. Returns none if the packet hasn't had its turn, or its copy is later than that.
+pub fn verdict_on_stuck_copy_by_default(
+  timing: Timing,
+  settings: Following?,
+  earlier: [Call],
+  got: Arrival,
+) -> Verdict? {
+  proved require timing.schedule.width is :bits16
+  claim if succeeds { result is none | some(:late | :stray) }
+
+  var merger = match settings {
+    some(following) => Merger<Int>.following(got.feed, timing, following)
+    none => Merger<Int>.new(got.feed, timing)
+  }
+
+  _ = run(edit merger, earlier)
+  if not got.index < merger.next_index() < 1 << 62 { return none }
+  limit = merger.schedule.time_of(got.index + 61_440) - (settings?.max_hold else timing.hold)
+  if merger.schedule.time_of(got.index) <= got.time < limit {
+    deliver(edit merger, got)
+  } else {
+    none
+  }
 }
 
 // Another feed's copy is never placed, so the laws allow it any number and time.

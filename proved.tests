@@ -67,6 +67,14 @@ test "a 16-bit run counts through the wrap, and refuses a copy that's most of a 
   expect verdict_on_stuck_copy(edit merger, stuck) == :stray
 }
 
+test "by default, a copy is refused right up to 61,440 packets late, less the hold" {
+  schedule = Schedule { rate: Rate(25_000), start: 0, width: :bits16 }
+  timing = Timing { schedule, hold: 30 }
+  settings = each(none, some(Following { margin: 0, expected_difference: 0, max_hold: 30 }))
+  stuck = Arrival { leg: :blue, feed: ours, index: 0, payload: 0, time: 61_440 * 40_000 - 31 }
+  expect verdict_on_stuck_copy_by_default(timing, settings, [:poll(0)], stuck) == :stray
+}
+
 // Packets are due every half second from 1 s. A review comes after every second turn, and aims to
 // release each copy as it comes. A turn moves the schedule by up to 50 ms.
 fn new_follower() -> Merger<Int> {
