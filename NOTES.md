@@ -1,14 +1,13 @@
 # Notes
 
 ## Open questions
-- **Is it acceptable that a 16-bit copy which is about a cycle late passes for a later packet?** Nothing in its number or its time tells it from that packet's own copy, which rule 1 has to keep. So it goes on air, and the real copies are called duplicates. It has to be late by 65,536 packets, less the hold and `max_early`. That's 64 s at 1,000 packets a second, but as little as 33 ms at a million. Likewise, a meter can't see whole cycles in the difference between the paths.
 - **Should one stuck copy still set the aim?** It does, though it no longer causes a jump. While both paths stay cut, the schedule slews toward that aim, by 0.5 ms a second by default. If the copy was stuck for 1.1 s and the outage lasts 37 minutes, the feed's copies are all strays when it returns. The studio is told that both paths have failed, and has to measure again.
 - **Should a jump need two copies at ten packets a second or fewer?** It doesn't. There, one copy is one for every ten turns, so it's enough even if it was stuck.
 
 ## Rules that must always hold
-1. If either copy of a packet arrives before its release time, the packet comes out. That's so however the schedule moves and the ring changes. The one exception is a stray, which is a copy that comes over `max_early` (a second, by default) sooner than the hold allows for. A merger that follows goes by its longest hold.
+1. If either copy of a packet arrives before its release time, the packet comes out. That's so however the schedule moves and the ring changes. The one exception is a stray, which is a copy that comes over `max_early` sooner than the hold allows for. A merger that follows goes by its longest hold. The default is a second, or for a 16-bit feed the time of 4,096 packets, rounded down, if that's less.
 2. No packet comes out twice, out of order or ahead of its time.
-3. Sequence wraparound never makes a fresh packet look like a duplicate. The first open question has the one case that no merger can tell apart.
+3. Sequence wraparound never makes a fresh packet look like a duplicate. The one exception is a copy that's late by a cycle, less the hold and `max_early`, which no merger can tell from an early one.
 4. The ring is barely larger than the difference in delay requires, even if a few measured copies were odd. A merger that follows also makes room for how far its schedule is later than its aim, and never holds more than its longest hold.
 5. Two routes with no shared link are found whenever they exist. Otherwise they share only what every route has to use.
 6. When a path stops protecting the feed, the studio is warned, even though the picture is still perfect. A healthy path raises no warning, and a mended one is trusted again.
@@ -37,7 +36,7 @@
 - Following is refused if twice the margin, plus the expected difference without its sign, is over the longest hold. The 2 ns for rounding don't count toward that, and the other refusals come first.
 - A sequence number stands for the packet that's due nearest to when its copy arrives. So a copy that's over half a cycle late counts as a stray, and not as late.
 - Only the low 16 bits of a 16-bit feed's numbers count. A schedule's `first_sequence` still reads as it was written.
-- The hold and `max_early` together have to span under half of a feed's numbers, or a timely copy could be taken for an old one. So above about 32,000 packets a second, a 16-bit merger is refused until `max_early` is lowered.
+- The hold and `max_early` together have to span under half of a feed's numbers, or a timely copy could be taken for an old one.
 - If two copies of a packet differ, the first one wins. They aren't compared.
 - A sender that restarts its numbering needs a new meter and merger. The old merger reports that both paths have failed.
 - Packets are between 1 ns and 2 s apart, and a link's delay is under 2^32 ns (4.3 s).

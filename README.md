@@ -109,14 +109,14 @@ The rest stays the same, since the meter's timing carries the choice to the merg
 
 A number stands for the packet that's due nearest to when its copy comes, so a fast feed has less time to spare:
 
-| Packets a second | A cycle of numbers | The most that the hold and `max_early` can add up to |
-|-|-|-|
-| 1,000 | 65.5 s | 32.7 s |
-| 30,000 | 2.18 s | 1.09 s |
-| 1,000,000 | 65.5 ms | 32.7 ms |
+| Packets a second | A cycle of numbers | The default `max_early` | The most that the hold and `max_early` can add up to |
+|-|-|-|-|
+| 1,000 | 65.5 s | 1 s | 32.7 s |
+| 30,000 | 2.18 s | 136.5 ms | 1.09 s |
+| 1,000,000 | 65.5 ms | 4.096 ms | 32.7 ms |
 
-- **Any more is refused with `HoldTooLong`.** The defaults fit up to about 29,000 packets a second. Above that, lower `max_early`, and `max_hold` too if you need to.
-- **Use 32 bits if a copy could be most of a cycle late.** One that's late by a cycle, less the hold and `max_early`, can't be told from the next packet with its number, and goes on air in its place. A meter can't tell that two paths are over half a cycle apart, either.
+- **Any more is refused with `HoldTooLong`.** By default, `max_early` is the time of 4,096 packets, if that's under a second. That leaves 28,671 for the hold, so above about 286,000 packets a second, a merger that follows needs a lower `max_hold`.
+- **Use 32 bits if a copy could be most of a cycle late.** One that's late by a cycle, less the hold (or `max_hold`) and `max_early`, can't be told from the next packet with its number, and goes on air in its place. By default that's 64.5 s at 1,000 packets a second, 2.05 s at 30,000 and 61 ms at a million, each less that hold. A higher `max_early` brings it closer. A meter can't tell that two paths are over half a cycle apart, either.
 
 ## The parts
 | Call | What it does |
@@ -128,12 +128,12 @@ A number stands for the packet that's due nearest to when its copy comes, so a f
 | `Meter` | Measures the `difference()` in delay, and turns it into a `Timing`. Give it a margin that covers jitter and the time between your polls. Unless both ends share a clock, measure for seconds and not minutes, since drift counts as jitter. |
 | `Merger.receive` | Takes a copy, and says whether it was accepted, a duplicate, late, a stray or foreign. |
 | `Merger.poll` | Returns the next packet, loss or change of protection that's due. |
-| `Merger.difference`, `slack`, `counts` | Keep measuring the paths while the feed is on air. A path has no `slack` once it has been silent for about a second, or is that far behind. |
+| `Merger.difference`, `slack`, `counts` | Keep measuring the paths while the feed is on air. A path has no `slack` once it has been silent for the hold (or `max_hold`) plus `max_early`, or is that far behind. |
 | `Merger.nudge` | Moves the schedule. Unless the merger follows, or both ends share a clock, as by PTP or GPS, use it to keep `slack` level. Nudge a little at a time, since `slack` is from one copy, and go by the other path when one has none. |
 
 **Each feed has a 32-bit `FeedId`,** which you choose, and which has to travel with every copy. A meter and a merger each serve one id. The meter ignores a copy with any other, and the merger only counts it, as `foreign` for its path. Two senders with one id can't be told apart, so one's packets can go on air in place of the other's.
 
-**The ring** has a slot for each packet that's sent in the measured difference and jitter, plus twice your margin, and one more. A copy that comes earlier than that waits in an overflow table. One that's over a second earlier still is a stray, unless you raise `max_early`.
+**The ring** has a slot for each packet that's sent in the measured difference and jitter, plus twice your margin, and one more. A copy that comes earlier than that waits in an overflow table. One that's over `max_early` earlier still is a stray. By default that's a second, or less for a fast 16-bit feed.
 
 **A few odd copies don't count** in the measurement, such as a misnumbered packet or one that was stuck in a queue. On each path, up to 16 may be oddly quick and 16 oddly slow, or fewer until the busier path has brought 160 copies. A copy is odd if it's further from the rest than they are from each other.
 
@@ -167,9 +167,10 @@ The rules on merging, following and warnings hold for any series of `receive`, `
 - Each packet has exactly one turn, in order, and never ahead of its time.
 - A packet's first copy is never called a duplicate, however often sequence numbers have wrapped.
 - A 16-bit sender and merger only give numbers from 0 to 65,535, and each packet's is the next after the one before.
-- A 16-bit copy that comes after its turn is refused, even if it's over half a cycle late. That lasts until it's late by a cycle, less the hold (or `max_hold`) and `max_early`.
+- A 16-bit copy that comes after its turn is refused, even if it's over half a cycle late. That lasts until it's late by a cycle, less the hold (or `max_hold`) and `max_early`. With the default `max_early`, that's at least 61,440 packets less that hold, at any rate.
 - A nudge moves every release by exactly its shift, and changes nothing else. Nothing else moves the schedule or resizes the ring of a merger that doesn't follow.
 - The ring is less than two slots larger than the merger's `hold` needs, which starts as the timing's. While no poll is overdue, the ring has room for any copy that comes within `hold` of its time.
+- A `max_early` that you give stands. The default is a second, or with 16 bits the time of 4,096 packets if that's less.
 - `Merger.new` only refuses a `hold` and `max_early` that together span over 2^31 - 1 packets, or 32,767 with 16 bits, or more than the clock. `Merger.following` refuses the same of `max_hold` and `max_early`, and otherwise only a `max_hold` under the timing's hold, or under twice the margin plus the expected difference without its sign.
 
 **Following** (proved.stet, src/merger.stet, src/follower.stet, src/review.stet, src/slew.stet). What a review makes of the delays that it's given is proved. That it's given the right ones, and that the merger takes up its answer, is only tested.
@@ -210,7 +211,7 @@ The rules on merging, following and warnings hold for any series of `receive`, `
 - That 2 ns is enough for rounding.
 - That an odd copy which comes first doesn't spoil the measurement of paths that are 7 ms apart. With 16 bits, a million packets a second and paths 20 ms apart, it can put them a cycle out (see REVIEWS.md).
 - That a review is given the right copies' delays, and that the merger takes up its aim, hold and findings. Also which path is the one that's too slow, the new expected difference, `shift_to_go` and `finding`. These are compared with a slow model.
-- The defaults of `max_early`, `max_difference`, `max_jitter`, `Following` and `Tolerance`, and that `Merger.following` uses the `Tolerance` that you give it.
+- The defaults of `max_difference`, `max_jitter`, `Following` and `Tolerance`, and that `Merger.following` uses the `Tolerance` that you give it.
 - That steady loss over a long run raises a warning only above the tolerance. What each miss and delivery counts for is proved.
 - `Meter.difference`, the merger's `difference`, `slack` and `next_release`, the rest of the sender, and the simulation.
 - That nothing outside the planner panics. Some indexes and sums are checked at run time. Following is only tried with a margin and an expected difference of up to a few seconds.

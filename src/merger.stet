@@ -80,14 +80,15 @@ SettingsOverLimit is Shown {
 }
 
 // A copy may come up to `max_early` sooner than the timing allows for. None can arrive before it's
-// sent, so no real copy is refused if that's at least the faster path's delay.
+// sent, so no real copy is refused if that's at least the faster path's delay. The default is a
+// second, or with 16-bit numbers the time of 4,096 packets, if that's less.
 pub fn Merger.new(
   feed: FeedId,
   timing: Timing,
-  max_early: Nanos = second,
+  max_early: Nanos? = none,
   tolerance: Tolerance = Tolerance {},
 ) -> Merger<Payload> fails HoldTooLong {
-  spec longest_wait = timing.hold + max_early
+  spec longest_wait = timing.hold + early_limit(max_early, timing.schedule)
 
   // It only refuses a wait that the clock or half of the sequence numbers can't span.
   claim succeeds == (longest_wait <= end_of_time and timing.schedule.can_span(longest_wait))
@@ -116,7 +117,8 @@ pub fn Merger.new(
   }
 
   rate = timing.schedule.rate
-  max_wait = Nanos.of(i128(timing.hold) + max_early) else fail HoldTooLong {}
+  early = early_limit(max_early, timing.schedule)
+  max_wait = Nanos.of(i128(timing.hold) + early) else fail HoldTooLong {}
   if rate.packets_in(max_wait) >= timing.schedule.width.half_cycle() { fail HoldTooLong {} }
 
   ring = Ring<Waiting<Payload>>.new(slots_for(timing.hold, rate))
@@ -125,15 +127,15 @@ pub fn Merger.new(
 }
 
 // A merger that reviews its paths every second, and fits its schedule and its ring to them. A copy
-// may come up to `max_early` sooner than the longest hold allows for.
+// may come up to `max_early` sooner than the longest hold allows for. The default is as above.
 pub fn Merger.following(
   feed: FeedId,
   timing: Timing,
   settings: Following,
-  max_early: Nanos = second,
+  max_early: Nanos? = none,
   tolerance: Tolerance = Tolerance {},
 ) -> Merger<Payload> fails HoldOverLimit | HoldTooLong | SettingsOverLimit {
-  spec longest_wait = settings.max_hold + max_early
+  spec longest_wait = settings.max_hold + early_limit(max_early, timing.schedule)
   spec can_wait = longest_wait <= end_of_time and timing.schedule.can_span(longest_wait)
 
   claim fails HoldOverLimit {} == (timing.hold > settings.max_hold)
@@ -155,12 +157,30 @@ pub fn Merger.following(
   }
 
   if timing.hold > settings.max_hold { fail HoldOverLimit {} }
-  past_hold = Nanos.of(i128(settings.max_hold) - timing.hold + max_early) else fail HoldTooLong {}
+  early = early_limit(max_early, timing.schedule)
+  past_hold = Nanos.of(i128(settings.max_hold) - timing.hold + early) else fail HoldTooLong {}
   var merger = Merger<Payload>.new(feed, timing, max_early: past_hold, tolerance)
   needed = 2 * i128(settings.margin) + i128(settings.expected_difference).abs()
   if needed > settings.max_hold { fail SettingsOverLimit {} }
   merger.follower = Follower(settings, timing.schedule)
   merger
+}
+
+// A copy that's nearly a cycle late looks like an early one. So unless the studio gives a limit,
+// only a sixteenth of a 16-bit cycle is open to those.
+fn early_limit(given: Nanos?, schedule: Schedule) -> Nanos {
+  claim if given is some(limit) {
+    result == limit
+  } else if schedule.width is :bits32 {
+    result == second
+  } else {
+    result == min(4_096 * schedule.rate.interval_ticks / ticks_per_nanosecond, second)
+  }
+
+  given else match schedule.width {
+    :bits16 => Int(min(schedule.rate.offset(4_096), second))
+    :bits32 => second
+  }
 }
 
 // The extra slot is for a copy that arrives at the very moment when another packet is due.

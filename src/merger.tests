@@ -175,6 +175,23 @@ test "by default, a copy may come a second sooner than the timing allows for" {
   expect drain(edit merger, 5 * second) == [:packet(0, 8)]
 }
 
+test "with 16 bits, that's the time of 4,096 packets if it's less, but a given limit stands" {
+  (per_second, width, given, longest_wait) = each<(Int, SequenceWidth, Nanos?, Int)>(
+    (25_000, :bits16, none, 172_840_000),
+    (25_000, :bits32, none, 1_009 * millisecond),
+    (25_000, :bits16, some(second), 1_009 * millisecond),
+    (25_000, :bits16, some(0), 9 * millisecond),
+    (1_000, :bits16, none, 1_009 * millisecond),
+    (4_096, :bits16, none, 1_009 * millisecond),
+    (4_097, :bits16, none, 1_008_755_918),
+  )
+
+  schedule = Schedule { rate: Rate(per_second), start: 5 * second, width }
+  var merger = Merger<Int>.new(ours, Timing { schedule, hold: 9 * millisecond }, given)
+  expect merger.receive(:red, ours, 0, 7, now: 5 * second - longest_wait - 1) == :stray
+  expect merger.receive(:red, ours, 0, 8, now: 5 * second - longest_wait) == :accepted
+}
+
 test "a nudge moves every release by the whole shift, and loses nothing that's waiting" {
   shift = each(-25, 0, 1, 1_000)
   var merger = new_merger(hold: 10)

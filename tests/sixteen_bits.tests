@@ -71,3 +71,10 @@ test "one stalled copy is a stray" {
   _ = studio.play(299_999)
   expect studio.lost == [] and studio.warnings == [] and studio.merger.counts(:blue).strays == 1
 }
+
+test "the default limits can follow 100,000 packets a second" {
+  var studio = Studio([], width: :bits16, per_second: 100_000)
+  expect studio.merger.max_wait == 140_960_000
+  expect studio.play(209_999).all(turn => turn.delay == 13 * millisecond)
+  expect studio.lost == [] and studio.warnings == []
+}
