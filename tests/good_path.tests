@@ -1,0 +1,34 @@
+// A merger that follows doesn't give up a path that works.
+import seamless { Following, SequenceWidth, millisecond }
+import ./studio { Change, Studio, usual_settings }
+
+const far_apart: List<Change> = [
+  Change { leg: :red, from: 0, delay_ms: 15 },
+  Change { leg: :blue, from: 0, delay_ms: 110 },
+]
+
+const far_settings = Following { ..usual_settings, expected_difference: 95 * millisecond }
+const quicker_red = Change { leg: :red, from: 5_000, delay_ms: 10 }
+
+test "a perfect path isn't given up for a quicker one that loses packets" {
+  losses = Change { leg: :red, from: 5_001, step: 2, delay_ms: none }
+  changes = [losses, quicker_red] + far_apart
+  var studio = Studio(changes, settings: far_settings, width: each(SequenceWidth.all))
+  expect studio.play(4_984).last()?.findings is some([some(:used), some(:too_slow)])
+  _ = studio.play(59_999)
+  expect studio.lost == [] and studio.warnings == [(5_015, :only(:blue))]
+}
+
+test "nor is one that's recovering, for one that brings a trickle" {
+  changes = [
+    Change { leg: :red, from: 10_000, step: 25, delay_ms: 5 },
+    Change { leg: :red, from: 3_000, delay_ms: none },
+    Change { leg: :blue, from: 5_000, delay_ms: 200 },
+  ]
+
+  var studio = Studio(changes, width: each(SequenceWidth.all))
+  _ = studio.play(10_994)
+  expect studio.merger.protection() == :neither
+  _ = studio.play(59_999)
+  expect studio.lost == List.filled_by(1_995, at => 5_000 + at)
+}
