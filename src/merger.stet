@@ -327,6 +327,17 @@ pub fn Merger.poll(edit self, now: Nanos) -> Event<Payload>? {
     @copies_measured(leg) == if is_review { 0 } else { before.copies_measured(leg) }
   }
 
+  // A review never gives up a steady path for one with a worse record.
+  claim if is_review {
+    every kept: Leg {
+      every other: Leg {
+        if @finding(kept) == :used and @health(other).debt < @health(kept).debt {
+          @finding(other) is some(:used | :unheard | :unsteady)
+        }
+      }
+    }
+  }
+
   // Each turn counts for a path if its copy is there, and against it otherwise.
   claim every leg: Leg {
     if is_turn {

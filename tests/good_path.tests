@@ -1,5 +1,6 @@
 // A merger that follows doesn't give up a path that works.
-import seamless { Following, SequenceWidth, millisecond }
+import random
+import seamless { Following, Leg, SequenceWidth, millisecond }
 import ./studio { Change, Studio, usual_settings }
 
 const far_apart: List<Change> = [
@@ -31,4 +32,21 @@ test "nor is one that's recovering, for one that brings a trickle" {
   expect studio.merger.protection() == :neither
   _ = studio.play(59_999)
   expect studio.lost == List.filled_by(1_995, at => 5_000 + at)
+}
+
+test "wherever a lossy path is rerouted to, a perfect one keeps the picture" (seed: u32) {
+  var rng = random.new(seed)
+  (lossy, from) = (Leg.all[rng.below(2)], 2_000 + rng.below(1_000))
+  usual = Leg.all.map(_ => 200 + rng.below(98))
+  changes = [
+    Change { leg: lossy, from, step: 2 + rng.below(100), delay_ms: none },
+    Change { leg: lossy, from, delay_ms: rng.below(500) },
+    Change { leg: :red, from: 0, delay_ms: usual[0] },
+    Change { leg: :blue, from: 0, delay_ms: usual[1] },
+  ]
+
+  expected_difference = (usual[1] - usual[0]) * millisecond
+  var studio = Studio(changes, settings: Following { ..usual_settings, expected_difference })
+  _ = studio.play(11_999)
+  expect studio.lost == []
 }
