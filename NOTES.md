@@ -29,7 +29,8 @@
 - A copy that arrives after its release time, but before the poll for it, still comes out, and counts as in time for its path.
 - `slack` and `difference` leave out a copy whose packet was due over `hold` plus `max_early` before the last one released. It's still counted as late. A merger that follows goes by its longest hold, and its reviews leave out the same copies.
 - Neither a nudge nor a move of the schedule can bring back a packet whose turn has passed.
-- A review compares averages in whole nanoseconds, so two that are less than one apart can tie.
+- A review compares averages in whole nanoseconds, so two that are less than one apart can tie. Blue then counts as the slower.
+- A review goes by each path's misses as they stand after the turn that it follows.
 - A review counts every copy, so one that a path brings twice counts twice. It has no `max_difference`.
 - A moving schedule keeps its fraction of a nanosecond if it turns around, and drops it at a turn that leaves it on the aim.
 - A review only jumps if one path that it used brought a measured copy, odd or not, for every ten turns. That's rounded up, so 25 turns need 3, and the two paths' copies aren't added together.

@@ -84,7 +84,7 @@ The rest stays the same. Receiving a copy never moves the schedule, so you can s
 | `max_hold` | 100 ms | The longest hold. One under the timing's is refused with `HoldOverLimit`. It takes the hold's place in the rules on strays, `slack` and `HoldTooLong`. After those refusals, one under twice the margin, plus the expected difference without its sign, is refused with `SettingsOverLimit`. |
 
 After each second's worth of turns, a review measures the copies that have come since the last one, late ones too, as a meter would:
-1. It leaves out a path that's `:unheard` or `:unsteady`. If two remain, but need more than `max_hold`, the slower is `:too_slow`.
+1. It leaves out a path that's `:unheard` or `:unsteady`. If two remain, but need more than `max_hold`, it leaves out the one that needs more timely copies to cancel its misses, or on a tie the slower. That one is `:too_slow`, or `:too_quick` if it's the quicker.
 2. If both are `:used`, they give the new expected difference. If one is, the other is taken to be like it, apart from that difference, so it has room to come back. If neither is, the aim and the hold stay as they are.
 3. It aims to release each packet the margin after the greatest delay.
 4. It sets the hold to the margin, plus the quickest copy's wait by the schedule or the aim, whichever is later, up to `max_hold`. The ring is resized at once, and what doesn't fit waits in the overflow.
@@ -178,7 +178,7 @@ The rules on merging, following and warnings hold for any series of `receive`, `
 - The schedule jumps just when a review ends a second's worth of losses, the aim is later, and a used path has a measured copy for every ten turns. No more copies are measured than the path has brought since the last review, though repeats count.
 - The aim, the hold and the ring's size only change at the end of each second's worth of turns.
 - The hold is never over `max_hold`. That limits the ring, but a packet can wait longer in the overflow.
-- A review calls a path unheard or unsteady just when the meter's rules do. It uses both of two steady paths just when they fit in `max_hold`, and otherwise uses one.
+- A review calls a path unheard or unsteady just when the meter's rules do. It uses both of two steady paths just when they fit in `max_hold`, and otherwise uses one. That's never the one that needs more timely copies to cancel its misses.
 - A review's aim and hold are as in "Following the paths", so odd copies and a path that's left out don't stretch them. But no copy is odd until a path has brought ten since the last review, so in an outage one stuck copy can set the aim.
 - The aim leaves the margin to spare after a used path's copies, apart from odd ones. They fit in the hold too, unless `max_hold` cuts it short.
 
@@ -210,7 +210,7 @@ The rules on merging, following and warnings hold for any series of `receive`, `
 - That `hold` counts ordinary jitter exactly once, that far-off odd copies change it by nothing at all, and that an ordinary timing isn't refused as out of range.
 - That 2 ns is enough for rounding.
 - That an odd copy which comes first doesn't spoil the measurement of paths that are 7 ms apart. With 16 bits, a million packets a second and paths 20 ms apart, it can put them a cycle out (see REVIEWS.md).
-- That a review is given the right copies' delays, and that the merger takes up its aim, hold and findings. Also which path is the one that's too slow, the new expected difference, `shift_to_go` and `finding`. These are compared with a slow model.
+- That a review is given the right copies' delays, and that the merger takes up its aim, hold and findings. Also which of two paths is the slower, the new expected difference, `shift_to_go` and `finding`. These are compared with a slow model.
 - The defaults of `max_difference`, `max_jitter`, `Following` and `Tolerance`, and that `Merger.following` uses the `Tolerance` that you give it.
 - That steady loss over a long run raises a warning only above the tolerance. What each miss and delivery counts for is proved.
 - `Meter.difference`, the merger's `difference`, `slack` and `next_release`, the rest of the sender, and the simulation.

@@ -46,22 +46,28 @@ pub fn Follower.record(edit self, leg: Leg, rate: Rate, index: Int, now: Nanos) 
   @delays[Int(leg)].add(Int(now - rate.offset(index)))
 }
 
-// Holds a review if one is due, and then moves the schedule. Returns the hold, if a review set it.
-pub fn Follower.note_turn(edit self, edit schedule: Schedule, was_lost: Bool) -> Nanos? {
+// Each turn is noted, then has its review if one is due, and then moves the schedule.
+pub fn Follower.note_turn(edit self, was_lost: Bool) {
   @turns += 1
   @losses_in_a_row = if was_lost { @losses_in_a_row + 1 } else { 0 }
-  var hold: Nanos? = none
-  if @turns == @turns_per_review {
-    copies = [@delays[0].count, @delays[1].count]
-    hold = @review(schedule)
+}
 
-    // With no picture to disturb, there's no reason to go slowly.
-    if @losses_in_a_row >= @turns_per_review and @aim > schedule.start and @is_aim_backed(copies) {
-      schedule.start = Int(@aim)
-    }
+pub fn Follower.is_review_due(self) -> Bool { @turns == @turns_per_review }
+
+pub fn Follower.move(edit self, edit schedule: Schedule) {
+  schedule.start += @pace.step(@aim - schedule.start)
+}
+
+// Returns the new hold, unless it uses neither path.
+pub fn Follower.review(edit self, edit schedule: Schedule, debts: [Int; 2]) -> Nanos? {
+  copies = [@delays[0].count, @delays[1].count]
+  hold = @take_aim(schedule, debts)
+
+  // With no picture to disturb, there's no reason to go slowly.
+  if @losses_in_a_row >= @turns_per_review and @aim > schedule.start and @is_aim_backed(copies) {
+    schedule.start = Int(@aim)
   }
 
-  schedule.start += @pace.step(@aim - schedule.start)
   hold
 }
 
@@ -74,12 +80,13 @@ fn Follower.is_aim_backed(self, copies: [Int; 2]) -> Bool {
 // What the last review made of a path, if there has been one.
 pub fn Follower.finding(self, leg: Leg) -> Finding? { (try @findings)[Int(leg)] }
 
-fn Follower.review(edit self, schedule: Schedule) -> Nanos? {
+fn Follower.take_aim(edit self, schedule: Schedule, debts: [Int; 2]) -> Nanos? {
   spec before = old self
   spec spare = before.settings.margin + schedule.rate.rounding()
   spec longest = before.settings.max_hold
   spec found = Review(
     before.delays,
+    debts,
     before.expected_difference,
     before.settings.max_jitter,
     longest - 2 * spare,
@@ -109,7 +116,8 @@ fn Follower.review(edit self, schedule: Schedule) -> Nanos? {
 
   Following { margin, max_jitter, max_hold, .. } = @settings
   allowance = i128(margin) + schedule.rate.rounding()
-  review = Review(@delays, @expected_difference, max_jitter, max_width: max_hold - 2 * allowance)
+  max_width = max_hold - 2 * allowance
+  review = Review(@delays, debts, @expected_difference, max_jitter, max_width)
   @findings = review.findings
   @expected_difference = review.expected_difference
   @turns = 0

@@ -1,4 +1,5 @@
 // Rebuilds one steady feed from the copies that arrive over two paths.
+import hint
 import ./follower { Follower, Following }
 import ./protection { Health, Leg, Protection, Tolerance, protection_of }
 import ./review { Finding }
@@ -372,10 +373,17 @@ pub fn Merger.poll(edit self, now: Nanos) -> Event<Payload>? {
 
   // This goes before the payload is taken, since holding one across it would cost a copy.
   if edit @follower is some(follower) {
-    if follower.note_turn(edit @schedule, was_lost: @ring.get(@ring.next) is none) is some(hold) {
-      @hold = hold
-      @ring.resize(slots_for(hold, @schedule.rate))
+    follower.note_turn(was_lost: @ring.get(@ring.next) is none)
+    if follower.is_review_due() {
+      hint.cold_path()
+      debts = debts_after_turn(@legs, @ring.get(@ring.next)?.has_come_by else [false, false])
+      if follower.review(edit @schedule, debts) is some(hold) {
+        @hold = hold
+        @ring.resize(slots_for(hold, @schedule.rate))
+      }
     }
+
+    follower.move(edit @schedule)
   }
 
   Waiting { payload, has_come_by } = @ring.advance() else {
@@ -385,6 +393,12 @@ pub fn Merger.poll(edit self, now: Nanos) -> Event<Payload>? {
 
   note_turn(edit @legs, has_come_by)
   :packet(sequence, payload)
+}
+
+// A review has to look ahead, since noting the turn before it would slow down every other poll.
+fn debts_after_turn(take legs: [LegState; 2], has_come_by: [Bool; 2]) -> [Int; 2] {
+  note_turn(edit legs, has_come_by)
+  [legs[0].health.debt, legs[1].health.debt]
 }
 
 fn LegState.has_news(self) -> Bool { @announced_failed != @health.has_failed }

@@ -7,8 +7,9 @@ import ./schedule { Nanos }
 pub type Finding =
   | used
   | unheard
-  | unsteady  // Its spread was over the limit on jitter.
-  | too_slow  // Waiting for it as well as the other would need more than the longest hold.
+  | unsteady   // Its spread was over the limit on jitter.
+  | too_slow   // Waiting for it as well as the other would need more than the longest hold.
+  | too_quick  // The same, but it's the quicker of the two, and has the worse record.
 
 pub data Review {
   findings: [Finding; 2],
@@ -16,9 +17,11 @@ pub data Review {
   range: Range?,             // It's none if neither path is used.
 }
 
-// Both paths are only used if their least and greatest delay are within `max_width`.
+// Both paths are only used if their least and greatest delay are within `max_width`. Otherwise the
+// one with more debt is left out, or on a tie the slower. A debt is as in `Health`.
 pub fn Review.new(
   paths: [Delays; 2],
+  debts: [Int; 2],
   expected_difference: Int,
   max_jitter: Nanos,
   max_width: i128,
@@ -38,7 +41,12 @@ pub fn Review.new(
         every slow: Leg { are_within(paths, quick, slow, max_width) }
       }
   } else {
-    every finding in result.findings { finding is not :too_slow }
+    every finding in result.findings { finding is not :too_slow | :too_quick }
+  }
+
+  claim every at, finding in result.findings {
+    (if finding is :too_slow { debts[at] >= debts[1 - at] })
+      and if finding is :too_quick { debts[at] > debts[1 - at] }
   }
 
   // The range has room for each copy of a used path, unless it's odd.
@@ -81,7 +89,13 @@ pub fn Review.new(
       return Review { findings, expected_difference: by_blue.mean - by_red.mean, range: both }
     }
 
-    findings = if by_red.mean > by_blue.mean { [:too_slow, :used] } else { [:used, :too_slow] }
+    slower = Int(if by_red.mean > by_blue.mean { Leg.red } else { Leg.blue })
+    quicker = 1 - slower
+    if debts[quicker] > debts[slower] {
+      findings[quicker] = :too_quick
+    } else {
+      findings[slower] = :too_slow
+    }
   }
 
   range = match findings {

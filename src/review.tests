@@ -1,9 +1,14 @@
 // Blue is expected to be 7 slower. A path may spread over 10, and the two together over 50.
-fn review_of(red: [Int], blue: [Int], expected_difference: Int = 7) -> Review {
+fn review_of(
+  red: [Int],
+  blue: [Int],
+  expected_difference: Int = 7,
+  debts: [Int; 2] = [0, 0],
+) -> Review {
   var paths = [Delays(), Delays()]
   for delay in red { paths[0].add(delay) }
   for delay in blue { paths[1].add(delay) }
-  Review(paths, expected_difference, max_jitter: 10, max_width: 50)
+  Review(paths, debts, expected_difference, max_jitter: 10, max_width: 50)
 }
 
 fn outcome(findings: [Finding; 2], expected_difference: Int, least: Int, most: Int) -> Review {
@@ -32,7 +37,19 @@ test "on a tie, that's blue" {
   for delay in [0, 10] { red.add(delay) }
   blue.add(5)
   paths = each([red, blue], [blue, red])
-  expect Review(paths, 0, max_jitter: 10, max_width: 9).findings == [:used, :too_slow]
+  expect Review(paths, [0, 0], 0, max_jitter: 10, max_width: 9).findings == [:used, :too_slow]
+  expect Review(paths, [1, 0], 0, max_jitter: 10, max_width: 9).findings == [:too_quick, :used]
+}
+
+test "but the one with more debt goes first, even if it's the quicker" {
+  expect review_of([0], [51], debts: [9, 8]) == outcome([:too_quick, :used], 7, 44, 51)
+  expect review_of([51], [0], debts: [8, 9]) == outcome([:used, :too_quick], 7, 51, 58)
+  expect review_of([0], [51], debts: each([8, 9], [9, 9])).findings == [:used, :too_slow]
+}
+
+test "debts don't count if both paths fit, or only one is steady" {
+  expect review_of([0], [50], debts: [9, 0]).findings == [:used, :used]
+  expect review_of([0], [51, 62], debts: [9, 0]).findings == [:used, :unsteady]
 }
 
 test "with neither path there's no range" {

@@ -24,6 +24,8 @@ data Model {
   turn: Int = 0,
   has_shown: Bool = false,
   first_copies: Map<Int, Int> = Map(),
+  timely: Set<(Leg, Int)> = Set(),
+  copies_owed: [Int; 2] = [0, 0],
   delays: List<(Leg, Int)> = [],
   findings: [Finding?; 2] = [none, none],
 }
@@ -39,6 +41,7 @@ fn Model.receive(edit self, leg: Leg, packet: Int, payload: Int, now: Int) -> Ve
   if @start + @sent(packet) - now > longest_wait { return :stray }
   if @sent(@turn - 1) - @sent(packet) <= longest_wait { @delays.push((leg, now - @sent(packet))) }
   if packet < @turn { return :late }
+  @timely.add((leg, packet))
   if @first_copies.has(packet) { return :duplicate }
   @first_copies[packet] = payload
   :accepted
@@ -47,6 +50,11 @@ fn Model.receive(edit self, leg: Leg, packet: Int, payload: Int, now: Int) -> Ve
 fn Model.take_turn(edit self) -> Event<Int> {
   sequence = @number(@turn)
   payload = @first_copies.swap_remove(@turn)
+  for leg in Leg.all {
+    change = if @timely.has((leg, @turn)) { -1 } else { 1_000 }
+    @copies_owed[Int(leg)] = (@copies_owed[Int(leg)] + change).clamp(0, 8_000)
+  }
+
   @turn += 1
   if payload is not none { @has_shown = true }
   if @turn % @per_second == 0 {
@@ -90,7 +98,14 @@ fn Model.review(edit self) {
 
   if @findings is [some(:used), some(:used)]
       and spread(red + blue) + 2 * margin > @settings.max_hold {
-    @findings[if average(blue) >= average(red) { 1 } else { 0 }] = :too_slow
+    slower = if average(blue) >= average(red) { 1 } else { 0 }
+    left_out = match (@copies_owed[0] - @copies_owed[1]).sign() {
+      1 => 0
+      -1 => 1
+      else => slower
+    }
+
+    @findings[left_out] = if left_out == slower { :too_slow } else { :too_quick }
   }
 
   match @findings {

@@ -16,6 +16,7 @@ test "a perfect path isn't given up for a quicker one that loses packets" {
   changes = [losses, quicker_red] + far_apart
   var studio = Studio(changes, settings: far_settings, width: each(SequenceWidth.all))
   expect studio.play(4_984).last()?.findings is some([some(:used), some(:too_slow)])
+  expect studio.play(5_984).last()?.findings is some([some(:too_quick), some(:used)])
   _ = studio.play(59_999)
   expect studio.lost == [] and studio.warnings == [(5_015, :only(:blue))]
 }
@@ -28,10 +29,24 @@ test "nor is one that's recovering, for one that brings a trickle" {
   ]
 
   var studio = Studio(changes, width: each(SequenceWidth.all))
-  _ = studio.play(10_994)
+  expect studio.play(10_994).last()?.findings is some([some(:too_quick), some(:used)])
   expect studio.merger.protection() == :neither
   _ = studio.play(59_999)
   expect studio.lost == List.filled_by(1_995, at => 5_000 + at)
+}
+
+test "if the quicker path loses nothing, the other stays too slow" {
+  changes = [quicker_red] + far_apart
+  var studio = Studio(changes, settings: far_settings, width: each(SequenceWidth.all))
+  _ = studio.play(4_983)
+  expect studio.play(59_999).all(turn => turn.findings is [some(:used), some(:too_slow)])
+  expect studio.lost == []
+}
+
+test "a miss at the review's own turn counts" {
+  miss = Change { leg: :red, from: 4_984, until: 4_985, delay_ms: none }
+  var studio = Studio([miss, quicker_red] + far_apart, settings: far_settings)
+  expect studio.play(4_984).last()?.findings is some([some(:too_quick), some(:used)])
 }
 
 test "wherever a lossy path is rerouted to, a perfect one keeps the picture" (seed: u32) {
