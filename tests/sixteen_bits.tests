@@ -1,5 +1,7 @@
 // A feed whose numbers have 16 bits is measured and merged like any other.
-import seamless { FeedId, Merger, Meter, Protection, Rate, Tolerance, millisecond, second }
+import seamless {
+  FeedId, Leg, Merger, Meter, Protection, Rate, SequenceWidth, Tolerance, millisecond, second,
+}
 import ./studio { Change, Studio, ours, usual_settings }
 import ./usual_feed { our_copies }
 
@@ -77,4 +79,22 @@ test "the default limits can follow 100,000 packets a second" {
   expect studio.merger.max_wait == 140_960_000
   expect studio.play(209_999).all(turn => turn.delay == 13 * millisecond)
   expect studio.lost == [] and studio.warnings == []
+}
+
+// Measures the copies that come in a feed's first second. Only every `step`th packet gets through.
+fn measure(rate: Rate, width: SequenceWidth, delays: [Int; 2], step: Int = 1) -> Meter {
+  var meter = Meter(ours, rate, width: width), next = [0, 0]
+  loop {
+    times = [rate.offset(next[0]) + delays[0], rate.offset(next[1]) + delays[1]]
+    at = Int(times[1] < times[0])
+    if times[at] >= second { return meter }
+    meter.record(Leg.all[at], ours, u32(next[at] % width.cycle), Int(times[at]))
+    next[at] += step
+  }
+}
+
+test "paths that are over half a cycle apart get no timing" {
+  (rate, delays) = (Rate(1_000_000), [5 * millisecond, 45 * millisecond])
+  expect measure(rate, :bits32, delays).timing(millisecond, 40 * millisecond).hold == 42_000_000
+  expect measure(rate, :bits16, delays).timing(millisecond, 40 * millisecond) fails _
 }
