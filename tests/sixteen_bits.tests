@@ -1,4 +1,5 @@
 // A feed whose numbers have 16 bits is measured and merged like any other.
+import random
 import seamless {
   FeedId, Leg, Merger, Meter, Protection, Rate, SequenceWidth, Tolerance, millisecond, second,
 }
@@ -97,4 +98,19 @@ test "paths that are over half a cycle apart get no timing" {
   (rate, delays) = (Rate(1_000_000), [5 * millisecond, 45 * millisecond])
   expect measure(rate, :bits32, delays).timing(millisecond, 40 * millisecond).hold == 42_000_000
   expect measure(rate, :bits16, delays).timing(millisecond, 40 * millisecond) fails _
+}
+
+test "a roughly right expected difference never gets a wrong timing" (seed: u32) {
+  var rng = random.new(seed)
+  interval = 200 + rng.below(5_000)
+  (rate, cycle) = (Rate(1, per: interval), 65_536 * interval)
+  delays = [rng.below(2 * cycle), rng.below(2 * cycle)]
+  difference = delays[1] - delays[0]
+  expected = difference + rng.below(cycle / 2) * each(-1, 1)
+  timing = measure(rate, :bits16, delays, step: 997).timing(0, expected) catch _ {
+    expect difference.abs() > 32_767 * interval
+    return
+  }
+
+  expect timing.hold == difference.abs()
 }
