@@ -116,7 +116,8 @@ A number stands for the packet that's due nearest to when its copy comes, so a f
 | 1,000,000 | 65.5 ms | 4.096 ms | 32.7 ms |
 
 - **Any more is refused with `HoldTooLong`.** By default, `max_early` is the time of 4,096 packets, if that's under a second. That leaves 28,671 for the hold, so above about 286,000 packets a second, a merger that follows needs a lower `max_hold`.
-- **Use 32 bits if a copy could be most of a cycle late.** One that's late by a cycle, less the hold (or `max_hold`) and `max_early`, can't be told from the next packet with its number, and goes on air in its place. By default that's 64.5 s at 1,000 packets a second, 2.05 s at 30,000 and 61 ms at a million, each less that hold. A higher `max_early` brings it closer. A meter can't tell that two paths are over half a cycle apart, either.
+- **Use 32 bits if a copy could be most of a cycle late.** One that's late by a cycle, less the hold (or `max_hold`) and `max_early`, can't be told from the next packet with its number, and goes on air in its place. By default that's 64.5 s at 1,000 packets a second, 2.05 s at 30,000 and 61 ms at a million, each less that hold. A higher `max_early` brings it closer.
+- **Always give a fast 16-bit feed its expected difference,** in `Meter.timing`. Paths that are over half a cycle apart are measured a cycle out, and wrong packets would then fill one path's losses. If both paths were heard, and the measured difference is over the time of 32,768 packets from yours, the timing is refused with `:cycle_out(measured)`. That comes after unheard and unsteady, and before out of range. Measure again, and if the paths really are that far apart, use 32 bits.
 
 ## The parts
 | Call | What it does |
@@ -191,6 +192,7 @@ The rules on merging, following and warnings hold for any series of `receive`, `
 
 **Measuring** (src/meter.stet, src/delays.stet, proved.stet). These are about the copies that the meter has kept, and the delays that their sequence numbers imply, which can be a whole cycle out on a fast 16-bit feed. "A few" is the allowance for odd copies above. The margin is yours, plus 2 ns for rounding if packets aren't a whole number of nanoseconds apart.
 - Unless it's refused for an unheard path, a timing is refused as unsteady just when a heard path's spread is over `max_jitter`. The refusal has that path, or red if both are over, and its exact spread.
+- A timing is refused as a cycle out just when it has 16 bits, both paths are heard and steady, and `Meter.difference` is over the time of 32,768 packets from an expected difference that you gave.
 - `hold` is at most the difference between any red delay and any blue one that aren't odd, plus twice `max_jitter` and twice the margin. If a path wasn't heard, it's at most the expected difference, plus `max_jitter` and twice the margin.
 - If all but a few of each path's copies vary by at most some jitter, `hold` is at most the difference in delay, plus twice the margin, plus three times that jitter. That's so however far off the few are, and it carries over to the ring's size.
 - All but a few of each path's copies would have come within `hold` of their release, with the margin to spare on both sides. A path that wasn't heard is taken to be like the other, apart from the expected difference.
@@ -208,6 +210,7 @@ The rules on merging, following and warnings hold for any series of `receive`, `
 - That the search for the best pair finishes, trips no guard in the library and passes its check. The tests have networks of up to 150 nodes, and a grid of 179,400 links.
 - That a plan has the fewest shared nodes and the least delay, against a search of all pairs in 3,000 small networks. Also its `shared_nodes`, and its routes' delays.
 - That `hold` counts ordinary jitter exactly once, that far-off odd copies change it by nothing at all, and that an ordinary timing isn't refused as out of range.
+- That a 16-bit timing fits the paths' true difference, if the expected one is within half a cycle of it.
 - That 2 ns is enough for rounding.
 - That an odd copy which comes first doesn't spoil the measurement of paths that are 7 ms apart. With 16 bits, a million packets a second and paths 20 ms apart, it can put them a cycle out (see REVIEWS.md).
 - That a review is given the right copies' delays, and that the merger takes up its aim, hold and findings. Also which of two paths is the slower, the new expected difference, `shift_to_go` and `finding`. These are compared with a slow model.

@@ -23,6 +23,7 @@ pub type Meter {
 pub type MeterError =
   | unheard(Leg)
   | unsteady(Leg, Int)  // With the path's spread, in nanoseconds.
+  | cycle_out(Int)      // With the difference that 16-bit numbers implied, in nanoseconds.
   | out_of_range
 
 MeterError is Shown {
@@ -30,6 +31,7 @@ MeterError is Shown {
     match self {
       :unheard(leg) => "too little of the feed has arrived by the {leg} path"
       :unsteady(leg, spread) => "the {leg} path's delay varied by {spread} ns, over max_jitter"
+      :cycle_out(found) => "a difference of {found} ns is over half a cycle from the expected one"
       :out_of_range => "the timing would go past the end of the clock"
     }
   }
@@ -155,6 +157,7 @@ pub fn Meter.difference(self) -> Int? { (try @usual(:blue)).mean - (try @usual(:
 // copy from now on.
 //
 // To go on air while one path is down, pass the difference that you expect when it returns.
+// Always pass it for a fast 16-bit feed, since only that can show a measurement to be a cycle out.
 //
 // It's refused if a path's delays, apart from the odd ones, spread over more than `max_jitter`.
 // Measure again with a new meter, or raise the limit and accept a longer hold.
@@ -180,6 +183,13 @@ pub fn Meter.timing(
       and @is_steady(leg, spread)
       and not @is_steady(leg, spread - 1)
   }
+
+  // A 16-bit measurement that passes those has to be within half a cycle of what was expected.
+  claim fails :cycle_out(_)
+    == (@width is :bits16
+      and expected_difference is not none
+      and (every leg: Leg { @has_heard(leg) and @is_steady(leg, max_jitter) })
+      and ((@difference() else 0) - expected).abs() > @rate.offset(32_768))
 
   // Whatever happened while measuring, it adds no more to the hold than the caller allowed for.
   claim if succeeds {
@@ -237,6 +247,10 @@ pub fn Meter.timing(
   blue = @range(:blue, expected_difference) else fail :unheard(:blue)
   @check_steady(:red, max_jitter)
   @check_steady(:blue, max_jitter)
+  if @width is :bits16 and expected_difference is some(given) and @difference() is some(found) {
+    if (i128(found) - given).abs() > @rate.offset(@width.half_cycle()) { fail :cycle_out(found) }
+  }
+
   (least, most) = (min(red.least, blue.least), max(red.most, blue.most))
   baseline = @baseline else panic("the first copy sets the baseline")
 

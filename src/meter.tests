@@ -118,6 +118,25 @@ test "an unheard path is reported first, then an unsteady one, and then the cloc
   expect meter.timing(1 << 62, expected_difference: 0, max_jitter: second) fails :out_of_range
 }
 
+test "a 16-bit timing that's a cycle out is reported after unsteady, and before the clock's range" {
+  far = each(1_000_000, Int.min_value(), Int.max_value())
+  var meter = Meter(ours, Rate(1, per: 10), width: :bits16)
+  expect meter.timing(1 << 62, far) fails :unheard(:red)
+  meter.hear(:red, [20, 20, 20])
+  expect meter.timing(0, 1_000_000).hold == 1_000_000
+  meter.hear(:blue, [70, 73, 70])
+  expect meter.timing(1 << 62, far, max_jitter: 2) fails :unsteady(:blue, 3)
+  expect meter.timing(1 << 62, far) fails :cycle_out(51)
+  expect meter.timing(1 << 62) fails :out_of_range
+}
+
+test "a 32-bit timing of two paths doesn't depend on the expected difference" (expected: Int) {
+  var meter = new_meter()
+  meter.hear(:red, [20, 20, 20])
+  meter.hear(:blue, [70, 70, 70])
+  expect meter.timing(0, expected) == timing_of(start: 1_100, hold: 50)
+}
+
 test "the timing fits any delays exactly" (red: [u8; 3], blue: [u8; 3]) {
   var meter = new_meter()
   meter.hear(:red, [red[0], red[1], red[2]])

@@ -97,7 +97,16 @@ fn measure(rate: Rate, width: SequenceWidth, delays: [Int; 2], step: Int = 1) ->
 test "paths that are over half a cycle apart get no timing" {
   (rate, delays) = (Rate(1_000_000), [5 * millisecond, 45 * millisecond])
   expect measure(rate, :bits32, delays).timing(millisecond, 40 * millisecond).hold == 42_000_000
-  expect measure(rate, :bits16, delays).timing(millisecond, 40 * millisecond) fails _
+  meter = measure(rate, :bits16, delays)
+  expect meter.timing(millisecond, 40 * millisecond) fails :cycle_out(-25_536_000)
+}
+
+test "the expected difference may be just half a cycle off" {
+  meter = measure(Rate(1_000_000), :bits16, [5 * millisecond, 12 * millisecond])
+  for furthest in [39_768_000, -25_768_000] {
+    expect meter.timing(millisecond, furthest).hold == 9 * millisecond
+    expect meter.timing(millisecond, furthest + furthest.sign()) fails :cycle_out(7_000_000)
+  }
 }
 
 test "a roughly right expected difference never gets a wrong timing" (seed: u32) {
