@@ -65,3 +65,21 @@ test "wherever a lossy path is rerouted to, a perfect one keeps the picture" (se
   _ = studio.play(11_999)
   expect studio.lost == []
 }
+
+test "the room for a path that's cut doesn't make strays of the other's copies" {
+  (max_hold_ms, delay_ms) = each((9, 13), (12, 16), (100, 20))
+  changes = [
+    Change { leg: :blue, from: 3_000, delay_ms: none },
+    Change { leg: :red, from: 5_000, until: 25_000, step: 50, delay_ms: 12 },
+  ]
+
+  settings = Following { ..usual_settings, max_hold: max_hold_ms * millisecond }
+  width = each(SequenceWidth.all)
+  var studio = Studio(changes, settings: settings, width: width, max_early: 5 * millisecond)
+  for turn in studio.play(59_999) {
+    expect 13 * millisecond <= turn.delay <= delay_ms * millisecond
+    if turn.packet == 20_000 { expect turn.delay == delay_ms * millisecond }
+  }
+
+  expect studio.lost == [] and studio.warnings == [(3_007, :only(:red))]
+}

@@ -79,6 +79,7 @@ pub fn Studio.new(
   width: SequenceWidth = :bits32,
   tolerance: Tolerance = Tolerance {},
   per_second: Int = 1_000,
+  max_early: Nanos? = none,
 ) -> Studio {
   rate = Rate(per_second)
   pace = if sent_every is some(interval) { Rate(1, per: interval) } else { rate }
@@ -92,8 +93,8 @@ pub fn Studio.new(
   sending = Schedule { rate, start: 0, width }
   Studio {
     merger: match settings {
-      some(following) => Merger<Int>.following(ours, timing, following, tolerance: tolerance)
-      none => Merger<Int>.new(ours, timing, tolerance: tolerance)
+      some(following) => Merger<Int>.following(ours, timing, following, max_early, tolerance)
+      none => Merger<Int>.new(ours, timing, max_early, tolerance)
     },
     paths,
     width,
