@@ -112,6 +112,16 @@ fn Follower.take_aim(edit self, schedule: Schedule, debts: [Int; 2]) -> Nanos? {
     }
   }
 
+  // Room for a path that's left out never makes strays of a used one's copies. At the aim, they're
+  // within the longest hold, unless it leaves no room at all.
+  claim every leg: Leg {
+    every delay: Int {
+      if found.findings[Int(leg)] is :used and has_usual(before.delays, leg, delay) {
+        @aim - delay + spare <= longest or has_usual(before.delays, leg, @aim - spare)
+      }
+    }
+  }
+
   claim every path in @delays { path.all == [] }
 
   Following { margin, max_jitter, max_hold, .. } = @settings
