@@ -16,6 +16,7 @@
 9. Apart from nudges and the jump after a second of losses, over any run of turns the schedule moves by at most the slew times their intervals, plus 1 ns. Only nudges move it in a merger that doesn't follow.
 10. Memory doesn't grow with the match's length.
 11. Every number that a 16-bit feed sends or reports is from 0 to 65,535, and each packet's is the next after the one before.
+12. The room that an aim leaves for one path never makes strays of the other's usual copies.
 
 ## Other rules
 - The feed is sent at a constant rate, so a packet's release time follows from its sequence number and the schedule alone.
@@ -32,6 +33,7 @@
 - A review compares averages in whole nanoseconds, so two that are less than one apart can tie. Blue then counts as the slower.
 - A review goes by each path's misses as they stand after the turn that it follows.
 - A review counts every copy, so one that a path brings twice counts twice. It has no `max_difference`.
+- The limit on the room for a path that's left out counts the 2 ns for rounding as part of the margin.
 - A moving schedule keeps its fraction of a nanosecond if it turns around, and drops it at a turn that leaves it on the aim.
 - A review only jumps if one path that it used brought a measured copy, odd or not, for every ten turns. That's rounded up, so 25 turns need 3, and the two paths' copies aren't added together.
 - Following is refused if twice the margin, plus the expected difference without its sign, is over the longest hold. The 2 ns for rounding don't count toward that, and the other refusals come first.

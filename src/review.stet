@@ -72,8 +72,16 @@ pub fn Review.new(
         (Leg.blue, -expected_difference)
       }
 
-      has_usual(paths, leg, range.least - min(extra, 0))
-        and has_usual(paths, leg, range.most - max(extra, 0))
+      // The other path gets as much of the expected difference as fits the width.
+      any least: Int {
+        any most: Int {
+          room = range.most - range.least - (most - least)
+          has_usual(paths, leg, least)
+            and has_usual(paths, leg, most)
+            and (if extra < 0 { range.most == most } else { range.least == least })
+            and room == min(extra.abs(), max(max_width - (most - least), 0))
+        }
+      }
     }
   }
 
@@ -99,8 +107,8 @@ pub fn Review.new(
   }
 
   range = match findings {
-    [:used, _] => red.map(own => with_room_for_other(own, expected_difference))
-    [_, :used] => blue.map(own => with_room_for_other(own, -i128(expected_difference)))
+    [:used, _] => red.map(own => with_room_for_other(own, expected_difference, max_width))
+    [_, :used] => blue.map(own => with_room_for_other(own, -i128(expected_difference), max_width))
     else => none
   }
 
@@ -112,9 +120,12 @@ fn judge_alone(path: Usual?, max_jitter: Nanos) -> Finding {
   if i128(usual.most) - usual.least > max_jitter { :unsteady } else { :used }
 }
 
-// One path's delays, together with those of another that's like it but `extra` slower.
-fn with_room_for_other(own: Usual, extra: i128) -> Range {
-  Range { least: own.least + min(extra, 0), most: own.most + max(extra, 0) }
+// One path's delays, together with those of another that's like it but `extra` slower. The other
+// only gets what's left of the width, since any more could make strays of this one's copies.
+fn with_room_for_other(own: Usual, extra: i128, max_width: i128) -> Range {
+  left = max(max_width - (i128(own.most) - own.least), 0)
+  room = min(max(extra, -left), left)
+  Range { least: own.least + min(room, 0), most: own.most + max(room, 0) }
 }
 
 spec fn Review.is_used(self, leg: Leg) -> Bool { @findings[Int(leg)] is :used }

@@ -27,6 +27,19 @@ test "a path that's left out is taken to be like the other, apart from the expec
   expect review_of([], [20, 22], -7) == outcome([:unheard, :used], -7, 20, 29)
 }
 
+test "its room is at most what the other's spread leaves of the width" {
+  difference = each(40, 41, Int.max_value())
+  expect review_of([20, 30], [], difference) == outcome([:used, :unheard], difference, 20, 70)
+  expect review_of([], [20, 30], difference) == outcome([:unheard, :used], difference, -20, 30)
+}
+
+test "and is never under zero" {
+  var red = Delays()
+  for delay in [20, 30] { red.add(delay) }
+  review = Review([red, Delays()], [0, 0], each(7, -7), max_jitter: 10, max_width: each(10, 9, -4))
+  expect review.range == Range { least: 20, most: 30 }
+}
+
 test "the slower of two paths that are too far apart is left out" {
   expect review_of([0, 10], [41, 51]) == outcome([:used, :too_slow], 7, 0, 17)
   expect review_of([51], [0]) == outcome([:too_slow, :used], 7, -7, 0)

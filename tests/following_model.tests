@@ -108,10 +108,13 @@ fn Model.review(edit self) {
     @findings[left_out] = if left_out == slower { :too_slow } else { :too_quick }
   }
 
+  used = if @findings[0] == :used { red } else { blue }
+  most_room = max(@settings.max_hold - 2 * margin - spread(used), 0)
+  room = @difference.sign() * min(@difference.abs(), most_room)
   match @findings {
     [some(:used), some(:used)] => @difference = average(blue) - average(red)
-    [some(:used), _] => blue = red.map(delay => delay + @difference)
-    [_, some(:used)] => red = blue.map(delay => delay - @difference)
+    [some(:used), _] => blue = red.map(delay => delay + room)
+    [_, some(:used)] => red = blue.map(delay => delay - room)
     else => return
   }
 
