@@ -1,0 +1,37 @@
+// Copies that were stuck in an outage don't keep the feed off air once both paths are mended.
+import seamless { Leg, SequenceWidth, microsecond, millisecond }
+import ./studio { Change, Studio }
+
+fn outage(from: Int, until: Int) -> List<Change> {
+  Leg.all.map(leg => Change { leg, from, until, delay_ms: none })
+}
+
+const one_stuck = Change { leg: :blue, from: 4_500, until: 4_501, delay_ms: 1_112 }
+
+test "the feed comes back after a jump to a hundred stuck copies" {
+  changes = [Change { ..one_stuck, until: 4_600 }] + outage(3_000, 8_000)
+  var studio = Studio(changes, width: each(SequenceWidth.all))
+  expect studio.play(5_995).last()?.delay == 1_113 * millisecond
+  expect studio.play(6_995).last()?.delay == 1_112_999_500
+  _ = studio.play(59_999)
+  expect studio.lost == List.filled_by(7_094, at => 3_000 + at)
+  expect studio.warnings == [(3_007, :neither), (18_093, :only(:blue)), (32_093, :both)]
+}
+
+test "one stuck copy only draws the schedule for a second of a long outage" {
+  (minutes, width) = each<(Int, SequenceWidth)>((10, :bits16), (10, :bits32), (40, :bits32))
+  length = minutes * 60_000
+  var studio = Studio([one_stuck] + outage(3_000, 3_000 + length), width: width)
+  expect studio.play(6_994).last()?.delay == 13_500 * microsecond
+  _ = studio.play(7_993)
+  expect studio.play(length + 19_999).all(turn => turn.delay == 13 * millisecond)
+  expect studio.lost == List.filled_by(length, at => 3_000 + at)
+}
+
+test "at ten packets a second, the feed comes back after a jump to one" {
+  changes = [Change { ..one_stuck, from: 45, until: 46 }] + outage(30, 80)
+  var studio = Studio(changes, width: each(SequenceWidth.all), per_second: 10)
+  expect studio.play(60).last()?.delay == 1_113 * millisecond
+  _ = studio.play(599)
+  expect studio.lost == List.filled_by(71, at => 30 + at)
+}
