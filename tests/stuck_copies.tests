@@ -1,6 +1,7 @@
 // Copies that were stuck in an outage don't keep the feed off air once both paths are mended.
-import seamless { Leg, SequenceWidth, microsecond, millisecond }
-import ./studio { Change, Studio }
+import random
+import seamless { Following, Leg, SequenceWidth, microsecond, millisecond }
+import ./studio { Change, Studio, usual_settings }
 
 fn outage(from: Int, until: Int) -> List<Change> {
   Leg.all.map(leg => Change { leg, from, until, delay_ms: none })
@@ -34,4 +35,33 @@ test "at ten packets a second, the feed comes back after a jump to one" {
   expect studio.play(60).last()?.delay == 1_113 * millisecond
   _ = studio.play(599)
   expect studio.lost == List.filled_by(71, at => 30 + at)
+}
+
+test "whatever was stuck in an outage, the feed ends up just as it was" (seed: u32) {
+  var rng = random.new(seed)
+  per_second = [2, 10, 50, 200][rng.below(4)]
+  cut = per_second + rng.below(3 * per_second)
+  stuck = List.filled_by(1 + rng.below(4), _ => {
+    from = cut + rng.below(4 * per_second)
+    until = from + 1 + rng.below(per_second.ceil_div(8))
+    Change {
+      leg: Leg.all[rng.below(2)],
+      from,
+      until,
+      delay_ms: 1_113 - rng.below(1 << rng.below(11)),
+    }
+  })
+
+  // This slew undoes any jump within a minute.
+  var studio = Studio(
+    stuck + outage(cut, 10 * per_second),
+    settings: Following { ..usual_settings, slew_ppm: 50_000 },
+    width: SequenceWidth.all[rng.below(2)],
+    per_second: per_second,
+  )
+
+  _ = studio.play(60 * per_second)
+  lost = studio.lost.size
+  expect studio.play(65 * per_second).all(turn => turn.delay == 13 * millisecond)
+  expect studio.lost.size == lost
 }
