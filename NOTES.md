@@ -1,8 +1,7 @@
 # Notes
 
 ## Open questions
-- **Should one stuck copy still set the aim?** It does, though it no longer causes a jump. While both paths stay cut, the schedule slews toward that aim, by 0.5 ms a second by default. If the copy was stuck for 1.1 s and the outage lasts 37 minutes, the feed's copies are all strays when it returns. The studio is told that both paths have failed, and has to measure again.
-- **Should a jump need two copies at ten packets a second or fewer?** It doesn't. There, one copy is one for every ten turns, so it's enough even if it was stuck.
+None.
 
 ## Rules that must always hold
 1. If either copy of a packet arrives before its release time, the packet comes out. That's so however the schedule moves and the ring changes. The one exception is a stray, which is a copy that comes over `max_early` sooner than the hold allows for. A merger that follows goes by its longest hold. The default is a second, or for a 16-bit feed the time of 4,096 packets, rounded down, if that's less.
@@ -36,6 +35,7 @@
 - The limit on the room for a path that's left out counts the 2 ns for rounding as part of the margin.
 - A moving schedule keeps its fraction of a nanosecond if it turns around, and drops it at a turn that leaves it on the aim.
 - A review only jumps if one path that it used brought a measured copy, odd or not, for every ten turns. That's rounded up, so 25 turns need 3, and the two paths' copies aren't added together.
+- The starting schedule that an aim can go back to is the timing's, without any nudges.
 - Following is refused if twice the margin, plus the expected difference without its sign, is over the longest hold. The 2 ns for rounding don't count toward that, and the other refusals come first.
 - A sequence number stands for the packet that's due nearest to when its copy arrives. So a copy that's over half a cycle late counts as a stray, and not as late.
 - Only the low 16 bits of a 16-bit feed's numbers count. A schedule's `first_sequence` still reads as it was written.

@@ -85,9 +85,11 @@ The rest stays the same. Receiving a copy never moves the schedule, so you can s
 
 After each second's worth of turns, a review measures the copies that have come since the last one, late ones too, as a meter would:
 1. It leaves out a path that's `:unheard` or `:unsteady`. If two remain, but need more than `max_hold`, it leaves out the one that needs more timely copies to cancel its misses, or on a tie the slower. That one is `:too_slow`, or `:too_quick` if it's the quicker.
-2. If both are `:used`, they give the new expected difference. If one is, the other is taken to be like it, apart from that difference, so it has room to come back. That room is at most `max_hold`, less twice the margin and the used path's spread, and never under zero. If neither is, the aim and the hold stay as they are.
+2. If both are `:used`, they give the new expected difference. If one is, the other is taken to be like it, apart from that difference, so it has room to come back. That room is at most `max_hold`, less twice the margin and the used path's spread, and never under zero. If neither is, the hold stays as it is, the aim goes back to where the latest good review left it, and the review ends.
 3. It aims to release each packet the margin after the greatest delay.
 4. It sets the hold to the margin, plus the quickest copy's wait by the schedule or the aim, whichever is later, up to `max_hold`. The ring is resized at once, and what doesn't fit waits in the overflow.
+
+A review is good if over half of the turns since the previous one had a packet. So a good one that uses neither path keeps the aim. If none has been good, the aim goes back to the starting schedule.
 
 After each turn, the schedule moves toward the aim by the slew times the interval between packets, so by default 5 ms takes 10 seconds. It only jumps if the aim is later, every turn since the last review was a loss, and a path that the review used brought a copy for every ten of those turns.
 
@@ -180,7 +182,8 @@ The rules on merging, following and warnings hold for any series of `receive`, `
 - The aim, the hold and the ring's size only change at the end of each second's worth of turns.
 - The hold is never over `max_hold`. That limits the ring, but a packet can wait longer in the overflow.
 - A review calls a path unheard or unsteady just when the meter's rules do. It uses both of two steady paths just when they fit in `max_hold`, and otherwise uses one. That's never the one that needs more timely copies to cancel its misses.
-- A review's aim and hold are as in "Following the paths", so odd copies and a path that's left out don't stretch them. But no copy is odd until a path has brought ten since the last review, so in an outage one stuck copy can set the aim.
+- A review's aim and hold are as in "Following the paths", so odd copies and a path that's left out don't stretch them. But no copy is odd until a path has brought ten since the last review, so in an outage one stuck copy can set the aim until the next.
+- A review that uses neither path leaves the aim where the latest good one did, or at the starting schedule. Counting the turns that had a packet is only tested.
 - The aim leaves the margin to spare after a used path's copies, apart from odd ones. They fit in the hold too, unless `max_hold` cuts it short.
 - The room that a review leaves for one path never makes strays of the other's usual copies. If it leaves any, those come within `max_hold` of the aim.
 

@@ -20,6 +20,7 @@ pub data Following {
 pub type Follower {
   pub readonly settings: Following,
   pub readonly aim: i128,  // The start that the schedule is moving toward.
+  good_aim: i128,          // Where the latest review that followed mostly packets left the aim.
   findings: [Finding; 2]? = none,
   expected_difference: Int,
   pub readonly pace: Pace,
@@ -28,13 +29,17 @@ pub type Follower {
 
   // These are since the last review.
   turns: Int = 0,
+  losses: Int = 0,
   delays: [Delays; 2] = [Delays(), Delays()],
 }
 
 pub fn Follower.new(settings: Following, schedule: Schedule) -> Follower {
+  claim result.good_aim == schedule.start
+
   Follower {
     settings,
     aim: schedule.start,
+    good_aim: schedule.start,
     expected_difference: settings.expected_difference,
     pace: Pace(settings.slew_ppm, schedule.rate),
     turns_per_review: schedule.rate.packets_in(second),
@@ -49,7 +54,12 @@ pub fn Follower.record(edit self, leg: Leg, rate: Rate, index: Int, now: Nanos) 
 // Each turn is noted, then has its review if one is due, and then moves the schedule.
 pub fn Follower.note_turn(edit self, was_lost: Bool) {
   @turns += 1
-  @losses_in_a_row = if was_lost { @losses_in_a_row + 1 } else { 0 }
+  if was_lost {
+    @losses += 1
+    @losses_in_a_row += 1
+  } else {
+    @losses_in_a_row = 0
+  }
 }
 
 pub fn Follower.is_review_due(self) -> Bool { @turns == @turns_per_review }
@@ -84,6 +94,7 @@ fn Follower.take_aim(edit self, schedule: Schedule, debts: [Int; 2]) -> Nanos? {
   spec before = old self
   spec spare = before.settings.margin + schedule.rate.rounding()
   spec longest = before.settings.max_hold
+  spec was_good = 2 * (before.turns - before.losses) > before.turns
   spec found = Review(
     before.delays,
     debts,
@@ -97,8 +108,10 @@ fn Follower.take_aim(edit self, schedule: Schedule, debts: [Int; 2]) -> Nanos? {
     @aim == range.most + spare
       and result == min(spare + max(@aim, schedule.start) - range.least, longest)
   } else {
-    @aim == before.aim and result is none
+    @aim == (if was_good { before.aim } else { before.good_aim }) and result is none
   }
+
+  claim @good_aim == if was_good { @aim } else { before.good_aim }
 
   // Copies like a used path's come within the hold, with the margin on either side, all the way to
   // the aim. Only the longest hold can cut that short.
@@ -130,12 +143,20 @@ fn Follower.take_aim(edit self, schedule: Schedule, debts: [Int; 2]) -> Nanos? {
   review = Review(@delays, debts, @expected_difference, max_jitter, max_width)
   @findings = review.findings
   @expected_difference = review.expected_difference
+  is_good = 2 * @losses < @turns
   @turns = 0
+  @losses = 0
   @delays = [Delays(), Delays()]
 
-  range = try review.range
-  @aim = range.most + allowance
-  Int(min(allowance + max(@aim, schedule.start) - range.least, max_hold))
+  if review.range is some(range) {
+    @aim = range.most + allowance
+  } else if not is_good {
+    // Stuck copies may have set an aim at which the feed's own are strays, which no review hears.
+    @aim = @good_aim
+  }
+
+  if is_good { @good_aim = @aim }
+  Int(min(allowance + max(@aim, schedule.start) - (try review.range).least, max_hold))
 }
 
 // Whether this is set up for a feed at this rate, which has had this many turns.

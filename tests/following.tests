@@ -146,7 +146,7 @@ test "a copy for every ten turns is enough for a jump, even if some are odd" {
 test "one copy fewer isn't, at that review or the next" {
   var studio = Studio([Change { ..late_burst, until: 6_099 }, cut_red, cut_blue])
   expect studio.play(6_995).last()?.delay == 13_000_500
-  expect studio.play(7_995).last()?.delay == 13_500_500
+  expect studio.play(7_995).last()?.delay == 13_499_500
 }
 
 test "the two paths' copies don't add up to a jump" {

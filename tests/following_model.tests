@@ -16,13 +16,15 @@ data Model {
   per_second: Int,
   width: SequenceWidth,
   max_early: Int,
+  first_start: Int,
   start: Int,
   aim: Int,
   hold: Int,
   difference: Int,
   progress: i128 = 0,
   turn: Int = 0,
-  has_shown: Bool = false,
+  shown: Int = 0,
+  good_aims: List<Int> = [],
   first_copies: Map<Int, Int> = Map(),
   timely: Set<(Leg, Int)> = Set(),
   copies_owed: [Int; 2] = [0, 0],
@@ -56,15 +58,17 @@ fn Model.take_turn(edit self) -> Event<Int> {
   }
 
   @turn += 1
-  if payload is not none { @has_shown = true }
+  if payload is not none { @shown += 1 }
   if @turn % @per_second == 0 {
     @review()
+    if 2 * @shown > @per_second { @good_aims.push(@aim) }
+    if @findings.all(finding => finding != :used) { @aim = @good_aims.last() else @first_start }
     has_enough_copies = Leg.all.any(leg => {
       @findings[Int(leg)] == :used and 10 * @delays.count(got => got.0 == leg) >= @per_second
     })
 
-    if not @has_shown and has_enough_copies { @start = max(@start, @aim) }
-    @has_shown = false
+    if @shown == 0 and has_enough_copies { @start = max(@start, @aim) }
+    @shown = 0
     @delays.clear()
   }
 
@@ -177,7 +181,17 @@ test "a merger that follows agrees with a model" (seed: u32) {
   }
 
   var merger = Merger<Int>.following(ours, timing, settings, max_early)
-  var model = Model { settings, per_second, width, max_early, start, aim: start, hold, difference }
+  var model = Model {
+    settings,
+    per_second,
+    width,
+    max_early,
+    first_start: start,
+    start,
+    aim: start,
+    hold,
+    difference,
+  }
 
   for payload, got in troubled_feed(edit rng, rate) {
     // Some polls are overdue.

@@ -34,7 +34,39 @@ test "at ten packets a second, the feed comes back after a jump to one" {
   var studio = Studio(changes, width: each(SequenceWidth.all), per_second: 10)
   expect studio.play(60).last()?.delay == 1_113 * millisecond
   _ = studio.play(599)
-  expect studio.lost == List.filled_by(71, at => 30 + at)
+
+  // Turns 69 to 88 undo 1 ms of the jump, which is enough for blue's copy of packet 100.
+  expect studio.lost == List.filled_by(70, at => 30 + at)
+}
+
+fn aim_after(changes: [Change], packet: Int) -> Int {
+  var studio = Studio(changes)
+  _ = studio.play(packet)
+  studio.merger.next_release() + studio.merger.shift_to_go() - (packet + 1) * millisecond
+}
+
+test "a review is only good if over half of its turns had a packet" {
+  (shown, aim_ms) = each((500, 13), (501, 18))
+
+  // The first review has no good one before it, and the second has.
+  from = each(995, 1_995)
+  slower = Change { leg: :blue, from, delay_ms: 17 }
+  changes = outage(from + shown, 9_000) + [slower]
+  expect aim_after(changes, from + 999) == 18 * millisecond
+  expect aim_after(changes, from + 1_999) == aim_ms * millisecond
+}
+
+test "a good review that uses neither path keeps the aim, and later ones go back to that" {
+  (until, aim_ms) = each((2_495, 13), (2_496, 18))
+  unsteady = [
+    Change { leg: :red, from: 2_100, step: 2, delay_ms: 40 },
+    Change { leg: :blue, from: 2_101, step: 2, delay_ms: 40 },
+  ]
+
+  slower = Change { leg: :blue, from: 1_600, until: 2_000, delay_ms: 17 }
+  changes = outage(995, 1_600) + outage(until, 9_000) + unsteady + [slower]
+  expect aim_after(changes, 1_994) == 18 * millisecond
+  expect aim_after(changes, each(2_994, 3_994)) == aim_ms * millisecond
 }
 
 test "whatever was stuck in an outage, the feed ends up just as it was" (seed: u32) {
