@@ -1,7 +1,7 @@
 # Notes
 
 ## Open questions
-None.
+- **Should a good aim ever be given up?** It isn't. If copies that are 1.1 s late carry the feed for over half a second after a jump, that review is good. When the paths are mended, their copies are all strays, and the studio has to measure again.
 
 ## Rules that must always hold
 1. If either copy of a packet arrives before its release time, the packet comes out. That's so however the schedule moves and the ring changes. The one exception is a stray, which is a copy that comes over `max_early` sooner than the hold allows for. A merger that follows goes by its longest hold. The default is a second, or for a 16-bit feed the time of 4,096 packets, rounded down, if that's less.

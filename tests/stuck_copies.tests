@@ -1,6 +1,6 @@
 // Copies that were stuck in an outage don't keep the feed off air once both paths are mended.
 import random
-import seamless { Following, Leg, SequenceWidth, microsecond, millisecond }
+import seamless { Following, Leg, SequenceWidth, microsecond, millisecond, second }
 import ./studio { Change, Studio, usual_settings }
 
 fn outage(from: Int, until: Int) -> List<Change> {
@@ -39,10 +39,10 @@ test "at ten packets a second, the feed comes back after a jump to one" {
   expect studio.lost == List.filled_by(70, at => 30 + at)
 }
 
-fn aim_after(changes: [Change], packet: Int) -> Int {
-  var studio = Studio(changes)
+// Plays up to this packet, and returns how long after its sending the merger aims to release each.
+fn aim_after(edit studio: Studio, packet: Int, per_second: Int = 1_000) -> Int {
   _ = studio.play(packet)
-  studio.merger.next_release() + studio.merger.shift_to_go() - (packet + 1) * millisecond
+  studio.merger.next_release() + studio.merger.shift_to_go() - (packet + 1) * second / per_second
 }
 
 test "a review is only good if over half of its turns had a packet" {
@@ -51,9 +51,9 @@ test "a review is only good if over half of its turns had a packet" {
   // The first review has no good one before it, and the second has.
   from = each(995, 1_995)
   slower = Change { leg: :blue, from, delay_ms: 17 }
-  changes = outage(from + shown, 9_000) + [slower]
-  expect aim_after(changes, from + 999) == 18 * millisecond
-  expect aim_after(changes, from + 1_999) == aim_ms * millisecond
+  var studio = Studio(outage(from + shown, 9_000) + [slower])
+  expect aim_after(edit studio, from + 999) == 18 * millisecond
+  expect aim_after(edit studio, from + 1_999) == aim_ms * millisecond
 }
 
 test "a good review that uses neither path keeps the aim, and later ones go back to that" {
@@ -64,12 +64,12 @@ test "a good review that uses neither path keeps the aim, and later ones go back
   ]
 
   slower = Change { leg: :blue, from: 1_600, until: 2_000, delay_ms: 17 }
-  changes = outage(995, 1_600) + outage(until, 9_000) + unsteady + [slower]
-  expect aim_after(changes, 1_994) == 18 * millisecond
-  expect aim_after(changes, each(2_994, 3_994)) == aim_ms * millisecond
+  var studio = Studio(outage(995, 1_600) + outage(until, 9_000) + unsteady + [slower])
+  expect aim_after(edit studio, 1_994) == 18 * millisecond
+  expect aim_after(edit studio, each(2_994, 3_994)) == aim_ms * millisecond
 }
 
-test "whatever was stuck in an outage, the feed ends up just as it was" (seed: u32) {
+test "an outage leaves the feed as it was, unless stuck copies carried it" (seed: u32) {
   var rng = random.new(seed)
   per_second = [2, 10, 50, 200][rng.below(4)]
   cut = per_second + rng.below(3 * per_second)
@@ -92,8 +92,32 @@ test "whatever was stuck in an outage, the feed ends up just as it was" (seed: u
     per_second: per_second,
   )
 
-  _ = studio.play(60 * per_second)
+  first = Int(studio.merger.schedule.first_sequence)
+  var good_aim = 13 * millisecond, was_carried = false
+  for from in first..60 * per_second by per_second {
+    earlier_losses = studio.lost.size
+    aim = aim_after(edit studio, from + per_second - 1, per_second)
+    if 2 * (studio.lost.size - earlier_losses) < per_second {
+      (good_aim, was_carried) = (aim, cut <= from < 9 * per_second)
+    }
+  }
+
   lost = studio.lost.size
-  expect studio.play(65 * per_second).all(turn => turn.delay == 13 * millisecond)
-  expect studio.lost.size == lost
+  expect studio.play(65 * per_second).all(turn => turn.delay == good_aim)
+  if not was_carried {
+    expect good_aim == 13 * millisecond and studio.lost.size == lost
+  }
+}
+
+// NOTES.md has this as an open question.
+test "stuck copies that carry the feed for most of a second make their aim a good one" {
+  stuck = [
+    Change { leg: :red, from: 2, until: 3, delay_ms: 1_110 },
+    Change { leg: :red, from: 6, until: 8, delay_ms: 1_110 },
+    Change { leg: :blue, from: 8, until: 9, delay_ms: 1_113 },
+  ]
+
+  var studio = Studio(stuck + outage(2, 20), per_second: 2)
+  expect aim_after(edit studio, 119, per_second: 2) == 1_118 * millisecond
+  expect studio.lost.last() == 119
 }
