@@ -1,7 +1,9 @@
 # Notes
 
 ## Open questions
-- **Should a good aim ever be given up?** It isn't. If copies that are 1.1 s late carry the feed for over half a second after a jump, that review is good. When the paths are mended, their copies are all strays, and the studio has to measure again.
+- **Should a good aim ever be given up?** It isn't. If copies that are 1.1 s late carry the feed for over half a second after a jump, that review is good. When the paths are mended, their copies are all strays, and the studio has to measure again. With a low `max_hold` and `max_early`, a path that's a few milliseconds slower for a while can do the same.
+- **Should a path's misses count against it in a review while it's left out?** They do. A perfect path that's too slow on a tie soon has the most misses that count, since the schedule moves away from it. If the quicker path only then starts to lose every second packet, it's still the one that's kept.
+- **Should a fast 16-bit feed follow paths as far behind as a 32-bit one?** It doesn't by default, since `max_early` also limits how late a copy a review hears. At 29,000 packets a second that's 241 ms, and not 1.1 s.
 
 ## Rules that must always hold
 1. If either copy of a packet arrives before its release time, the packet comes out. That's so however the schedule moves and the ring changes. The one exception is a stray, which is a copy that comes over `max_early` sooner than the hold allows for. A merger that follows goes by its longest hold. The default is a second, or for a 16-bit feed the time of 4,096 packets, rounded down, if that's less.
@@ -25,7 +27,7 @@
 - The timing has no room for odd copies. One that's as slow on air may be late, and the other path has to cover for it.
 - A spread is compared with the limit just as it was measured. If packets aren't a whole number of nanoseconds apart, rounding alone can add 1 ns to it.
 - The meter leaves out a copy whose delay is over `max_difference` (a second, by default) from the average so far, and starts again if those are the majority.
-- A 16-bit meter takes a number for the packet that puts its delay nearest that average. If several of the very first copies are about half a cycle off, and the paths differ by a good part of a cycle, it can still put them a cycle apart. The merger refuses that timing's hold as too long, so measure again.
+- A 16-bit meter takes a number for the packet that puts its delay nearest that average.
 - A copy that arrives after its release time, but before the poll for it, still comes out, and counts as in time for its path.
 - `slack` and `difference` leave out a copy whose packet was due over `hold` plus `max_early` before the last one released. It's still counted as late. A merger that follows goes by its longest hold, and its reviews leave out the same copies.
 - Neither a nudge nor a move of the schedule can bring back a packet whose turn has passed.

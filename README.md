@@ -157,12 +157,36 @@ A number stands for the packet that's due nearest to when its copy comes, so a f
 
 A review that resizes the ring moves every slot, within one poll. For 14,000 slots that took 0.05 ms with buffer numbers and 2 ms with arrays, so give a fast feed buffer numbers. Planning takes a second for a million links. bench/main.stet measures these, with a match of 5.4 billion packets that goes through every sequence number.
 
+## Limits
+**Following**
+- **It has its own `max_jitter`.** If you raise the meter's, raise that too, or the jittery path's protection is lost.
+- **It forgets jitter after a second,** even if the meter allowed for it. Give `Following` a margin that covers rarer bursts, including the sender's.
+- **Its margin has to cover over a second's drift,** or the slower path's copies are late. Allow 200 µs more for 100 ppm.
+- **It doesn't follow paths that fall over `max_hold` plus `max_early` behind.** By default that's 1.1 s, but 241 ms for a 16-bit feed of 29,000 packets a second. Raise either limit, or measure again.
+- **Nor does it follow paths that get so much quicker at once that their copies are strays,** as when a long stall ends after it has carried the feed. The same two things help.
+- **One packet a second prevents the jump,** so a feed that's nearly all lost only recovers at the slew. Nudge by `shift_to_go()` while both paths have failed.
+- **A path that's too slow keeps missing,** so it isn't chosen if the other turns lossy later. Give a `max_hold` that fits both.
+
+**Measuring**
+- **One odd first copy can put a fast 16-bit feed's paths a cycle apart.** Give the expected difference, and measure again when you're refused.
+- **If one path is over `max_difference` late, one lost packet can make the meter drop the healthy one.** The feed then goes off air when the late path is mended. Raise `max_difference` to keep both, or record just the healthy path and give the expected difference.
+
+**Going on air**
+- **A path that gets quicker just before the start can be reported as failed,** since the meter took its first copies. It's trusted again once it has canceled those misses.
+- **The slower path starts with some `late` in its `counts`,** for packets that the meter had by the other. Go by how much the count grows.
+
+**Other**
+- **A start or a nudge near the ends of the clock can panic.** Keep a schedule's start well within 2^62 ns of zero, after all nudges.
+- **A pattern that takes a `Schedule` apart has to name `width`,** or end with `..`.
+- **A simulation looks at all of a link's faults for each copy,** so thousands of them take minutes. Use a new `Simulation` for each part of a long match.
+- **A simulation can reorder copies that are sent at the same time.** Send them at least 1 ns apart.
+
 ## What's proved
 Unless it says that there's no panic, each of these is about calls that return.
 
 The rules on merging, following and warnings hold for any series of `receive`, `poll` and `nudge` calls, with either width, and with outages and gaps between polls of any length. They're proved with Int payloads, and share two limits:
 - **They assume that each copy comes within half a cycle of its own release time.** At a million packets a second, that's 35 minutes with 32 bits, but 33 ms with 16. A copy that's further off can pass for another packet, go on air in its place, and count as protection.
-- **They don't promise that a healthy path's copies are never strays.** A stray is judged by the schedule as it stands. So a merger that follows can move so much later that it refuses a good path, and stays off air. REVIEWS.md has examples, with stuck copies and with a low `max_early`.
+- **They don't promise that a healthy path's copies are never strays.** A stray is judged by the schedule as it stands. So a merger that follows can move so much later that it refuses a good path, and stays off air. "Limits" says when.
 
 **Merging** (proved.stet, src/merger.stet), whether or not the merger follows.
 - If a copy with the merger's id arrives before a poll has reached its release time, and isn't a stray, its packet comes out. The payload is that of the first such copy.
@@ -182,7 +206,7 @@ The rules on merging, following and warnings hold for any series of `receive`, `
 - The aim, the hold and the ring's size only change at the end of each second's worth of turns.
 - The hold is never over `max_hold`. That limits the ring, but a packet can wait longer in the overflow.
 - A review calls a path unheard or unsteady just when the meter's rules do. It uses both of two steady paths just when they fit in `max_hold`, and otherwise uses one. That's never the one that needs more timely copies to cancel its misses.
-- A review's aim and hold are as in "Following the paths", so odd copies and a path that's left out don't stretch them. But no copy is odd until a path has brought ten since the last review, so in an outage one stuck copy can set the aim until the next.
+- A review's aim and hold are as in "Following the paths", so odd copies and a path that's left out don't stretch them. But no copy is odd until a path has brought ten since the last review, so in an outage one stuck copy can set the aim for a second.
 - A review that uses neither path leaves the aim where the latest good one did, or at the starting schedule. Counting the turns that had a packet is only tested.
 - The aim leaves the margin to spare after a used path's copies, apart from odd ones. They fit in the hold too, unless `max_hold` cuts it short.
 - The room that a review leaves for one path never makes strays of the other's usual copies. If it leaves any, those come within `max_hold` of the aim.
@@ -216,8 +240,9 @@ The rules on merging, following and warnings hold for any series of `receive`, `
 - That `hold` counts ordinary jitter exactly once, that far-off odd copies change it by nothing at all, and that an ordinary timing isn't refused as out of range.
 - That a 16-bit timing fits the paths' true difference, if the expected one is within half a cycle of it.
 - That 2 ns is enough for rounding.
-- That an odd copy which comes first doesn't spoil the measurement of paths that are 7 ms apart. With 16 bits, a million packets a second and paths 20 ms apart, it can put them a cycle out (see REVIEWS.md).
+- That an odd copy which comes first doesn't spoil the measurement of paths that are 7 ms apart.
 - That a review is given the right copies' delays, and that the merger takes up its aim, hold and findings. Also which of two paths is the slower, the new expected difference, `shift_to_go` and `finding`. These are compared with a slow model.
+- That a perfect path keeps the picture when the other is rerouted and turns lossy at once, with a margin of 1 ms. Also that the feed comes back after an outage with stuck copies, unless those carried it.
 - The defaults of `max_difference`, `max_jitter`, `Following` and `Tolerance`, and that `Merger.following` uses the `Tolerance` that you give it.
 - That steady loss over a long run raises a warning only above the tolerance. What each miss and delivery counts for is proved.
 - `Meter.difference`, the merger's `difference`, `slack` and `next_release`, the rest of the sender, and the simulation.

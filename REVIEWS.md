@@ -1,4 +1,5 @@
 # Reviews
+Each is of the commit that it names. "Limits" in README.md has the findings that still stand.
 
 ## 2027-01-08, of 11b1cd8
 Everything was tried through a caller of the package. These showed nothing wrong:
