@@ -1,5 +1,4 @@
 // Rebuilds one steady feed from the copies that arrive over two paths.
-import hint
 import ./follower { Follower, Following }
 import ./protection { Health, Leg, Protection, Tolerance, protection_of }
 import ./review { Finding }
@@ -375,8 +374,8 @@ pub fn Merger.poll(edit self, now: Nanos) -> Event<Payload>? {
   if edit @follower is some(follower) {
     follower.note_turn(was_lost: @ring.get(@ring.next) is none)
     if follower.is_review_due() {
-      hint.cold_path()
-      debts = debts_after_turn(@legs, @ring.get(@ring.next)?.has_come_by else [false, false])
+      came_by = @ring.get(@ring.next)?.has_come_by else [false, false]
+      debts = [debt_after(@legs[0].health, came_by[0]), debt_after(@legs[1].health, came_by[1])]
       if follower.review(edit @schedule, debts) is some(hold) {
         @hold = hold
         @ring.resize(slots_for(hold, @schedule.rate))
@@ -396,9 +395,10 @@ pub fn Merger.poll(edit self, now: Nanos) -> Event<Payload>? {
 }
 
 // A review has to look ahead, since noting the turn before it would slow down every other poll.
-fn debts_after_turn(take legs: [LegState; 2], has_come_by: [Bool; 2]) -> [Int; 2] {
-  note_turn(edit legs, has_come_by)
-  [legs[0].health.debt, legs[1].health.debt]
+fn debt_after(health: Health, has_delivered: Bool) -> Int {
+  var after = copy health
+  after.note(has_delivered)
+  after.debt
 }
 
 fn LegState.has_news(self) -> Bool { @announced_failed != @health.has_failed }
