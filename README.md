@@ -206,7 +206,7 @@ The rules on merging, following and warnings hold for any series of `receive`, `
 - The aim, the hold and the ring's size only change at the end of each second's worth of turns.
 - The hold is never over `max_hold`. That limits the ring, but a packet can wait longer in the overflow.
 - A review calls a path unheard or unsteady just when the meter's rules do. It uses both of two steady paths just when they fit in `max_hold`, and otherwise uses one. That's never the one that needs more timely copies to cancel its misses.
-- A review's aim and hold are as in "Following the paths", so odd copies and a path that's left out don't stretch them. But no copy is odd until a path has brought ten since the last review, so in an outage one stuck copy can set the aim for a second.
+- A review's aim and hold are as in "Following the paths", so odd copies and a path that's left out don't stretch them. But no copy is odd until a path has brought ten since the last review, so in an outage one stuck copy can set the aim.
 - A review that uses neither path leaves the aim where the latest good one did, or at the starting schedule. Counting the turns that had a packet is only tested.
 - The aim leaves the margin to spare after a used path's copies, apart from odd ones. They fit in the hold too, unless `max_hold` cuts it short.
 - The room that a review leaves for one path never makes strays of the other's usual copies. If it leaves any, those come within `max_hold` of the aim.
