@@ -163,7 +163,7 @@ A review that resizes the ring moves every slot, within one poll. For 14,000 slo
 - **It forgets jitter after a second,** even if the meter allowed for it. Give `Following` a margin that covers rarer bursts, including the sender's.
 - **Its margin has to cover over a second's drift,** or the slower path's copies are late. Allow 200 µs more for 100 ppm.
 - **It doesn't follow paths that fall over `max_hold` plus `max_early` behind.** By default that's 1.1 s, but 241 ms for a 16-bit feed of 29,000 packets a second. Raise either limit, or measure again.
-- **Nor does it follow paths that get so much quicker at once that their copies are strays,** as when a long stall ends after it has carried the feed. The same two things help.
+- **It never gives up an aim that has carried the feed,** so it doesn't follow paths that get so much quicker at once that their copies are strays. That can happen when a stall ends after its stuck copies have carried the feed for over half a second. Raise `max_hold` or `max_early`, or measure again.
 - **One packet a second prevents the jump,** so a feed that's nearly all lost only recovers at the slew. Nudge by `shift_to_go()` while both paths have failed.
 - **A path that's too slow keeps missing,** so it isn't chosen if the other turns lossy later. Give a `max_hold` that fits both.
 

@@ -109,7 +109,6 @@ test "an outage leaves the feed as it was, unless stuck copies carried it" (seed
   }
 }
 
-// NOTES.md has this as an open question.
 test "stuck copies that carry the feed for most of a second make their aim a good one" {
   stuck = [
     Change { leg: :red, from: 2, until: 3, delay_ms: 1_110 },
