@@ -2,7 +2,8 @@
 import seamless {
   Following, HoldOverLimit, HoldTooLong, SettingsOverLimit, microsecond, millisecond,
 }
-import ./studio { Change, Studio, usual_settings }
+import ./studio { Studio, usual_settings }
+import ./usual_feed { Change }
 
 const longer_blue = Change { leg: :blue, from: 5_000, until: 30_000, delay_ms: 17 }
 

@@ -1,7 +1,8 @@
 // A merger that follows doesn't give up a path that works.
 import random
 import seamless { Following, Leg, SequenceWidth, millisecond }
-import ./studio { Change, Studio, usual_settings }
+import ./studio { Studio, usual_settings }
+import ./usual_feed { Change }
 
 const far_apart: List<Change> = [
   Change { leg: :red, from: 0, delay_ms: 15 },

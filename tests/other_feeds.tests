@@ -1,81 +1,42 @@
 // A second stadium started with ours, and so numbers its packets alike.
-import seamless {
-  Counts, FeedId, Leg, Merger, Protection, Rate, Schedule, Timing, millisecond, second,
-}
-import ./usual_feed { Arrival, arrival, measure, our_copies, ours, theirs }
+import seamless { Counts, Leg, Rate, Schedule, Timing, millisecond }
+import ./studio { Studio }
+import ./usual_feed { Arrival, Change, Feed, cut, theirs }
 
-// Each payload says whose packet it is, and which.
-type Payload = (FeedId, Int)
-
-data Broadcast {
-  merger: Merger<Payload>,
-  shown: List<Payload> = [],
-  warnings: List<(Int, Protection)> = [],  // Each has the packet whose turn came just before it.
-}
-
-// Measures for a second, and then stays on air until packet 4,999 has had its turn.
-fn broadcast(copies: [Arrival]) -> Broadcast {
-  var seen = Broadcast { merger: Merger<Payload>.new(ours, measure(copies).timing(millisecond)) }
-  var to_come = copies.filter(got => got.time >= second).sorted_by(got => -got.time), turn = 0
-  while turn < 4_999 {
-    now = seen.merger.next_release()
-    while to_come.last() is some(got) and got.time <= now {
-      seen.merger.receive(got.leg, got.feed, u32(got.packet), (got.feed, got.packet), got.time)
-      _ = to_come.pop()
-    }
-
-    while seen.merger.poll(now) is some(event) {
-      if event is :packet(_, payload) { seen.shown.push(payload) }
-      match event {
-        :packet(sequence, _) | :lost(sequence) => turn = sequence
-        :protection(news) => seen.warnings.push((turn, news))
-      }
-    }
-  }
-
-  seen
-}
-
-fn Broadcast.is_our_whole_match(self) -> Bool {
-  @shown == List<Payload>.filled_by(5_000 - 995, at => (ours, 995 + at))
+fn their_copy(leg: Leg, packet: Int, delay_ms: Int) -> Arrival {
+  Arrival { leg, id: theirs, packet, time: (packet + delay_ms) * millisecond }
 }
 
 test "another feed that leaks onto a path stays off the air" {
-  leak = List.filled_by(1_000, at => arrival(:red, theirs, 2_000 + at, 3))
-  seen = broadcast(our_copies(5_000) + leak)
-  expect seen.is_our_whole_match() and seen.warnings == []
-  expect seen.merger.counts(:red) == Counts { foreign: 1_000 }
-  expect seen.merger.counts(:blue).foreign == 0
+  var studio = Studio([], settings: none)
+  for packet in 2_000..3_000 { studio.feed.add(their_copy(:red, packet, delay_ms: 3)) }
+  expect studio.play(4_999)[0].packet == 995
+  expect studio.lost == [] and studio.warnings == []
+  expect studio.merger.counts(:red) == Counts { foreign: 1_000 }
+  expect studio.merger.counts(:blue).foreign == 0
 }
 
 test "a path that's switched to another feed is reported, just as if it were cut" {
-  var cut = List<Arrival>(), switched = List<Arrival>()
-  for got in our_copies(5_000) {
-    if got.leg is :blue and got.packet >= 2_000 {
-      switched.push(Arrival { ..got, feed: theirs })
-    } else {
-      cut.push(got)
-    }
-  }
-
-  seen = broadcast(if each(false, true) { cut + switched } else { cut })
-  expect seen.is_our_whole_match()
-  expect seen.warnings == [(2_007, :only(:red))]
+  switched = Change { leg: :blue, from: 2_000, delay_ms: 12, id: theirs }
+  var studio = Studio([each(cut(:blue, from: 2_000), switched)], settings: none)
+  expect studio.play(4_999)[0].packet == 995
+  expect studio.lost == [] and studio.warnings == [(2_007, :only(:red))]
 }
 
 test "another feed isn't measured, even if it comes first and is the majority" {
-  others = Leg.all.flat_map(leg => List.filled_by(1_000, packet => arrival(leg, theirs, packet, 1)))
-  meter = measure(our_copies(1_000) + others + others)
+  var feed = Feed()
+  for leg in [Leg.red, Leg.red, Leg.blue, Leg.blue] {
+    for packet in 0..1_000 { feed.add(their_copy(leg, packet, delay_ms: 1)) }
+  }
+
+  meter = feed.measure()
   schedule = Schedule { rate: Rate(1_000), start: 1_008 * millisecond, first_sequence: 995 }
   expect meter.timing(millisecond) == Timing { schedule, hold: 9 * millisecond }
   expect meter.difference() == 7 * millisecond
 }
 
 test "a path that only brings another feed is unheard" {
-  meter = measure(our_copies(1_000).map(got => {
-    Arrival { ..got, feed: if got.leg is :blue { theirs } else { ours } }
-  }))
-
+  meter = Feed([Change { leg: :blue, from: 0, delay_ms: 12, id: theirs }]).measure()
   expect meter.timing(millisecond) fails :unheard(:blue)
   expect meter.timing(millisecond, expected_difference: 7 * millisecond).hold == 9 * millisecond
 }

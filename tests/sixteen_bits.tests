@@ -3,15 +3,16 @@ import random
 import seamless {
   FeedId, Leg, Merger, Meter, Protection, Rate, SequenceWidth, Tolerance, millisecond, second,
 }
-import ./studio { Change, Studio, ours, usual_settings }
-import ./usual_feed { our_copies }
+import ./studio { Studio, usual_settings }
+import ./usual_feed { Change, Feed, ours, theirs }
 
 test "the numbers can wrap while they're measured, and their higher bits don't count" {
   higher_bits = each(0, 0xabcd_0000)
   var meter = Meter(ours, Rate(1_000), width: :bits16)
-  for got in our_copies(1_000).sorted_by(got => got.time) {
-    number = (65_000 + got.packet) % 65_536 + got.packet % 2 * higher_bits
-    if got.time < second { meter.record(got.leg, ours, u32(number), got.time) }
+  var feed = Feed(width: :bits16, first_sequence: 65_000)
+  while feed.deliver(second - 1) is some(got) {
+    number = Int(feed.number_of(got.packet)) + got.packet % 2 * higher_bits
+    meter.record(got.leg, ours, u32(number), got.time)
   }
 
   var merger = Merger<Int>.new(ours, meter.timing(millisecond))
@@ -44,7 +45,7 @@ test "copies on each side of the wrap get the usual verdicts" {
   expect studio.merger.receive(:blue, ours, 2, -1, now) == :duplicate
   expect studio.merger.receive(:blue, ours, 131_074, -1, now) == :duplicate
   expect studio.merger.receive(:blue, ours, 2_000, -1, now) == :stray
-  expect studio.merger.receive(:blue, FeedId(8), 2, -1, now) == :foreign
+  expect studio.merger.receive(:blue, theirs, 2, -1, now) == :foreign
   _ = studio.play(68_000)
   expect studio.lost == [] and studio.warnings == []
 }

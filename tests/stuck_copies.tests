@@ -1,11 +1,8 @@
 // Copies that were stuck in an outage don't keep the feed off air once both paths are mended.
 import random
 import seamless { Following, Leg, SequenceWidth, microsecond, millisecond, second }
-import ./studio { Change, Studio, usual_settings }
-
-fn outage(from: Int, until: Int) -> List<Change> {
-  Leg.all.map(leg => Change { leg, from, until, delay_ms: none })
-}
+import ./studio { Studio, usual_settings }
+import ./usual_feed { Change, outage }
 
 const one_stuck = Change { leg: :blue, from: 4_500, until: 4_501, delay_ms: 1_112 }
 

@@ -1,20 +1,14 @@
 // A path whose delay varied too much while it was measured mustn't quietly make the ring large.
-import seamless { Leg, Meter, Rate, millisecond }
-import ./usual_feed { Arrival, measure, our_copies, ours }
-
-// Measures the usual feed, when each copy takes this many milliseconds longer.
-fn measure_slowed(extra_ms: fn(Leg, Int) -> Int) -> Meter {
-  measure(our_copies(1_000).map(got => {
-    Arrival { ..got, time: got.time + extra_ms(got.leg, got.packet) * millisecond }
-  }))
-}
+import seamless { millisecond, second }
+import ./usual_feed { Change, Feed, outage }
 
 test "a measurement with a stall in it is refused" {
   // Blue's packets 500 to 549 all come at 562 ms.
-  meter = measure_slowed((leg, packet) => {
-    if leg is :blue and 500 <= packet < 550 { 550 - packet } else { 0 }
+  stall = List.filled_by(50, at => {
+    Change { leg: :blue, from: 500 + at, until: 501 + at, delay_ms: 62 - at }
   })
 
+  meter = Feed(stall).measure()
   spread = 50 * millisecond
   expect meter.timing(millisecond) fails :unsteady(:blue, 50_000_000)
   expect meter.timing(millisecond, max_jitter: spread - 1) fails :unsteady(:blue, 50_000_000)
@@ -22,32 +16,25 @@ test "a measurement with a stall in it is refused" {
 }
 
 test "so is one of ten minutes, from a sender that's 100 ppm slow" {
-  var meter = Meter(ours, Rate(1_000))
-  for packet in 0..=600_000 {
-    sent = packet * 1_000_100
-    meter.record(:red, ours, u32(packet), sent + 5 * millisecond)
-    meter.record(:blue, ours, u32(packet), sent + 12 * millisecond)
-  }
-
+  meter = Feed(outage(from: 600_001), sent_every: 1_000_100).measure(until: 601 * second)
   expect meter.timing(millisecond) fails :unsteady(:red, 60_000_000)
 }
 
 test "sixteen slow copies are odd, and a seventeenth makes the path unsteady" {
-  sixteen =
-    measure_slowed((leg, packet) => if leg is :blue and 100 <= packet <= 115 { 400 } else { 0 })
-  expect sixteen.timing(millisecond).hold == 9 * millisecond
+  sixteen = Change { leg: :blue, from: 100, until: 116, delay_ms: 412 }
+  expect Feed([sixteen]).measure().timing(millisecond).hold == 9 * millisecond
 
-  seventeen =
-    measure_slowed((leg, packet) => if leg is :blue and 100 <= packet <= 116 { 400 } else { 0 })
-  expect seventeen.timing(millisecond) fails :unsteady(:blue, 400_000_000)
+  meter = Feed([Change { ..sixteen, until: 117 }]).measure()
+  expect meter.timing(millisecond) fails :unsteady(:blue, 400_000_000)
 }
 
 test "jitter of 10 ms is allowed for" {
-  meter = measure_slowed((leg, packet) => if leg is :blue { packet % 2 * 10 } else { 0 })
+  meter = Feed([Change { leg: :blue, from: 1, step: 2, delay_ms: 22 }]).measure()
   expect meter.timing(millisecond).hold == 19 * millisecond
 }
 
 test "red is named if both paths are unsteady" {
-  meter = measure_slowed((leg, packet) => packet % 2 * if leg is :red { 11 } else { 20 })
+  uneven_red = Change { leg: :red, from: 1, step: 2, delay_ms: 16 }
+  meter = Feed([uneven_red, Change { ..uneven_red, leg: :blue, delay_ms: 32 }]).measure()
   expect meter.timing(millisecond) fails :unsteady(:red, 11_000_000)
 }
