@@ -1,11 +1,11 @@
 // Compares a merger that follows with a slow model, which keeps every copy in a list.
 import random
 import seamless {
-  Event, FeedId, Finding, Following, Leg, Merger, Rate, Schedule, SequenceWidth, SettingsOverLimit,
-  Timing, Verdict, millisecond, second,
+  Event, Finding, Following, Leg, Merger, Rate, Schedule, SequenceWidth, SettingsOverLimit, Timing,
+  Verdict, millisecond, second,
 }
+import ./usual_feed { Arrival, ours, theirs }
 
-const ours = FeedId(7)
 const first_sequence = u32.wrap(-40)
 
 // The schedule's progress is counted in these, since a rate keeps its interval in 2^-32 ns.
@@ -131,8 +131,6 @@ fn spread(delays: [Int]) -> Int { (delays.max() else 0) - (delays.min() else 0) 
 
 fn average(delays: [Int]) -> Int { delays.sum() / delays.size }
 
-data Arrival { leg: Leg, feed: FeedId, packet: Int, time: Int }
-
 // Twenty seconds of a feed. Now and then a path is cut, rerouted or jittery, and a copy is
 // misnumbered or another feed's. Delays are in steps of 10 ms, so that they often meet a limit.
 fn troubled_feed(edit rng: random.Rng, rate: Rate) -> List<Arrival> {
@@ -148,7 +146,7 @@ fn troubled_feed(edit rng: random.Rng, rate: Rate) -> List<Arrival> {
       if is_cut { continue }
       copies.push(Arrival {
         leg,
-        feed: if rng.below(40) == 0 { FeedId(8) } else { ours },
+        id: if rng.below(40) == 0 { theirs } else { ours },
         packet: if rng.below(40) == 0 { packet + rng.below(61) - 30 } else { packet },
         time: Int(rate.offset(packet)) + (delay + rng.below(jitter)) * 10 * millisecond,
       })
@@ -213,8 +211,8 @@ test "a merger that follows agrees with a model" (seed: u32) {
     }
 
     sequence = model.number(got.packet)
-    expect merger.receive(got.leg, got.feed, sequence, payload, got.time)
-      == if got.feed == ours {
+    expect merger.receive(got.leg, got.id, sequence, payload, got.time)
+      == if got.id == ours {
         model.receive(got.leg, got.packet, payload, got.time)
       } else {
         :foreign

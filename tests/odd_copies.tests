@@ -1,49 +1,25 @@
 // A few odd copies among those that are measured mustn't change how the feed goes on air.
 import seamless {
-  FeedId, Leg, Merger, Meter, Rate, Schedule, SequenceWidth, Timing, microsecond, millisecond,
-  second,
+  Leg, Merger, Meter, Rate, Schedule, SequenceWidth, Timing, microsecond, millisecond, second,
 }
+import ./usual_feed { Arrival, Change, Feed, cut, ours, usual_delay }
 
-const ours = FeedId(7)
 const interval = 100 * microsecond
+
+// The paths are measured between these times.
+const joined = 1 * second
 const on_air = 2 * second
 
 // Sequence numbers wrap while the paths are being measured.
-const first_sequence = u32.wrap(-13_000)
-
-data Arrival { leg: Leg, packet: Int, time: Int }
-
-fn delay_of(leg: Leg) -> Int {
-  if leg is :red { 5 * millisecond } else { 12 * millisecond }
-}
-
-// What arrives in this stretch of time, when every copy takes its path's delay.
-fn steady_feed(legs: [Leg], from: Int, until: Int) -> List<Arrival> {
-  var feed = List<Arrival>()
-  for time in from..until by interval {
-    for leg in legs {
-      feed.push(Arrival { leg, packet: (time - delay_of(leg)) / interval, time })
-    }
-  }
-
+fn feed_with(odd: [Arrival], changes: [Change] = []) -> Feed {
+  var feed = Feed(changes, Rate(10_000), first_sequence: u32.wrap(-13_000))
+  for arrival in odd { feed.add(arrival) }
   feed
 }
 
 // A copy that's this much slower than its path, or quicker if that's negative.
 fn odd_copy(leg: Leg, extra: Int, time: Int) -> Arrival {
-  Arrival { leg, packet: (time - delay_of(leg) - extra) / interval, time }
-}
-
-fn Arrival.sequence(self) -> u32 { first_sequence +% u32.wrap(@packet) }
-
-// Measures the last second before going on air.
-fn measure(legs: [Leg], odd: [Arrival]) -> Meter {
-  var meter = Meter(ours, Rate(10_000))
-  for got in (odd + steady_feed(legs, on_air - second, on_air)).sorted_by(each => each.time) {
-    meter.record(got.leg, ours, got.sequence(), got.time)
-  }
-
-  meter
+  Arrival { leg, packet: (time - usual_delay(leg) - extra) / interval, time }
 }
 
 // Packet 19,950 is the first that red hasn't brought. It's released 13 ms after it's sent.
@@ -59,17 +35,17 @@ fn right_timing() -> Timing {
 
 test "one misnumbered packet or slow copy changes neither the ring nor the start" {
   extra = each(-900 * millisecond, -2 * millisecond, 400 * millisecond)
-  time = each(on_air - second, on_air - second / 2, on_air - interval)
-  meter = measure(Leg.all, [odd_copy(each(Leg.all), extra, time)])
+  time = each(joined, on_air - second / 2, on_air - interval)
+  meter = feed_with([odd_copy(each(Leg.all), extra, time)]).measure(joined, on_air)
   expect meter.timing(margin: millisecond) == right_timing()
   expect meter.difference() == 7 * millisecond
 }
 
 test "after a misnumbered packet, only the copies of measured packets are late" {
-  meter = measure(Leg.all, [odd_copy(:red, -900 * millisecond, on_air - second / 2)])
-  var merger = Merger<Int>.new(ours, meter.timing(margin: millisecond))
-  for got in steady_feed(Leg.all, on_air, on_air + second) {
-    merger.receive(got.leg, ours, got.sequence(), got.packet, got.time)
+  var feed = feed_with([odd_copy(:red, -900 * millisecond, on_air - second / 2)])
+  var merger = Merger<Int>.new(ours, feed.measure(joined, on_air).timing(margin: millisecond))
+  while feed.deliver(on_air + second - 1) is some(got) {
+    merger.receive(got.leg, ours, feed.number_of(got.packet), got.packet, got.time)
     while merger.poll(got.time) is some(event) { expect event is :packet(_, _) }
   }
 
@@ -83,11 +59,14 @@ test "sixteen slow copies are odd, and a seventeenth makes them part of the path
     count,
     at => odd_copy(:blue, 400 * millisecond, on_air - (at + 1) * interval),
   )
-  expect measure(Leg.all, odd).timing(margin: millisecond, max_jitter: second).hold == hold
+
+  meter = feed_with(odd).measure(joined, on_air)
+  expect meter.timing(margin: millisecond, max_jitter: second).hold == hold
 }
 
 test "a misnumbered packet doesn't pass for a path that's down" {
-  meter = measure([:red], [odd_copy(:blue, -900 * millisecond, on_air - second / 2)])
+  misnumbered = odd_copy(:blue, -900 * millisecond, on_air - second / 2)
+  meter = feed_with([misnumbered], [cut(:blue, from: 0)]).measure(joined, on_air)
   expect meter.difference() is none
   expect meter.timing(millisecond) fails :unheard(:blue)
   expect meter.timing(millisecond, expected_difference: 7 * millisecond) == right_timing()
@@ -95,7 +74,7 @@ test "a misnumbered packet doesn't pass for a path that's down" {
 
 test "a misnumbered packet that comes first doesn't make either path a stray" {
   extra = each(-2_000, -1_000, -995, -993, 995, 1_000, 1_003, 1_007, 2_000) * millisecond
-  meter = measure(Leg.all, [odd_copy(each(Leg.all), extra, on_air - second)])
+  meter = feed_with([odd_copy(each(Leg.all), extra, joined)]).measure(joined, on_air)
   expect meter.timing(margin: millisecond) == right_timing()
 }
 
@@ -108,7 +87,7 @@ fn fast_timing(per_second: Int, width: SequenceWidth, odd_at: Int, behind: Int) 
   // Red's copy comes last, so the packet after the newest is the first that can't have come yet.
   for at in 0..=300 {
     (leg, time) = (Leg.all[at % 2], 20 * millisecond + at * interval)
-    packet = (time - delay_of(leg)) / apart - if at == odd_at { behind } else { 0 }
+    packet = (time - usual_delay(leg)) / apart - if at == odd_at { behind } else { 0 }
     meter.record(leg, ours, u32.wrap(packet), time)
   }
 

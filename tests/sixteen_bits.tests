@@ -1,8 +1,6 @@
 // A feed whose numbers have 16 bits is measured and merged like any other.
 import random
-import seamless {
-  FeedId, Leg, Merger, Meter, Protection, Rate, SequenceWidth, Tolerance, millisecond, second,
-}
+import seamless { Leg, Merger, Meter, Rate, Tolerance, millisecond, second }
 import ./studio { Studio, usual_settings }
 import ./usual_feed { Change, Feed, ours, theirs }
 
@@ -83,27 +81,20 @@ test "the default limits can follow 100,000 packets a second" {
   expect studio.lost == [] and studio.warnings == []
 }
 
-// Measures the copies that come in a feed's first second. Only every `step`th packet gets through.
-fn measure(rate: Rate, width: SequenceWidth, delays: [Int; 2], step: Int = 1) -> Meter {
-  var meter = Meter(ours, rate, width: width), next = [0, 0]
-  loop {
-    times = [rate.offset(next[0]) + delays[0], rate.offset(next[1]) + delays[1]]
-    at = Int(times[1] < times[0])
-    if times[at] >= second { return meter }
-    meter.record(Leg.all[at], ours, u32(next[at] % width.cycle), Int(times[at]))
-    next[at] += step
-  }
+// Red and blue take this many nanoseconds throughout.
+fn paths_taking(delays: [Int; 2]) -> List<Change> {
+  Leg.all.map(leg => Change { leg, from: 0, delay_ms: 0, extra_ns: delays[Int(leg)] })
 }
 
 test "paths that are over half a cycle apart get no timing" {
-  (rate, delays) = (Rate(1_000_000), [5 * millisecond, 45 * millisecond])
-  expect measure(rate, :bits32, delays).timing(millisecond, 40 * millisecond).hold == 42_000_000
-  meter = measure(rate, :bits16, delays)
+  (rate, paths) = (Rate(1_000_000), paths_taking([5 * millisecond, 45 * millisecond]))
+  expect Feed(paths, rate).measure().timing(millisecond, 40 * millisecond).hold == 42_000_000
+  meter = Feed(paths, rate, :bits16).measure()
   expect meter.timing(millisecond, 40 * millisecond) fails :cycle_out(-25_536_000)
 }
 
 test "the expected difference may be just half a cycle off" {
-  meter = measure(Rate(1_000_000), :bits16, [5 * millisecond, 12 * millisecond])
+  meter = Feed([], Rate(1_000_000), :bits16).measure()
   for furthest in [39_768_000, -25_768_000] {
     expect meter.timing(millisecond, furthest).hold == 9 * millisecond
     expect meter.timing(millisecond, furthest + furthest.sign()) fails :cycle_out(7_000_000)
@@ -117,7 +108,8 @@ test "a roughly right expected difference never gets a wrong timing" (seed: u32)
   delays = [rng.below(2 * cycle), rng.below(2 * cycle)]
   difference = delays[1] - delays[0]
   expected = difference + rng.below(cycle / 2) * each(-1, 1)
-  timing = measure(rate, :bits16, delays, step: 997).timing(0, expected) catch _ {
+  meter = Feed(paths_taking(delays), rate, :bits16, step: 997).measure()
+  timing = meter.timing(0, expected) catch _ {
     expect difference.abs() > 32_767 * interval
     return
   }
