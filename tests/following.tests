@@ -3,7 +3,7 @@ import seamless {
   Following, HoldOverLimit, HoldTooLong, SettingsOverLimit, microsecond, millisecond,
 }
 import ./studio { Studio, usual_settings }
-import ./usual_feed { Change }
+import ./usual_feed { Change, cut, outage }
 
 const longer_blue = Change { leg: :blue, from: 5_000, until: 30_000, delay_ms: 17 }
 
@@ -28,7 +28,7 @@ test "sixteen slow copies are odd, and a seventeenth only makes the path unstead
 }
 
 test "with a slow sender, blue still covers for red a minute later" {
-  var studio = Studio([Change { leg: :red, from: 60_000, delay_ms: none }], sent_every: 1_000_020)
+  var studio = Studio([cut(:red, from: 60_000)], sent_every: 1_000_020)
   for turn in studio.play(119_999) {
     expect 12_900 * microsecond <= turn.delay <= 13_100 * microsecond
   }
@@ -37,8 +37,7 @@ test "with a slow sender, blue still covers for red a minute later" {
 }
 
 test "with a fast sender, a path that was cut has room to come back" {
-  cut = Change { leg: :blue, from: 10_000, until: 100_000, delay_ms: none }
-  var studio = Studio([cut], sent_every: 999_980)
+  var studio = Studio([cut(:blue, from: 10_000, until: 100_000)], sent_every: 999_980)
   for turn in studio.play(119_999) {
     expect 12_900 * microsecond <= turn.delay <= 13_100 * microsecond and turn.slots <= 11
   }
@@ -84,7 +83,7 @@ test "any other nudge is slowly undone" {
   }
 }
 
-const cut_red = Change { leg: :red, from: 3_000, delay_ms: none }
+const cut_red = cut(:red, from: 3_000)
 
 test "after a second with no picture, the schedule jumps" {
   var studio = Studio([cut_red, Change { leg: :blue, from: 5_000, delay_ms: 17 }])
@@ -110,11 +109,9 @@ test "one packet in that second is enough to stop the jump" {
   expect studio.merger.shift_to_go() == 4_499_500
 }
 
-const cut_blue = Change { ..cut_red, leg: :blue }
-
 test "a review that used neither path doesn't jump" {
   shift = each(-2 * millisecond, 2 * millisecond)
-  var studio = Studio([cut_red, cut_blue])
+  var studio = Studio(outage(from: 3_000))
   _ = studio.play(4_993)
   studio.merger.nudge(shift)
   turn = studio.play(4_994)[0]
@@ -122,51 +119,9 @@ test "a review that used neither path doesn't jump" {
   expect studio.merger.shift_to_go() == 500 * shift.sign() - shift
 }
 
-test "one stuck copy in an outage causes no jump, and the feed comes back" {
-  stuck = Change { leg: :blue, from: 4_500, until: 4_501, delay_ms: 1_112 }
-  outage = [Change { ..cut_red, until: 8_000 }, Change { ..cut_blue, until: 8_000 }]
-  var studio = Studio([stuck] + outage, width: each(:bits16, :bits32))
-  for turn in studio.play(19_999) {
-    expect 13 * millisecond <= turn.delay <= 14 * millisecond
-    if turn.packet == 5_994 { expect turn.findings is [some(:unheard), some(:used)] }
-    if turn.packet >= 12_000 { expect turn.delay == 13 * millisecond }
-  }
-
-  expect studio.lost == List.filled_by(5_000, at => 3_000 + at)
-  expect studio.warnings == [(3_007, :neither), (15_999, :both)]
-}
-
-const late_burst = Change { leg: :blue, from: 6_000, until: 6_100, delay_ms: 17 }
-
-test "a copy for every ten turns is enough for a jump, even if some are odd" {
-  odd = Change { ..late_burst, until: 6_000 + each(0, 10), delay_ms: 400 }
-  var studio = Studio([odd, late_burst, cut_red, cut_blue])
-  expect studio.play(6_995).last()?.delay == 18 * millisecond
-}
-
-test "one copy fewer isn't, at that review or the next" {
-  var studio = Studio([Change { ..late_burst, until: 6_099 }, cut_red, cut_blue])
-  expect studio.play(6_995).last()?.delay == 13_000_500
-  expect studio.play(7_995).last()?.delay == 13_499_500
-}
-
-test "the two paths' copies don't add up to a jump" {
-  blue = Change { ..late_burst, until: 6_099 }
-  var studio = Studio([blue, Change { ..blue, leg: :red }, cut_red, cut_blue])
-  turn = try studio.play(6_995).last()
-  expect turn.findings is [some(:used), some(:used)] and turn.delay == 13_000_500
-}
-
-test "nor do those of a path that's left out" {
-  far_red = Change { ..late_burst, leg: :red, delay_ms: 400 }
-  var studio = Studio([Change { ..late_burst, until: 6_099 }, far_red, cut_red, cut_blue])
-  turn = try studio.play(6_995).last()
-  expect turn.findings is [some(:too_slow), some(:used)] and turn.delay == 13_000_500
-}
-
 test "it never jumps to an earlier aim" {
   // The nudge lets some of blue's copies come before the review, though their turns are after it.
-  var studio = Studio([cut_red, Change { ..cut_blue, until: 4_995 }])
+  var studio = Studio([cut_red, cut(:blue, from: 3_000, until: 4_995)])
   _ = studio.play(4_993)
   studio.merger.nudge(200 * millisecond)
   expect studio.play(4_994)[0].findings is [some(:unheard), some(:used)]

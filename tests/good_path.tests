@@ -2,7 +2,7 @@
 import random
 import seamless { Following, Leg, SequenceWidth, millisecond }
 import ./studio { Studio, usual_settings }
-import ./usual_feed { Change }
+import ./usual_feed { Change, cut }
 
 const far_apart: List<Change> = [
   Change { leg: :red, from: 0, delay_ms: 15 },
@@ -25,7 +25,7 @@ test "a perfect path isn't given up for a quicker one that loses packets" {
 test "nor is one that's recovering, for one that brings a trickle" {
   changes = [
     Change { leg: :red, from: 10_000, step: 25, delay_ms: 5 },
-    Change { leg: :red, from: 3_000, delay_ms: none },
+    cut(:red, from: 3_000),
     Change { leg: :blue, from: 5_000, delay_ms: 200 },
   ]
 
@@ -45,7 +45,7 @@ test "if the quicker path loses nothing, the other stays too slow" {
 }
 
 test "a miss at the review's own turn counts" {
-  miss = Change { leg: :red, from: 4_984, until: 4_985, delay_ms: none }
+  miss = cut(:red, from: 4_984, until: 4_985)
   var studio = Studio([miss, quicker_red] + far_apart, settings: far_settings)
   expect studio.play(4_984).last()?.findings is some([some(:too_quick), some(:used)])
 }
@@ -70,7 +70,7 @@ test "wherever a lossy path is rerouted to, a perfect one keeps the picture" (se
 test "the room for a path that's cut doesn't make strays of the other's copies" {
   (max_hold_ms, delay_ms) = each((9, 13), (12, 16), (100, 20))
   changes = [
-    Change { leg: :blue, from: 3_000, delay_ms: none },
+    cut(:blue, from: 3_000),
     Change { leg: :red, from: 5_000, until: 25_000, step: 50, delay_ms: 12 },
   ]
 

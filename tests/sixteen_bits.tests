@@ -2,7 +2,7 @@
 import random
 import seamless { Leg, Merger, Meter, Rate, Tolerance, millisecond, second }
 import ./studio { Studio, usual_settings }
-import ./usual_feed { Change, Feed, ours, theirs }
+import ./usual_feed { Change, Feed, cut, ours, theirs }
 
 test "the numbers can wrap while they're measured, and their higher bits don't count" {
   higher_bits = each(0, 0xabcd_0000)
@@ -24,10 +24,7 @@ test "the numbers can wrap while they're measured, and their higher bits don't c
 // The studio checks each turn's number and payload.
 test "the feed stays on air through three wraps" {
   (misses, warned_after) = each((8, 65_537), (3, 65_532))
-  changes = [
-    Change { leg: :red, from: 65_530, delay_ms: none },
-    Change { leg: :blue, from: 131_072, until: 131_073, delay_ms: none },
-  ]
+  changes = [cut(:red, from: 65_530), cut(:blue, from: 131_072, until: 131_073)]
 
   settings = each(some(usual_settings), none)
   var studio = Studio(changes, settings: settings, width: :bits16, tolerance: Tolerance { misses })

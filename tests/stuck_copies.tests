@@ -6,6 +6,18 @@ import ./usual_feed { Change, outage }
 
 const one_stuck = Change { leg: :blue, from: 4_500, until: 4_501, delay_ms: 1_112 }
 
+test "one stuck copy in an outage causes no jump, and the feed comes back" {
+  var studio = Studio([one_stuck] + outage(3_000, 8_000), width: each(:bits16, :bits32))
+  for turn in studio.play(19_999) {
+    expect 13 * millisecond <= turn.delay <= 14 * millisecond
+    if turn.packet == 5_994 { expect turn.findings is [some(:unheard), some(:used)] }
+    if turn.packet >= 12_000 { expect turn.delay == 13 * millisecond }
+  }
+
+  expect studio.lost == List.filled_by(5_000, at => 3_000 + at)
+  expect studio.warnings == [(3_007, :neither), (15_999, :both)]
+}
+
 test "the feed comes back after a jump to a hundred stuck copies" {
   changes = [Change { ..one_stuck, until: 4_600 }] + outage(3_000, 8_000)
   var studio = Studio(changes, width: each(SequenceWidth.all))
@@ -34,6 +46,34 @@ test "at ten packets a second, the feed comes back after a jump to one" {
 
   // Turns 69 to 88 undo 1 ms of the jump, which is enough for blue's copy of packet 100.
   expect studio.lost == List.filled_by(70, at => 30 + at)
+}
+
+const late_burst = Change { leg: :blue, from: 6_000, until: 6_100, delay_ms: 17 }
+
+test "a copy for every ten turns is enough for a jump, even if some are odd" {
+  odd = Change { ..late_burst, until: 6_000 + each(0, 10), delay_ms: 400 }
+  var studio = Studio([odd, late_burst] + outage(from: 3_000))
+  expect studio.play(6_995).last()?.delay == 18 * millisecond
+}
+
+test "one copy fewer isn't, at that review or the next" {
+  var studio = Studio([Change { ..late_burst, until: 6_099 }] + outage(from: 3_000))
+  expect studio.play(6_995).last()?.delay == 13_000_500
+  expect studio.play(7_995).last()?.delay == 13_499_500
+}
+
+test "the two paths' copies don't add up to a jump" {
+  blue = Change { ..late_burst, until: 6_099 }
+  var studio = Studio([blue, Change { ..blue, leg: :red }] + outage(from: 3_000))
+  turn = try studio.play(6_995).last()
+  expect turn.findings is [some(:used), some(:used)] and turn.delay == 13_000_500
+}
+
+test "nor do those of a path that's left out" {
+  far_red = Change { ..late_burst, leg: :red, delay_ms: 400 }
+  var studio = Studio([Change { ..late_burst, until: 6_099 }, far_red] + outage(from: 3_000))
+  turn = try studio.play(6_995).last()
+  expect turn.findings is [some(:too_slow), some(:used)] and turn.delay == 13_000_500
 }
 
 // Plays up to this packet, and returns how long after its sending the merger aims to release each.
