@@ -10,14 +10,14 @@ test "a delay is odd if it's further from the rest than they are from each other
   expect delays_of([10, 20]).usual(1) is none
 }
 
-test "delays at the ends of the range don't overflow" {
+test "finding the usual delays doesn't overflow at the ends of their range" {
   (least, most) = (Int.min_value(), Int.max_value())
   expect delays_of([most, least, most, least]).usual(1) == Usual { least, most, mean: 0 }
 }
 
 type Ordinary = Int where 0 <= it < 20
 
-test "it agrees with a sorted list" (
+test "the usual delays are those that a sorted list gives" (
   ordinary: [Ordinary; 40],
   others: List<i8>,
   allowed: OddCount,

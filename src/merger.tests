@@ -104,7 +104,7 @@ test "the longest wait that sequence numbers can span is allowed, and a copy can
   expect merger.waiting(last) == 7
 }
 
-test "with 16 bits, that's 32,767 packets" {
+test "the longest wait that 16-bit numbers can span is 32,767 packets" {
   expect new_merger(hold: 30, max_early: 327_670 - 29, width: :bits16) fails HoldTooLong {}
   var merger = new_merger(hold: 30, max_early: 327_670 - 30, width: :bits16)
   expect merger.receive(:red, ours, 32_767, 7, now: 100) == :accepted
@@ -175,7 +175,7 @@ test "by default, a copy may come a second sooner than the timing allows for" {
   expect drain(edit merger, 5 * second) == [:packet(0, 8)]
 }
 
-test "with 16 bits, that's the time of 4,096 packets if it's less, but a given limit stands" {
+test "a 16-bit feed's default max_early is at most 4,096 packets, and a given one stands" {
   (per_second, width, given, longest_wait) = each<(Int, SequenceWidth, Nanos?, Int)>(
     (25_000, :bits16, none, 172_840_000),
     (25_000, :bits32, none, 1_009 * millisecond),
@@ -336,7 +336,11 @@ test "slack and difference only come from recent copies" (hold: Small, steps: Li
 }
 
 // The model keeps every copy for good, by a number that never wraps.
-test "it agrees with a model" (hold: Small, before_wrap: Small, steps: List<Step>) {
+test "a merger that doesn't follow agrees with a model" (
+  hold: Small,
+  before_wrap: Small,
+  steps: List<Step>,
+) {
   width = each(SequenceWidth.all)
   var merger = new_merger(hold, first_sequence: u32.wrap(-before_wrap), width: width)
   var first_copies = Map<Int, Int>(), now = 80, start = 100, turn = 0

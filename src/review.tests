@@ -27,13 +27,13 @@ test "a path that's left out is taken to be like the other, apart from the expec
   expect review_of([], [20, 22], -7) == outcome([:unheard, :used], -7, 20, 29)
 }
 
-test "its room is at most what the other's spread leaves of the width" {
+test "the room for a path that's left out is at most what the other's spread leaves" {
   difference = each(40, 41, Int.max_value())
   expect review_of([20, 30], [], difference) == outcome([:used, :unheard], difference, 20, 70)
   expect review_of([], [20, 30], difference) == outcome([:unheard, :used], difference, -20, 30)
 }
 
-test "and is never under zero" {
+test "the room for a path that's left out is never under zero" {
   var red = Delays()
   for delay in [20, 30] { red.add(delay) }
   review = Review([red, Delays()], [0, 0], each(7, -7), max_jitter: 10, max_width: each(10, 9, -4))
@@ -45,7 +45,7 @@ test "the slower of two paths that are too far apart is left out" {
   expect review_of([51], [0]) == outcome([:too_slow, :used], 7, -7, 0)
 }
 
-test "on a tie, that's blue" {
+test "blue counts as the slower of two paths with the same average" {
   var red = Delays(), blue = Delays()
   for delay in [0, 10] { red.add(delay) }
   blue.add(5)
@@ -54,7 +54,7 @@ test "on a tie, that's blue" {
   expect Review(paths, [1, 0], 0, max_jitter: 10, max_width: 9).findings == [:too_quick, :used]
 }
 
-test "but the one with more debt goes first, even if it's the quicker" {
+test "of two paths that are too far apart, the quicker is left out if it has more debt" {
   expect review_of([0], [51], debts: [9, 8]) == outcome([:too_quick, :used], 7, 44, 51)
   expect review_of([51], [0], debts: [8, 9]) == outcome([:used, :too_quick], 7, 51, 58)
   expect review_of([0], [51], debts: each([8, 9], [9, 9])).findings == [:used, :too_slow]
@@ -65,7 +65,7 @@ test "debts don't count if both paths fit, or only one is steady" {
   expect review_of([0], [51, 62], debts: [9, 0]).findings == [:used, :unsteady]
 }
 
-test "with neither path there's no range" {
+test "a review that uses neither path has no range" {
   expect review_of([], [0, 11])
     == Review { findings: [:unheard, :unsteady], expected_difference: 7, range: none }
 }
@@ -75,7 +75,7 @@ test "a few odd copies change nothing, and don't make a path heard" {
     == outcome([:used, :unheard], 7, 20, 27)
 }
 
-test "delays at the ends of the range don't overflow" {
+test "a review doesn't overflow on delays at the ends of their range" {
   (least, most) = (Int.min_value(), Int.max_value())
   expect review_of([least, most], [most], least).findings == [:unsteady, :used]
   expect review_of([least], [most]).findings == [:used, :too_slow]

@@ -24,7 +24,7 @@ type Capacity = Int where 1 <= it <= 5
 type Ahead = Int where 0 <= it < 12
 type Step = put(Ahead, u8) | advance | resize(Capacity)
 
-test "it behaves like a Map" (at_first: Capacity, steps: List<Step>) {
+test "a ring behaves like a Map" (at_first: Capacity, steps: List<Step>) {
   var ring = Ring<u8>.new(at_first), model = Map<Int, u8>(), next = 0, capacity = at_first
   for step in steps {
     match step {

@@ -14,7 +14,7 @@ test "fractions add up, even if the schedule turns around" {
   expect steps(400, 1_000, [9, 9, -9]) == [0, 0, -1]
 }
 
-test "nothing is saved up at rest" {
+test "a schedule that's on its aim saves up no move" {
   expect steps(400, 1_000, [9, 9, 0, 0, 0, 9, 9, 9]) == [0, 0, 0, 0, 0, 0, 0, 1]
 }
 

@@ -29,7 +29,7 @@ test "a merger takes any copy at any time" (start: Nanos, calls: List<Call>) {
 }
 
 // At these rates, there's a review after every turn or every third one.
-test "so does one that follows" (
+test "a merger that follows takes any copy at any time" (
   start: Nanos,
   margin: u32,
   expected_difference: i32,

@@ -63,7 +63,7 @@ test "the schedule follows a longer route, and comes back with it" {
   expect studio.warnings == [(5_007, :only(:red)), (21_993, :both)]
 }
 
-test "a nudge by what's still to go gets there at once" {
+test "a nudge by shift_to_go reaches the aim at once" {
   var studio = Studio([longer_blue])
   _ = studio.play(5_994)
   expect studio.merger.shift_to_go() == 4_999_500
@@ -73,7 +73,7 @@ test "a nudge by what's still to go gets there at once" {
   expect studio.lost == [] and studio.warnings == [(5_007, :only(:red)), (13_994, :both)]
 }
 
-test "any other nudge is slowly undone" {
+test "a nudge away from the aim is slowly undone" {
   var studio = Studio([])
   _ = studio.play(1_500)
   studio.merger.nudge(millisecond)
@@ -101,7 +101,7 @@ test "after a second with no picture, the schedule jumps" {
   expect studio.lost == List.filled_by(1_995, at => 5_000 + at)
 }
 
-test "one packet in that second is enough to stop the jump" {
+test "one packet in the second before a review is enough to stop the jump" {
   packet = each(5_995, 6_994)
   one = Change { leg: :red, from: packet, until: packet + 1, delay_ms: 5 }
   var studio = Studio([one, cut_red, Change { leg: :blue, from: 5_000, delay_ms: 17 }])
@@ -119,7 +119,7 @@ test "a review that used neither path doesn't jump" {
   expect studio.merger.shift_to_go() == 500 * shift.sign() - shift
 }
 
-test "it never jumps to an earlier aim" {
+test "the schedule never jumps to an earlier aim" {
   // The nudge lets some of blue's copies come before the review, though their turns are after it.
   var studio = Studio([cut_red, cut(:blue, from: 3_000, until: 4_995)])
   _ = studio.play(4_993)
@@ -139,7 +139,7 @@ test "a path that needs more than the longest hold is too slow" {
   }
 }
 
-test "one that needs just the longest hold is used" {
+test "a path that needs just the longest hold is used" {
   settings = Following { ..usual_settings, max_hold: 197 * millisecond }
   var studio = Studio([far_blue], settings: settings)
   turn = try studio.play(5_994).last()
@@ -156,7 +156,7 @@ test "a longest hold under the timing's is refused" {
   }) fails HoldOverLimit {}
 }
 
-test "so are a margin and an expected difference that need more than the longest hold" {
+test "a margin and an expected difference that need more than the longest hold are refused" {
   sign = each(1, -1)
   most = Following {
     margin: millisecond,
@@ -174,7 +174,7 @@ test "so are a margin and an expected difference that need more than the longest
   expect Studio([], settings: over) fails SettingsOverLimit {}
 }
 
-test "the other refusals come before that one" {
+test "HoldOverLimit and HoldTooLong come before SettingsOverLimit" {
   over = Following { ..usual_settings, margin: 1 << 62 }
   expect Studio([], settings: Following { ..over, max_hold: millisecond }) fails HoldOverLimit {}
   expect Studio([], settings: Following { ..over, max_hold: 1 << 61 }) fails HoldTooLong {}

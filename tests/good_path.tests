@@ -22,7 +22,7 @@ test "a perfect path isn't given up for a quicker one that loses packets" {
   expect studio.lost == [] and studio.warnings == [(5_015, :only(:blue))]
 }
 
-test "nor is one that's recovering, for one that brings a trickle" {
+test "a path that's recovering isn't given up for one that brings a trickle" {
   changes = [
     Change { leg: :red, from: 10_000, step: 25, delay_ms: 5 },
     cut(:red, from: 3_000),

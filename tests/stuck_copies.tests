@@ -38,7 +38,7 @@ test "one stuck copy only draws the schedule for a second of a long outage" {
   expect studio.lost == List.filled_by(length, at => 3_000 + at)
 }
 
-test "at ten packets a second, the feed comes back after a jump to one" {
+test "at ten packets a second, the feed comes back after a jump to one stuck copy" {
   changes = [Change { ..one_stuck, from: 45, until: 46 }] + outage(30, 80)
   var studio = Studio(changes, width: each(SequenceWidth.all), per_second: 10)
   expect studio.play(60).last()?.delay == 1_113 * millisecond
@@ -56,7 +56,7 @@ test "a copy for every ten turns is enough for a jump, even if some are odd" {
   expect studio.play(6_995).last()?.delay == 18 * millisecond
 }
 
-test "one copy fewer isn't, at that review or the next" {
+test "under a copy for every ten turns causes no jump, at that review or the next" {
   var studio = Studio([Change { ..late_burst, until: 6_099 }] + outage(from: 3_000))
   expect studio.play(6_995).last()?.delay == 13_000_500
   expect studio.play(7_995).last()?.delay == 13_499_500
@@ -69,7 +69,7 @@ test "the two paths' copies don't add up to a jump" {
   expect turn.findings is [some(:used), some(:used)] and turn.delay == 13_000_500
 }
 
-test "nor do those of a path that's left out" {
+test "the copies of a path that's left out don't count toward a jump" {
   far_red = Change { ..late_burst, leg: :red, delay_ms: 400 }
   var studio = Studio([Change { ..late_burst, until: 6_099 }, far_red] + outage(from: 3_000))
   turn = try studio.play(6_995).last()

@@ -15,7 +15,7 @@ test "a measurement with a stall in it is refused" {
   expect meter.timing(millisecond, max_jitter: spread).hold == 59 * millisecond
 }
 
-test "so is one of ten minutes, from a sender that's 100 ppm slow" {
+test "a ten-minute measurement of a sender that's 100 ppm slow is refused" {
   meter = Feed(outage(from: 600_001), sent_every: 1_000_100).measure(until: 601 * second)
   expect meter.timing(millisecond) fails :unsteady(:red, 60_000_000)
 }
