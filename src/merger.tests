@@ -147,6 +147,15 @@ test "for a merger that follows, it's the longest hold that sequence numbers hav
   expect new_follower(max_hold: 1 << 62, max_early: 1 << 62) fails HoldTooLong {}
 }
 
+test "the refusal of a hold over the longest hold says so" {
+  _ = new_follower(max_hold: 29) catch HoldOverLimit(refusal) {
+    expect "{refusal}" == "the timing's hold is over max_hold"
+    return
+  }
+
+  panic("the hold wasn't refused")
+}
+
 test "the longest hold also decides which copies are strays, and which count for slack" {
   var merger = new_follower(max_hold: 200)
   expect merger.receive(:red, ours, 0, 7, now: 749) == :stray
@@ -286,6 +295,19 @@ test "a late copy counts against the path that brought it" {
   expect merger.receive(slow, ours, 0, 7, now: 10_500 * microsecond) == :late
   expect merger.counts(slow) == Counts { missed: 1, late: 1 }
   expect merger.counts(timely) == Counts {}
+}
+
+test "a nudge gives the next packet more time, but doesn't bring back one that was lost" {
+  schedule = Schedule { rate: Rate(1_000), start: 10 * millisecond, width: each(SequenceWidth.all) }
+  var merger = Merger<Int>.new(ours, Timing { schedule, hold: 9 * millisecond })
+  expect drain(edit merger, 10 * millisecond) == [:lost(0)]
+  merger.nudge(5 * millisecond)
+  expect merger.receive(:red, ours, 0, 7, now: 11 * millisecond) == :late
+
+  // This copy is past its time, but it beats the poll.
+  expect merger.receive(:red, ours, 1, 8, now: 16_500 * microsecond) == :accepted
+  expect drain(edit merger, 16_500 * microsecond) == [:packet(1, 8)]
+  expect merger.counts(:red) == Counts { missed: 1, late: 1 } and merger.slack(:red) == -500_000
 }
 
 test "a path that only brings strays is no protection" {

@@ -130,6 +130,14 @@ test "a 16-bit timing that's a cycle out is reported after unsteady, and before 
   expect meter.timing(1 << 62) fails :out_of_range
 }
 
+test "a meter's refusal names the path, the spread or the difference" {
+  expect "{MeterError.unheard(:blue)}" == "too little of the feed has arrived by the blue path"
+  expect "{MeterError.unsteady(:red, 11 * millisecond)}"
+    == "the red path's delay varied by 11000000 ns, over max_jitter"
+  expect "{MeterError.cycle_out(-25_536_000)}"
+    == "a difference of -25536000 ns is over half a cycle from the expected one"
+}
+
 test "a 32-bit timing of two paths doesn't depend on the expected difference" (expected: Int) {
   var meter = new_meter()
   meter.hear(:red, [20, 20, 20])

@@ -1,3 +1,5 @@
+import ./schedule { millisecond }
+
 const ours = FeedId(7)
 
 // Both routes start on link 0, which takes 10 ns. Red then takes 20 on link 1, and blue 50 on 2.
@@ -45,4 +47,32 @@ test "a link can change its delay, jitter or lose copies" {
   expect 30 <= jittered[0] < 200 and 800 < jittered[99] < 1_030
 
   expect 700 < arrivals([Fault { link: 1, effect: :loss(0.25) }], :red, 1_000).size < 800
+}
+
+// Both routes are one link of 5 ms, whose two changes of delay overlap from 10 ms until 20 ms.
+fn rerouted_link() -> Simulation<()> {
+  var network = Network()
+  link = network.connect("s", "t", 5 * millisecond)
+  var simulation = Simulation<()>.new(network, Plan.least_shared(network, "s", "t"))
+  for (delay_ms, from_ms, until_ms) in [(9, 10, 30), (2, 0, 20)] {
+    (from, until) = (from_ms * millisecond, until_ms * millisecond)
+    simulation.add_fault(Fault { link, effect: :delay(u32(delay_ms * millisecond)), from, until })
+  }
+
+  simulation
+}
+
+test "where two changes of delay overlap, the one that was added last wins" {
+  (sent_ms, arrival_ms) = each((0, 2), (10, 12), (20, 29), (30, 35))
+  var simulation = rerouted_link()
+  simulation.transmit(:red, ours, 0, (), now: sent_ms * millisecond)
+  expect simulation.deliver(end_of_time)?.time == arrival_ms * millisecond
+}
+
+test "a copy can arrive at the very end of the clock, and no later" {
+  var simulation = rerouted_link()
+  simulation.transmit(:red, ours, 0, (), now: (1 << 62) - 5 * millisecond)
+  expect simulation.deliver(end_of_time)?.time == 1 << 62
+  simulation.transmit(:red, ours, 1, (), now: (1 << 62) - 5 * millisecond + 1)
+  expect simulation.deliver(end_of_time) is none
 }

@@ -1,6 +1,6 @@
 // A merger that follows keeps both paths useful when clocks drift and paths are rerouted.
 import seamless {
-  Following, HoldOverLimit, HoldTooLong, SettingsOverLimit, microsecond, millisecond,
+  Following, HoldOverLimit, HoldTooLong, SequenceWidth, SettingsOverLimit, microsecond, millisecond,
 }
 import ./studio { Studio, usual_settings }
 import ./usual_feed { Change, cut, outage }
@@ -81,6 +81,15 @@ test "a nudge away from the aim is slowly undone" {
   for turn in studio.play(4_999) {
     expect turn.delay == 13 * millisecond + 500 * max(3_501 - turn.packet, 0)
   }
+}
+
+test "if no review has been good, the schedule goes back to the timing's, without its nudges" {
+  var studio = Studio(outage(from: 995), width: each(SequenceWidth.all))
+  _ = studio.play(1_500)
+  studio.merger.nudge(2 * millisecond)
+  expect studio.play(1_501)[0].delay == 15 * millisecond
+  expect studio.play(5_500).last()?.delay == 13_000_500
+  expect studio.play(7_999).all(turn => turn.delay == 13 * millisecond)
 }
 
 const cut_red = cut(:red, from: 3_000)

@@ -1,4 +1,4 @@
-// A merger that follows doesn't give up a path that works.
+// Which path a merger that follows keeps, when it has no room for both.
 import random
 import seamless { Following, Leg, SequenceWidth, millisecond }
 import ./studio { Studio, usual_settings }
@@ -42,6 +42,16 @@ test "if the quicker path loses nothing, the other stays too slow" {
   _ = studio.play(4_983)
   expect studio.play(59_999).all(turn => turn.findings is [some(:used), some(:too_slow)])
   expect studio.lost == []
+}
+
+test "a path that's too slow stays left out if the other only turns lossy later" {
+  losses = Change { leg: :red, from: 20_001, step: 2, delay_ms: none }
+  changes = [losses, quicker_red] + far_apart
+  var studio = Studio(changes, settings: far_settings, width: each(SequenceWidth.all))
+  _ = studio.play(4_983)
+  expect studio.play(29_999).all(turn => turn.findings is [some(:used), some(:too_slow)])
+  expect studio.lost == List.filled_by(5_000, at => 20_001 + 2 * at)
+  expect studio.warnings == [(6_992, :only(:red)), (20_015, :neither)]
 }
 
 test "a miss at the review's own turn counts" {

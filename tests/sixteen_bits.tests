@@ -1,6 +1,6 @@
 // A feed whose numbers have 16 bits is measured and merged like any other.
 import random
-import seamless { Leg, Merger, Meter, Rate, Tolerance, millisecond, second }
+import seamless { Leg, Merger, Meter, Rate, SequenceWidth, Tolerance, millisecond, second }
 import ./studio { Studio, usual_settings }
 import ./usual_feed { Change, Feed, cut, ours, theirs }
 
@@ -76,6 +76,31 @@ test "the default limits can follow 100,000 packets a second" {
   expect studio.merger.max_wait == 140_960_000
   expect studio.play(209_999).all(turn => turn.delay == 13 * millisecond)
   expect studio.lost == [] and studio.warnings == []
+}
+
+// Runs a fast feed whose paths both take this much longer from packet 75,000.
+fn after_slowing(extra_ms: Int, width: SequenceWidth) -> Studio {
+  changes = [
+    Change { leg: :red, from: 75_000, delay_ms: 5 + extra_ms },
+    Change { leg: :blue, from: 75_000, delay_ms: 12 + extra_ms },
+  ]
+
+  var studio = Studio(changes, width: width, per_second: 25_000)
+  _ = studio.play(249_999)
+  studio
+}
+
+test "a fast feed follows paths that are within max_hold and max_early behind" {
+  (extra_ms, width) = each<(Int, SequenceWidth)>((300, :bits32), (200, :bits32), (200, :bits16))
+  studio = after_slowing(extra_ms, width)
+  expect studio.lost == List.filled_by(49_875, at => 75_000 + at)
+  expect studio.warnings == [(75_007, :neither), (132_874, :both)]
+}
+
+test "by default, a fast 16-bit feed doesn't follow paths that are 300 ms behind" {
+  studio = after_slowing(300, :bits16)
+  expect studio.lost == List.filled_by(175_000, at => 75_000 + at)
+  expect studio.warnings == [(75_007, :neither)]
 }
 
 // Red and blue take this many nanoseconds throughout.

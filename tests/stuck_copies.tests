@@ -2,7 +2,7 @@
 import random
 import seamless { Following, Leg, SequenceWidth, microsecond, millisecond, second }
 import ./studio { Studio, usual_settings }
-import ./usual_feed { Change, outage }
+import ./usual_feed { Arrival, Change, outage }
 
 const one_stuck = Change { leg: :blue, from: 4_500, until: 4_501, delay_ms: 1_112 }
 
@@ -60,6 +60,17 @@ test "under a copy for every ten turns causes no jump, at that review or the nex
   var studio = Studio([Change { ..late_burst, until: 6_099 }] + outage(from: 3_000))
   expect studio.play(6_995).last()?.delay == 13_000_500
   expect studio.play(7_995).last()?.delay == 13_499_500
+}
+
+test "a copy that a path brings twice counts twice toward a jump" {
+  (until, delay) = each((6_050, 18 * millisecond), (6_049, 13_000_500))
+  changes = [Change { ..late_burst, until }] + outage(from: 3_000)
+  var studio = Studio(changes, width: each(SequenceWidth.all))
+  for packet in 6_000..until {
+    studio.feed.add(Arrival { leg: :blue, packet, time: (packet + 17) * millisecond })
+  }
+
+  expect studio.play(6_995).last()?.delay == delay
 }
 
 test "the two paths' copies don't add up to a jump" {

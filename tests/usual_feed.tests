@@ -21,6 +21,7 @@ pub data Change {
   delay_ms: Int?,
   extra_ns: Int = 0,
   id: FeedId = ours,
+  renumbered_by: Int = 0,
 }
 
 fn Change.matches(self, leg: Leg, packet: Int) -> Bool {
@@ -113,7 +114,7 @@ fn Feed.copy_of(self, packet: Int, leg: Leg) -> Arrival? {
     else return Arrival { leg, packet, time: @sent_at(packet) + usual_delay(leg) }
 
   time = @sent_at(packet) + (try change.delay_ms) * millisecond + change.extra_ns
-  Arrival { leg, id: change.id, packet, time }
+  Arrival { leg, id: change.id, packet: packet + change.renumbered_by, time }
 }
 
 fn comes_sooner(a: InFlight, b: InFlight) -> Bool {
