@@ -1,10 +1,11 @@
 // Laws about whole runs of a merger. This file is only here for its proofs.
+import ./src/feed { FeedId, Leg }
 import ./src/follower { Following }
-import ./src/merger { Event, Merger, Timing, Verdict }
+import ./src/merger { Event, Merger, Verdict }
 import ./src/meter { Meter }
-import ./src/protection { Health, Leg, Protection }
-import ./src/schedule { Nanos, Schedule, second, ticks_per_nanosecond }
-import ./src/sender { FeedId, Sender }
+import ./src/protection { Health, Protection }
+import ./src/schedule { Nanos, Schedule, Timing, second, ticks_per_nanosecond }
+import ./src/sender { Sender }
 import ./src/slew { parts_per_nanosecond }
 
 // A copy is named by its packet's true index, of which the merger only sees the sequence number.

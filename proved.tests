@@ -1,8 +1,7 @@
 // Some of the laws only speak of runs that meet a condition. These tests show that real runs do.
 import ./src/follower { Following }
-import ./src/merger { Timing }
 import ./src/protection { Tolerance }
-import ./src/schedule { Rate, millisecond }
+import ./src/schedule { Rate, Timing, millisecond }
 
 const ours = FeedId(7)
 

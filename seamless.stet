@@ -2,6 +2,7 @@
 
 pub module
 
+import ./src/feed
 import ./src/follower
 import ./src/merger
 import ./src/meter
@@ -34,7 +35,7 @@ pub type Plan = plan.Plan
 pub type PlanError = plan.PlanError
 
 // Sending.
-pub type FeedId = sender.FeedId
+pub type FeedId = feed.FeedId
 pub type Sender = sender.Sender
 pub type Simulation<Payload: Owned> = simulation.Simulation<Payload>
 pub type Delivery<Payload: Owned> = simulation.Delivery<Payload>
@@ -48,7 +49,7 @@ pub type MeterError = meter.MeterError
 // Merging.
 pub type Merger<Payload: Owned> = merger.Merger<Payload>
 pub type Event<Payload: Owned> = merger.Event<Payload>
-pub type Timing = merger.Timing
+pub type Timing = schedule.Timing
 pub type Verdict = merger.Verdict
 pub type HoldTooLong = merger.HoldTooLong
 
@@ -60,7 +61,7 @@ pub type HoldOverLimit = merger.HoldOverLimit
 pub type SettingsOverLimit = merger.SettingsOverLimit
 
 // Protection.
-pub type Leg = protection.Leg
+pub type Leg = feed.Leg
 pub type Protection = protection.Protection
 pub type Tolerance = protection.Tolerance
 pub type Health = protection.Health

@@ -3,7 +3,7 @@
 // A copy's delay is kept as the start of the schedule that would release it just as it came. That
 // doesn't depend on the present schedule, so no move or nudge changes a measurement.
 import ./delays { Delays }
-import ./protection { Leg }
+import ./feed { Leg }
 import ./review { Finding, Review, has_usual }
 import ./schedule { Nanos, Rate, Schedule, millisecond, second }
 import ./slew { Pace, Slew }

@@ -1,14 +1,10 @@
 // Rebuilds one steady feed from the copies that arrive over two paths.
+import ./feed { FeedId, Leg }
 import ./follower { Follower, Following }
-import ./protection { Health, Leg, Protection, Tolerance, protection_of }
+import ./protection { Health, Protection, Tolerance, protection_of }
 import ./review { Finding }
 import ./ring { Ring }
-import ./schedule { Nanos, Rate, Schedule, end_of_time, second, ticks_per_nanosecond }
-import ./sender { FeedId }
-
-// When packets are released, and how long before that the faster path's copies come. So `hold` is
-// the difference in delay, plus an allowance for jitter.
-pub data Timing { schedule: Schedule, hold: Nanos }
+import ./schedule { Nanos, Rate, Schedule, Timing, end_of_time, second, ticks_per_nanosecond }
 
 // What became of a copy.
 pub type Verdict =

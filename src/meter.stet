@@ -2,10 +2,8 @@
 //
 // It needs nothing from the sender's clock, since each delay is relative to the first copy's.
 import ./delays { Delays, Range, Usual, allowed_odd }
-import ./merger { Timing }
-import ./protection { Leg }
-import ./schedule { Nanos, Rate, Schedule, SequenceWidth, millisecond, second }
-import ./sender { FeedId }
+import ./feed { FeedId, Leg }
+import ./schedule { Nanos, Rate, Schedule, SequenceWidth, Timing, millisecond, second }
 
 pub type Meter {
   pub readonly feed: FeedId,

@@ -2,9 +2,7 @@
 //
 // A path that's dead, lossy or too slow doesn't show in the output while the other one works. All
 // three look the same here: a packet's turn comes, and that path's copy isn't there.
-
-// The two paths, by the names that broadcasters give them.
-pub type Leg = red | blue
+import ./feed { Leg }
 
 // Which paths can be relied on.
 pub type Protection = both | only(Leg) | neither

@@ -1,6 +1,6 @@
 // Decides which paths a schedule should go by, from the delays that were measured on air.
 import ./delays { Delays, Range, Usual, allowed_odd }
-import ./protection { Leg }
+import ./feed { Leg }
 import ./schedule { Nanos }
 
 // What a review made of a path.

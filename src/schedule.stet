@@ -79,6 +79,10 @@ pub data Schedule {
   width: SequenceWidth = :bits32,
 }
 
+// What a meter tells a merger: when packets are released, and how long before that the faster
+// path's copies may come. So `hold` is the difference in delay, plus jitter and the margins.
+pub data Timing { schedule: Schedule, hold: Nanos }
+
 pub fn Schedule.time_of(self, index: Int) -> i128 { @start + @rate.offset(index) }
 
 // The index of the first packet that's due after this time.

@@ -1,10 +1,6 @@
 // Numbers and paces a feed's packets, and sends each along both paths.
-import ./protection { Leg }
+import ./feed { FeedId, Leg }
 import ./schedule { Schedule }
-
-// The user's name for a feed, which every copy carries. Sequence numbers can't tell feeds apart,
-// since two senders that start together number their packets alike.
-pub type FeedId = distinct u32
 
 pub type Sender { feed: FeedId, schedule: Schedule, pub readonly sent: Int = 0 }
 

@@ -1,10 +1,9 @@
 // Carries copies along a plan's routes, link by link, through the faults that a caller sets up.
 import random
+import ./feed { FeedId, Leg }
 import ./network { LinkId, Network }
 import ./plan { Plan }
-import ./protection { Leg }
 import ./schedule { Nanos, end_of_time }
-import ./sender { FeedId }
 
 type Chance = F64 where 0.0 <= it <= 1.0
 
