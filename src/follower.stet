@@ -139,8 +139,8 @@ fn Follower.take_aim(edit self, schedule: Schedule, debts: [Int; 2]) -> Nanos? {
 
   Following { margin, max_jitter, max_hold, .. } = @settings
   allowance = i128(margin) + schedule.rate.rounding()
-  max_width = max_hold - 2 * allowance
-  review = Review(@delays, debts, @expected_difference, max_jitter, max_width)
+  max_span = max_hold - 2 * allowance
+  review = Review(@delays, debts, @expected_difference, max_jitter, max_span)
   @findings = review.findings
   @expected_difference = review.expected_difference
   is_good = 2 * @losses < @turns

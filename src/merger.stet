@@ -28,12 +28,12 @@ pub data Counts {
 }
 
 type Waiting<Payload: Owned> { payload: Payload, has_come_by: [Bool; 2] }
-type Arrival { index: Int, time: Nanos }
+type LatestCopy { index: Int, time: Nanos }
 
 type LegState {
   health: Health,
   counts: Counts = Counts {},
-  latest: Arrival? = none,
+  latest: LatestCopy? = none,
   announced_failed: Bool = false,  // Whether it had failed when `poll` last told of a change.
 }
 
@@ -258,7 +258,7 @@ pub fn Merger.receive(
   }
 
   if @is_recent(index) {
-    @legs[Int(leg)].latest = Arrival { index, time: now }
+    @legs[Int(leg)].latest = LatestCopy { index, time: now }
     if edit @follower is some(follower) { follower.record(leg, @schedule.rate, index, now) }
   }
 

@@ -249,19 +249,24 @@ pub fn Meter.timing(
     if (i128(found) - given).abs() > @rate.offset(@width.half_cycle()) { fail :cycle_out(found) }
   }
 
-  (least, most) = (min(red.least, blue.least), max(red.most, blue.most))
+  both = Range { least: min(red.least, blue.least), most: max(red.most, blue.most) }
+  @timing_for(both, spare: @rate.spare(margin))
+}
+
+// The timing that has room for these delays, with time to spare on each side.
+fn Meter.timing_for(self, range: Range, spare: i128) -> Timing {
+  Range { least, most } = range
   baseline = @baseline else panic("the first copy sets the baseline")
 
   // The newest copy may be misnumbered, and ahead of any that could have arrived yet.
   first = Int(min(@newest_index + 1, baseline.first_after(@latest_time - least)))
-  allowance = i128(margin) + @rate.rounding()
-  start = to_nanos(baseline.time_of(first) + most + allowance)
+  start = to_nanos(baseline.time_of(first) + most + spare)
 
   // The packet before the first could have come by now, which is what limits the start.
   prove baseline.time_of(first) + @rate.offset(-1) <= @latest_time - least
   Timing {
     schedule: Schedule { ..baseline, start, first_sequence: baseline.sequence_of(first) },
-    hold: to_nanos(most - least + 2 * allowance),
+    hold: to_nanos(most - least + 2 * spare),
   }
 }
 
@@ -297,9 +302,9 @@ fn Meter.range(self, leg: Leg, expected_difference: Int?) -> Range? {
 
   claim if result is some(range) {
     every low: Int {
-      every width: Int {
-        if @lies_within(leg, low, low + width, expected) {
-          low - width <= range.least <= range.most <= low + 2 * width
+      every jitter: Int {
+        if @lies_within(leg, low, low + jitter, expected) {
+          low - jitter <= range.least <= range.most <= low + 2 * jitter
         }
       }
     }

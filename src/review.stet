@@ -17,28 +17,28 @@ pub data Review {
   range: Range?,             // It's none if neither path is used.
 }
 
-// Both paths are only used if their least and greatest delay are within `max_width`. Otherwise the
+// Both paths are only used if their least and greatest delay are within `max_span`. Otherwise the
 // one with more debt is left out, or on a tie the slower. A debt is as in `Health`.
 pub fn Review.new(
   paths: [Delays; 2],
   debts: [Int; 2],
   expected_difference: Int,
   max_jitter: Nanos,
-  max_width: i128,
+  max_span: i128,
 ) -> Review {
   claim every leg: Leg {
     (result.findings[Int(leg)] is :unheard) == not is_heard(paths, leg)
       and (result.findings[Int(leg)] is :unsteady) == not are_within(paths, leg, leg, max_jitter)
   }
 
-  // Of two steady paths, one is always used, and both are just when they fit the width together.
+  // Of two steady paths, one is always used, and both are just when they fit the span together.
   claim (result.range is not none) == (result.is_used(:red) or result.is_used(:blue))
   claim if every leg: Leg {
     is_heard(paths, leg) and are_within(paths, leg, leg, max_jitter)
   } {
     result.range is not none
       and (result.is_used(:red) and result.is_used(:blue)) == every quick: Leg {
-        every slow: Leg { are_within(paths, quick, slow, max_width) }
+        every slow: Leg { are_within(paths, quick, slow, max_span) }
       }
   } else {
     every finding in result.findings { finding is not :too_slow | :too_quick }
@@ -72,14 +72,14 @@ pub fn Review.new(
         (Leg.blue, -expected_difference)
       }
 
-      // The other path gets as much of the expected difference as fits the width.
+      // The other path gets as much of the expected difference as fits the span.
       any least: Int {
         any most: Int {
           room = range.most - range.least - (most - least)
           has_usual(paths, leg, least)
             and has_usual(paths, leg, most)
             and (if extra < 0 { range.most == most } else { range.least == least })
-            and room == min(extra.abs(), max(max_width - (most - least), 0))
+            and room == min(extra.abs(), max(max_span - (most - least), 0))
         }
       }
     }
@@ -93,7 +93,7 @@ pub fn Review.new(
   var findings = [judge_alone(red, max_jitter), judge_alone(blue, max_jitter)]
   if findings is [:used, :used] and (red, blue) is (some(by_red), some(by_blue)) {
     both = Range { least: min(by_red.least, by_blue.least), most: max(by_red.most, by_blue.most) }
-    if both.most - both.least <= max_width {
+    if both.most - both.least <= max_span {
       return Review { findings, expected_difference: by_blue.mean - by_red.mean, range: both }
     }
 
@@ -107,8 +107,8 @@ pub fn Review.new(
   }
 
   range = match findings {
-    [:used, _] => red.map(own => with_room_for_other(own, expected_difference, max_width))
-    [_, :used] => blue.map(own => with_room_for_other(own, -i128(expected_difference), max_width))
+    [:used, _] => red.map(own => with_room_for_other(own, expected_difference, max_span))
+    [_, :used] => blue.map(own => with_room_for_other(own, -i128(expected_difference), max_span))
     else => none
   }
 
@@ -121,9 +121,9 @@ fn judge_alone(path: Usual?, max_jitter: Nanos) -> Finding {
 }
 
 // One path's delays, together with those of another that's like it but `extra` slower. The other
-// only gets what's left of the width, since any more could make strays of this one's copies.
-fn with_room_for_other(own: Usual, extra: i128, max_width: i128) -> Range {
-  left = max(max_width - (i128(own.most) - own.least), 0)
+// only gets what's left of the span, since any more could make strays of this one's copies.
+fn with_room_for_other(own: Usual, extra: i128, max_span: i128) -> Range {
+  left = max(max_span - (i128(own.most) - own.least), 0)
   room = min(max(extra, -left), left)
   Range { least: own.least + min(room, 0), most: own.most + max(room, 0) }
 }

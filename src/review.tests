@@ -8,7 +8,7 @@ fn review_of(
   var paths = [Delays(), Delays()]
   for delay in red { paths[0].add(delay) }
   for delay in blue { paths[1].add(delay) }
-  Review(paths, debts, expected_difference, max_jitter: 10, max_width: 50)
+  Review(paths, debts, expected_difference, max_jitter: 10, max_span: 50)
 }
 
 fn outcome(findings: [Finding; 2], expected_difference: Int, least: Int, most: Int) -> Review {
@@ -36,7 +36,7 @@ test "the room for a path that's left out is at most what the other's spread lea
 test "the room for a path that's left out is never under zero" {
   var red = Delays()
   for delay in [20, 30] { red.add(delay) }
-  review = Review([red, Delays()], [0, 0], each(7, -7), max_jitter: 10, max_width: each(10, 9, -4))
+  review = Review([red, Delays()], [0, 0], each(7, -7), max_jitter: 10, max_span: each(10, 9, -4))
   expect review.range == Range { least: 20, most: 30 }
 }
 
@@ -50,8 +50,8 @@ test "blue counts as the slower of two paths with the same average" {
   for delay in [0, 10] { red.add(delay) }
   blue.add(5)
   paths = each([red, blue], [blue, red])
-  expect Review(paths, [0, 0], 0, max_jitter: 10, max_width: 9).findings == [:used, :too_slow]
-  expect Review(paths, [1, 0], 0, max_jitter: 10, max_width: 9).findings == [:too_quick, :used]
+  expect Review(paths, [0, 0], 0, max_jitter: 10, max_span: 9).findings == [:used, :too_slow]
+  expect Review(paths, [1, 0], 0, max_jitter: 10, max_span: 9).findings == [:too_quick, :used]
 }
 
 test "of two paths that are too far apart, the quicker is left out if it has more debt" {

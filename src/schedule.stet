@@ -54,6 +54,10 @@ pub fn Rate.rounding(self) -> Nanos {
   if @interval_ticks % ticks_per_nanosecond == 0 { 0 } else { 2 }
 }
 
+// The time that's left to spare after the slowest copy, and before the quickest. It's the user's
+// margin, together with the rounding.
+internal fn Rate.spare(self, margin: Nanos) -> i128 { i128(margin) + @rounding() }
+
 // How many packets are sent in this much time, rounded up.
 pub fn Rate.packets_in(self, span: Nanos) -> Int {
   claim 0 <= result <= span
