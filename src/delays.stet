@@ -23,6 +23,15 @@ pub data Usual { least: Int, most: Int, mean: Int }
 // The delays that a timing has to allow for.
 pub data Range { least: i128, most: i128 }
 
+pub fn Usual.range(self) -> Range { Range { least: @least, most: @most } }
+
+pub fn Range.span(self) -> i128 { @most - @least }
+
+// The smallest range that covers both.
+pub fn Range.join(self, other: Range) -> Range {
+  Range { least: min(@least, other.least), most: max(@most, other.most) }
+}
+
 type End = quick | slow
 
 fn End.is_beyond(self, delay: i128, other: i128) -> Bool {
@@ -58,12 +67,6 @@ fn keep_if_extreme(edit extremes: List<Int>, end: End, delay: Int, earlier: Proo
     extremes.find_where(other => end.is_beyond(delay, other)) else extremes.size,
     delay,
   )
-}
-
-// How many of a path's copies may be oddly quick, and how many oddly slow. It goes by the busier
-// path, so that a misnumbered packet can't pass for the feed on one that's down.
-pub fn allowed_odd(paths: [Delays; 2]) -> OddCount {
-  min(max(paths[0].count, paths[1].count) / 10, most_odd)
 }
 
 // Sets aside the `allowed` quickest and slowest copies. One of those is odd if it's further from

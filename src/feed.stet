@@ -6,3 +6,9 @@ pub type FeedId = distinct u32
 
 // The two paths, by the names that broadcasters give them.
 pub type Leg = red | blue
+
+internal fn Leg.other(self) -> Leg {
+  claim result != self
+
+  if self is :red { :blue } else { :red }
+}

@@ -2,9 +2,9 @@
 //
 // A copy's delay is kept as the start of the schedule that would release it just as it came. That
 // doesn't depend on the present schedule, so no move or nudge changes a measurement.
-import ./delays { Delays }
 import ./feed { Leg }
-import ./review { Finding, Review, has_usual }
+import ./measurement { Measurement }
+import ./review { Finding, Review }
 import ./schedule { Nanos, Rate, Schedule, millisecond, second }
 import ./slew { Pace, Slew }
 
@@ -30,7 +30,7 @@ pub type Follower {
   // These are since the last review.
   turns: Int = 0,
   losses: Int = 0,
-  delays: [Delays; 2] = [Delays(), Delays()],
+  measured: Measurement = Measurement(),
 }
 
 pub fn Follower.new(settings: Following, schedule: Schedule) -> Follower {
@@ -48,7 +48,7 @@ pub fn Follower.new(settings: Following, schedule: Schedule) -> Follower {
 
 // Keeps a copy's delay for the next review.
 pub fn Follower.record(edit self, leg: Leg, rate: Rate, index: Int, now: Nanos) {
-  @delays[Int(leg)].add(Int(now - rate.offset(index)))
+  @measured.add(leg, Int(now - rate.offset(index)))
 }
 
 // Each turn is noted, then has its review if one is due, and then moves the schedule.
@@ -70,7 +70,7 @@ pub fn Follower.move(edit self, edit schedule: Schedule) {
 
 // Returns the new hold, unless it uses neither path.
 pub fn Follower.review(edit self, edit schedule: Schedule, debts: [Int; 2]) -> Nanos? {
-  copies = [@delays[0].count, @delays[1].count]
+  copies = [@measured.count(:red), @measured.count(:blue)]
   hold = @take_aim(schedule, debts)
 
   // With no picture to disturb, there's no reason to go slowly.
@@ -96,7 +96,7 @@ fn Follower.take_aim(edit self, schedule: Schedule, debts: [Int; 2]) -> Nanos? {
   spec longest = before.settings.max_hold
   spec was_good = 2 * (before.turns - before.losses) > before.turns
   spec found = Review(
-    before.delays,
+    before.measured,
     debts,
     before.expected_difference,
     before.settings.max_jitter,
@@ -117,7 +117,7 @@ fn Follower.take_aim(edit self, schedule: Schedule, debts: [Int; 2]) -> Nanos? {
   // the aim. Only the longest hold can cut that short.
   claim every leg: Leg {
     every delay: Int {
-      if found.findings[Int(leg)] is :used and has_usual(before.delays, leg, delay) {
+      if found.findings[Int(leg)] is :used and before.measured.has_usual(leg, delay) {
         delay + spare <= @aim
           and result is some(hold)
           and min(max(@aim, schedule.start) - delay + spare, longest) <= hold <= longest
@@ -129,24 +129,24 @@ fn Follower.take_aim(edit self, schedule: Schedule, debts: [Int; 2]) -> Nanos? {
   // within the longest hold, unless it leaves no room at all.
   claim every leg: Leg {
     every delay: Int {
-      if found.findings[Int(leg)] is :used and has_usual(before.delays, leg, delay) {
-        @aim - delay + spare <= longest or has_usual(before.delays, leg, @aim - spare)
+      if found.findings[Int(leg)] is :used and before.measured.has_usual(leg, delay) {
+        @aim - delay + spare <= longest or before.measured.has_usual(leg, @aim - spare)
       }
     }
   }
 
-  claim every path in @delays { path.all == [] }
+  claim every leg: Leg { @measured.delays(leg) == [] }
 
   Following { margin, max_jitter, max_hold, .. } = @settings
   allowance = i128(margin) + schedule.rate.rounding()
   max_span = max_hold - 2 * allowance
-  review = Review(@delays, debts, @expected_difference, max_jitter, max_span)
+  review = Review(@measured, debts, @expected_difference, max_jitter, max_span)
   @findings = review.findings
   @expected_difference = review.expected_difference
   is_good = 2 * @losses < @turns
   @turns = 0
   @losses = 0
-  @delays = [Delays(), Delays()]
+  @measured = Measurement()
 
   if review.range is some(range) {
     @aim = range.most + allowance
@@ -186,9 +186,9 @@ pub spec fn Follower.has_moved(self, before: Follower, from: Int, to: Int, was_l
 }
 
 // How many of a path's copies it has kept for the next review.
-pub spec fn Follower.copies_measured(self, leg: Leg) -> Int { @delays[Int(leg)].all.size }
+pub spec fn Follower.copies_measured(self, leg: Leg) -> Int { @measured.delays(leg).size }
 
 // Whether the two only differ in the delays that they've kept.
 pub spec fn Follower.has_course_of(self, other: Follower) -> Bool {
-  identical(self, Follower { ..other, delays: @delays })
+  identical(self, Follower { ..other, measured: @measured })
 }

@@ -1,8 +1,9 @@
 // Measures the two paths before the feed goes on air, to choose a merger's timing.
 //
 // It needs nothing from the sender's clock, since each delay is relative to the first copy's.
-import ./delays { Delays, Range, Usual, allowed_odd }
+import ./delays { Range }
 import ./feed { FeedId, Leg }
+import ./measurement { Measurement, stand_in }
 import ./schedule { Nanos, Rate, Schedule, SequenceWidth, Timing, millisecond, second }
 
 pub type Meter {
@@ -13,7 +14,7 @@ pub type Meter {
   baseline: Schedule? = none,  // When packets would arrive, if all were as quick as the first.
   newest_index: Int = 0,
   latest_time: Nanos = 0,
-  delays: [Delays; 2] = [Delays(), Delays()],
+  measured: Measurement = Measurement(),
   strays: Int = 0,
 }
   claim if @baseline is some(baseline) { baseline.rate == @rate and baseline.width == @width }
@@ -43,7 +44,7 @@ pub fn Meter.new(
 ) -> Meter {
   claim result.feed == feed and result.rate == rate and result.max_difference == max_difference
   claim result.width == width
-  claim result.baseline is none and result.size() == 0 and result.strays == 0
+  claim result.baseline is none and result.measured.size() == 0 and result.strays == 0
 
   Meter { feed, rate, width, max_difference }
 }
@@ -65,7 +66,7 @@ pub fn Meter.record(edit self, leg: Leg, feed: FeedId, sequence: u32, now: Nanos
       if old_baseline.carries(packet, sequence)
           and before.centered(old_baseline).is_in_cycle(packet, now)
           and before.is_near_average(taken) {
-        @measured(leg) == before.measured(leg) + [taken]
+        @measured.delays(leg) == before.measured.delays(leg) + [taken]
       }
     }
   }
@@ -80,9 +81,10 @@ pub fn Meter.record(edit self, leg: Leg, feed: FeedId, sequence: u32, now: Nanos
         and @newest_index == max(before.newest_index, packet)
         and @latest_time == max(before.latest_time, now)
         and every path: Leg {
-          @measured(path) == before.measured(path) + if path == leg { [taken] } else { [] }
+          @measured.delays(path)
+            == before.measured.delays(path) + if path == leg { [taken] } else { [] }
         }
-    } else if before.strays < before.size() {
+    } else if before.strays < before.measured.size() {
       identical(self, Meter { ..before, strays: before.strays + 1 })
     } else {
       @has_only(leg, sequence, now)
@@ -95,7 +97,7 @@ pub fn Meter.record(edit self, leg: Leg, feed: FeedId, sequence: u32, now: Nanos
     delay = Int(now - baseline.time_of(index))
     if @fits(delay) { return @add(leg, index, delay, now) }
     @strays += 1
-    if @strays <= @count(:red) + @count(:blue) { return }
+    if @strays <= @measured.total_count() { return }
   }
 
   // This is the first copy, or else the first was outvoted, and must itself have been a stray.
@@ -108,13 +110,12 @@ pub fn Meter.record(edit self, leg: Leg, feed: FeedId, sequence: u32, now: Nanos
 // within `max_difference`, and going by a first copy that's so far off would put the paths a cycle
 // apart. So those go by the average.
 fn Meter.centered(self, baseline: Schedule) -> Schedule {
-  spec sum = @measured(:red).sum() + @measured(:blue).sum()
-
   claim result == Schedule { ..baseline, start: result.start }
-  claim result.start == baseline.start + if @width is :bits16 { sum / @size() } else { 0 }
+  claim result.start
+    == baseline.start + if @width is :bits16 { @measured.sum() / @measured.size() } else { 0 }
 
   if @width is :bits32 { return baseline }
-  average = Int(@total_delay() / (@count(:red) + @count(:blue)))
+  average = Int(@measured.total_delay() / @measured.total_count())
   Schedule { ..baseline, start: baseline.start + average }
 }
 
@@ -124,31 +125,27 @@ fn Meter.fits(self, delay: Int) -> Bool {
 
   // No copy of a feed whose delays all lie within `max_difference` of each other is left out.
   claim if every leg: Leg {
-    every other in @measured(leg) { (delay - other).abs() <= @max_difference }
+    every other in @measured.delays(leg) { (delay - other).abs() <= @max_difference }
   } {
     result
   }
 
-  proof sum_is_near(@measured(:red), delay, @max_difference)
-  proof sum_is_near(@measured(:blue), delay, @max_difference)
-  count = i128(@count(:red)) + @count(:blue)
-  (delay * count - @total_delay()).abs() <= @max_difference * count
+  proof sum_is_near(@measured.delays(:red), delay, @max_difference)
+  proof sum_is_near(@measured.delays(:blue), delay, @max_difference)
+  count = @measured.total_count()
+  (delay * count - @measured.total_delay()).abs() <= @max_difference * count
 }
 
 fn Meter.add(edit self, leg: Leg, index: Int, delay: Int, now: Nanos) {
   @newest_index = max(@newest_index, index)
   @latest_time = max(@latest_time, now)
-  @delays[Int(leg)].add(delay)
+  @measured.add(leg, delay)
 }
 
-fn Meter.count(self, leg: Leg) -> Int { @delays[Int(leg)].count }
-
-fn Meter.total_delay(self) -> i128 { @delays[Int(Leg.red)].total + @delays[Int(Leg.blue)].total }
-
-fn Meter.usual(self, leg: Leg) -> Usual? { @delays[Int(leg)].usual(allowed_odd(@delays)) }
-
 // How many nanoseconds slower blue is than red, on average.
-pub fn Meter.difference(self) -> Int? { (try @usual(:blue)).mean - (try @usual(:red)).mean }
+pub fn Meter.difference(self) -> Int? {
+  (try @measured.usual(:blue)).mean - (try @measured.usual(:red)).mean
+}
 
 // A timing with `margin` to spare after the slowest copy so far, and before the fastest, apart from
 // a few odd ones. It starts just past the newest packet that was measured, so give the merger every
@@ -165,36 +162,40 @@ pub fn Meter.timing(
   expected_difference: Int? = none,
   max_jitter: Nanos = 10 * millisecond,
 ) -> Timing fails MeterError {
-  spec can_time = (@has_heard(:red) and @has_heard(:blue))
-    or ((@has_heard(:red) or @has_heard(:blue)) and expected_difference is not none)
+  spec can_time = (@measured.has_heard(:red) and @measured.has_heard(:blue))
+    or ((@measured.has_heard(:red) or @measured.has_heard(:blue))
+      and expected_difference is not none)
 
   spec expected = expected_difference else 0
   spec spare = margin + @rate.rounding()
 
   claim fails :unheard(_) == not can_time
   claim fails :unsteady(_, _)
-    == (can_time and not (@is_steady(:red, max_jitter) and @is_steady(:blue, max_jitter)))
+    == (can_time
+      and not (@measured.is_steady(:red, max_jitter) and @measured.is_steady(:blue, max_jitter)))
 
   // The spread that's reported is the least limit that the path would have met.
   claim if fails :unsteady(leg, spread) {
-    leg == (if @is_steady(:red, max_jitter) { Leg.blue } else { Leg.red })
-      and @is_steady(leg, spread)
-      and not @is_steady(leg, spread - 1)
+    leg == (if @measured.is_steady(:red, max_jitter) { Leg.blue } else { Leg.red })
+      and @measured.is_steady(leg, spread)
+      and not @measured.is_steady(leg, spread - 1)
   }
 
   // A 16-bit measurement that passes those has to be within half a cycle of what was expected.
   claim fails :cycle_out(_)
     == (@width is :bits16
       and expected_difference is not none
-      and (every leg: Leg { @has_heard(leg) and @is_steady(leg, max_jitter) })
+      and (every leg: Leg {
+        @measured.has_heard(leg) and @measured.is_steady(leg, max_jitter)
+      })
       and ((@difference() else 0) - expected).abs() > @rate.offset(32_768))
 
   // Whatever happened while measuring, it adds no more to the hold than the caller allowed for.
   claim if succeeds {
-    if @has_heard(:red) and @has_heard(:blue) {
+    if @measured.has_heard(:red) and @measured.has_heard(:blue) {
       every red_delay: Int {
         every blue_delay: Int {
-          if @has_usual(:red, red_delay) and @has_usual(:blue, blue_delay) {
+          if @measured.has_usual(:red, red_delay) and @measured.has_usual(:blue, blue_delay) {
             result.hold <= (blue_delay - red_delay).abs() + 2 * max_jitter + 2 * spare
           }
         }
@@ -209,8 +210,8 @@ pub fn Meter.timing(
     every red_delay: Int {
       every blue_delay: Int {
         every jitter: Int {
-          if @lies_within(:red, red_delay, red_delay + jitter, expected)
-              and @lies_within(:blue, blue_delay, blue_delay + jitter, expected) {
+          if @measured.lies_within(:red, red_delay, red_delay + jitter, expected)
+              and @measured.lies_within(:blue, blue_delay, blue_delay + jitter, expected) {
             result.hold <= (blue_delay - red_delay).abs() + 3 * jitter + 2 * spare
           }
         }
@@ -227,7 +228,7 @@ pub fn Meter.timing(
         and packet <= @newest_index + 1
         and (packet > @newest_index or result.schedule.start > @latest_time + result.hold - spare)
         and every leg: Leg {
-          @lies_within(leg, wait - result.hold + spare, wait - spare, expected)
+          @measured.lies_within(leg, wait - result.hold + spare, wait - spare, expected)
         }
     }
   }
@@ -243,14 +244,17 @@ pub fn Meter.timing(
 
   red = @range(:red, expected_difference) else fail :unheard(:red)
   blue = @range(:blue, expected_difference) else fail :unheard(:blue)
-  @check_steady(:red, max_jitter)
-  @check_steady(:blue, max_jitter)
+
+  // This can't go by those ranges, or an unheard path would be blamed for the other's jitter.
+  for leg in Leg.all {
+    if @measured.judge(leg, max_jitter) is :unsteady(spread) { fail :unsteady(leg, Int(spread)) }
+  }
+
   if @width is :bits16 and expected_difference is some(given) and @difference() is some(found) {
     if (i128(found) - given).abs() > @rate.offset(@width.half_cycle()) { fail :cycle_out(found) }
   }
 
-  both = Range { least: min(red.least, blue.least), most: max(red.most, blue.most) }
-  @timing_for(both, spare: @rate.spare(margin))
+  @timing_for(red.join(blue), spare: @rate.spare(margin))
 }
 
 // The timing that has room for these delays, with time to spare on each side.
@@ -270,32 +274,20 @@ fn Meter.timing_for(self, range: Range, spare: i128) -> Timing {
   }
 }
 
-// This can't go by `range`, or a path that wasn't heard would be blamed for the other's jitter.
-fn Meter.check_steady(self, leg: Leg, max_jitter: Nanos) {
-  claim succeeds == @is_steady(leg, max_jitter)
-  claim if fails {
-    fails :unsteady(path, found)
-      and path == leg
-      and @is_steady(leg, found)
-      and not @is_steady(leg, found - 1)
-  }
-
-  usual = @usual(leg) else return
-  spread = usual.most - usual.least
-  if spread > max_jitter { fail MeterError.unsteady(leg, spread) }
-}
-
 // A path's least and most delay. One that wasn't heard is taken to be like the other.
 fn Meter.range(self, leg: Leg, expected_difference: Int?) -> Range? {
   spec expected = expected_difference else 0
 
   claim (result is not none)
-    == (@has_heard(leg) or (@has_heard(other_than(leg)) and expected_difference is not none))
+    == (@measured.has_heard(leg)
+      or (@measured.has_heard(leg.other()) and expected_difference is not none))
 
   claim if result is some(range) {
     every low: i128 {
       every high: i128 {
-        if low <= range.least and range.most <= high { @lies_within(leg, low, high, expected) }
+        if low <= range.least and range.most <= high {
+          @measured.lies_within(leg, low, high, expected)
+        }
       }
     }
   }
@@ -303,71 +295,36 @@ fn Meter.range(self, leg: Leg, expected_difference: Int?) -> Range? {
   claim if result is some(range) {
     every low: Int {
       every jitter: Int {
-        if @lies_within(leg, low, low + jitter, expected) {
+        if @measured.lies_within(leg, low, low + jitter, expected) {
           low - jitter <= range.least <= range.most <= low + 2 * jitter
         }
       }
     }
   }
 
-  if @usual(leg) is some(own) { return Range { least: own.least, most: own.most } }
-  other = try @usual(other_than(leg))
-  difference = i128(try expected_difference)
-  extra = if leg is :blue { difference } else { -difference }
-  Range { least: other.least + extra, most: other.most + extra }
-}
-
-fn other_than(leg: Leg) -> Leg {
-  if leg is :red { :blue } else { :red }
+  if @measured.usual(leg) is some(own) { return own.range() }
+  known = try @measured.usual(leg.other())
+  stand_in(known.range(), missing: leg, difference: try expected_difference)
 }
 
 fn to_nanos(time: i128) -> Nanos {
   Nanos.of(Int.of(time) else fail MeterError.out_of_range) else fail MeterError.out_of_range
 }
 
-// The delays of this path's copies, apart from strays.
-spec fn Meter.measured(self, leg: Leg) -> [Int] { @delays[Int(leg)].all }
-
-spec fn Meter.size(self) -> Int { @measured(:red).size + @measured(:blue).size }
+// Lets a caller's own claims speak of the delays that were measured.
+pub spec fn Meter.lies_within(self, leg: Leg, low: Int, high: Int, expected: Int) -> Bool {
+  @measured.lies_within(leg, low, high, expected)
+}
 
 spec fn Meter.has_only(self, leg: Leg, sequence: u32, now: Nanos) -> Bool {
   @baseline == Schedule { rate: @rate, start: now, first_sequence: sequence, width: @width }
-    and @measured(leg) == [0]
-    and (@size(), @strays, @newest_index, @latest_time) == (1, 0, 0, now)
+    and @measured.delays(leg) == [0]
+    and (@measured.size(), @strays, @newest_index, @latest_time) == (1, 0, 0, now)
 }
 
 spec fn Meter.is_near_average(self, delay: Int) -> Bool {
-  total = @measured(:red).sum() + @measured(:blue).sum()
-  (delay - @max_difference) * @size() <= total <= (delay + @max_difference) * @size()
-}
-
-// One for every ten copies on the busier path, and sixteen at most.
-spec fn Meter.few(self) -> Int {
-  min(max(@measured(:red).size, @measured(:blue).size) / 10, 16)
-}
-
-spec fn Meter.has_heard(self, leg: Leg) -> Bool { @measured(leg).size > 2 * @few() }
-
-// Whether the path was heard, and one of its copies that aren't odd took this long.
-spec fn Meter.has_usual(self, leg: Leg, delay: Int) -> Bool {
-  @has_heard(leg) and @delays[Int(leg)].has_usual(delay, @few())
-}
-
-// Whether no two of those delays differ by more than `limit`.
-spec fn Meter.is_steady(self, leg: Leg, limit: Int) -> Bool {
-  every quick: Int {
-    every slow: Int {
-      if @has_usual(leg, quick) and @has_usual(leg, slow) { slow - quick <= limit }
-    }
-  }
-}
-
-// Whether a path's delays are in this range, apart from a few on each side. One that wasn't heard
-// is taken to be like the other, with blue slower by `expected`.
-pub spec fn Meter.lies_within(self, leg: Leg, low: Int, high: Int, expected: Int) -> Bool {
-  if @has_heard(leg) { return @delays[Int(leg)].lie_within(low, high, @few()) }
-  extra = if leg is :blue { expected } else { -expected }
-  @delays[1 - Int(leg)].lie_within(low - extra, high - extra, @few())
+  size = @measured.size()
+  (delay - @max_difference) * size <= @measured.sum() <= (delay + @max_difference) * size
 }
 
 proof fn sum_is_near(delays: [Int], delay: Int, distance: Int) {

@@ -1,6 +1,7 @@
 // Decides which paths a schedule should go by, from the delays that were measured on air.
-import ./delays { Delays, Range, Usual, allowed_odd }
+import ./delays { Range, Usual }
 import ./feed { Leg }
+import ./measurement { Measurement, Steadiness, stand_in }
 import ./schedule { Nanos }
 
 // What a review made of a path.
@@ -20,40 +21,41 @@ pub data Review {
 // Both paths are only used if their least and greatest delay are within `max_span`. Otherwise the
 // one with more debt is left out, or on a tie the slower. A debt is as in `Health`.
 pub fn Review.new(
-  paths: [Delays; 2],
+  measured: Measurement,
   debts: [Int; 2],
   expected_difference: Int,
   max_jitter: Nanos,
   max_span: i128,
 ) -> Review {
   claim every leg: Leg {
-    (result.findings[Int(leg)] is :unheard) == not is_heard(paths, leg)
-      and (result.findings[Int(leg)] is :unsteady) == not are_within(paths, leg, leg, max_jitter)
+    (result.findings[Int(leg)] is :unheard) == not measured.has_heard(leg)
+      and (result.findings[Int(leg)] is :unsteady) == not measured.is_steady(leg, max_jitter)
   }
 
   // Of two steady paths, one is always used, and both are just when they fit the span together.
   claim (result.range is not none) == (result.is_used(:red) or result.is_used(:blue))
   claim if every leg: Leg {
-    is_heard(paths, leg) and are_within(paths, leg, leg, max_jitter)
+    measured.has_heard(leg) and measured.is_steady(leg, max_jitter)
   } {
     result.range is not none
       and (result.is_used(:red) and result.is_used(:blue)) == every quick: Leg {
-        every slow: Leg { are_within(paths, quick, slow, max_span) }
+        every slow: Leg { measured.are_within(quick, slow, max_span) }
       }
   } else {
     every finding in result.findings { finding is not :too_slow | :too_quick }
   }
 
-  claim every at, finding in result.findings {
-    (if finding is :too_slow { debts[at] >= debts[1 - at] })
-      and if finding is :too_quick { debts[at] > debts[1 - at] }
+  claim every leg: Leg {
+    (debt, other_debt) = (debts[Int(leg)], debts[Int(leg.other())])
+    (if result.findings[Int(leg)] is :too_slow { debt >= other_debt })
+      and if result.findings[Int(leg)] is :too_quick { debt > other_debt }
   }
 
   // The range has room for each copy of a used path, unless it's odd.
   claim if result.range is some(range) {
     every leg: Leg {
       every delay: Int {
-        if result.is_used(leg) and has_usual(paths, leg, delay) {
+        if result.is_used(leg) and measured.has_usual(leg, delay) {
           range.least <= delay <= range.most
         }
       }
@@ -63,8 +65,8 @@ pub fn Review.new(
   // Neither odd copies nor a path that's left out can stretch it.
   claim if result.range is some(range) {
     if result.is_used(:red) and result.is_used(:blue) {
-      (has_usual(paths, :red, range.least) or has_usual(paths, :blue, range.least))
-        and (has_usual(paths, :red, range.most) or has_usual(paths, :blue, range.most))
+      (measured.has_usual(:red, range.least) or measured.has_usual(:blue, range.least))
+        and (measured.has_usual(:red, range.most) or measured.has_usual(:blue, range.most))
     } else {
       (leg, extra) = if result.is_used(:red) {
         (Leg.red, expected_difference)
@@ -76,8 +78,8 @@ pub fn Review.new(
       any least: Int {
         any most: Int {
           room = range.most - range.least - (most - least)
-          has_usual(paths, leg, least)
-            and has_usual(paths, leg, most)
+          measured.has_usual(leg, least)
+            and measured.has_usual(leg, most)
             and (if extra < 0 { range.most == most } else { range.least == least })
             and room == min(extra.abs(), max(max_span - (most - least), 0))
         }
@@ -88,63 +90,48 @@ pub fn Review.new(
   claim result.expected_difference == expected_difference
     or (result.is_used(:red) and result.is_used(:blue))
 
-  red = paths[Int(Leg.red)].usual(allowed_odd(paths))
-  blue = paths[Int(Leg.blue)].usual(allowed_odd(paths))
-  var findings = [judge_alone(red, max_jitter), judge_alone(blue, max_jitter)]
-  if findings is [:used, :used] and (red, blue) is (some(by_red), some(by_blue)) {
-    both = Range { least: min(by_red.least, by_blue.least), most: max(by_red.most, by_blue.most) }
-    if both.most - both.least <= max_span {
+  (red, blue) = (measured.judge(:red, max_jitter), measured.judge(:blue, max_jitter))
+  var findings = [finding_for(red), finding_for(blue)]
+  if (red, blue) is (:steady(by_red), :steady(by_blue)) {
+    both = by_red.range().join(by_blue.range())
+    if both.span() <= max_span {
       return Review { findings, expected_difference: by_blue.mean - by_red.mean, range: both }
     }
 
-    slower = Int(if by_red.mean > by_blue.mean { Leg.red } else { Leg.blue })
-    quicker = 1 - slower
-    if debts[quicker] > debts[slower] {
-      findings[quicker] = :too_quick
+    slower = if by_red.mean > by_blue.mean { Leg.red } else { Leg.blue }
+    quicker = slower.other()
+    if debts[Int(quicker)] > debts[Int(slower)] {
+      findings[Int(quicker)] = :too_quick
     } else {
-      findings[slower] = :too_slow
+      findings[Int(slower)] = :too_slow
     }
   }
 
-  range = match findings {
-    [:used, _] => red.map(own => with_room_for_other(own, expected_difference, max_span))
-    [_, :used] => blue.map(own => with_room_for_other(own, -i128(expected_difference), max_span))
+  range: Range? = match (findings, red, blue) {
+    ([:used, _], :steady(used), _) => with_room_for(:blue, used, expected_difference, max_span)
+    ([_, :used], _, :steady(used)) => with_room_for(:red, used, expected_difference, max_span)
     else => none
   }
 
   Review { findings, expected_difference, range }
 }
 
-fn judge_alone(path: Usual?, max_jitter: Nanos) -> Finding {
-  usual = path else return :unheard
-  if i128(usual.most) - usual.least > max_jitter { :unsteady } else { :used }
+// What's made of a path before it's compared with the other.
+fn finding_for(path: Steadiness) -> Finding {
+  match path {
+    :unheard => :unheard
+    :unsteady(_) => :unsteady
+    :steady(_) => :used
+  }
 }
 
-// One path's delays, together with those of another that's like it but `extra` slower. The other
-// only gets what's left of the span, since any more could make strays of this one's copies.
-fn with_room_for_other(own: Usual, extra: i128, max_span: i128) -> Range {
-  left = max(max_span - (i128(own.most) - own.least), 0)
-  room = min(max(extra, -left), left)
-  Range { least: own.least + min(room, 0), most: own.most + max(room, 0) }
+// The used path's delays, with room for the one that's left out to come back. Unlike a meter, this
+// only gives it what's left of the span, since any more could make strays of the used one's copies.
+fn with_room_for(left_out: Leg, used: Usual, expected_difference: Int, max_span: i128) -> Range {
+  known = used.range()
+  max_room = max(max_span - known.span(), 0)
+  difference = min(max(i128(expected_difference), -max_room), max_room)
+  known.join(stand_in(known, missing: left_out, difference))
 }
 
 spec fn Review.is_used(self, leg: Leg) -> Bool { @findings[Int(leg)] is :used }
-
-// One for every ten copies on the busier path, and sixteen at most.
-spec fn few(paths: [Delays; 2]) -> Int { min(max(paths[0].all.size, paths[1].all.size) / 10, 16) }
-
-spec fn is_heard(paths: [Delays; 2], leg: Leg) -> Bool { paths[Int(leg)].all.size > 2 * few(paths) }
-
-// Whether the path was heard, and one of its copies that aren't odd took this long.
-pub spec fn has_usual(paths: [Delays; 2], leg: Leg, delay: Int) -> Bool {
-  is_heard(paths, leg) and paths[Int(leg)].has_usual(delay, few(paths))
-}
-
-// Whether no such delay on the `slow` path is over `limit` more than one on the `quick` path.
-spec fn are_within(paths: [Delays; 2], quick: Leg, slow: Leg, limit: Int) -> Bool {
-  every least: Int {
-    every most: Int {
-      if has_usual(paths, quick, least) and has_usual(paths, slow, most) { most - least <= limit }
-    }
-  }
-}

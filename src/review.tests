@@ -1,3 +1,5 @@
+import ./measurement { measurement_of }
+
 // Blue is expected to be 7 slower. A path may spread over 10, and the two together over 50.
 fn review_of(
   red: [Int],
@@ -5,10 +7,7 @@ fn review_of(
   expected_difference: Int = 7,
   debts: [Int; 2] = [0, 0],
 ) -> Review {
-  var paths = [Delays(), Delays()]
-  for delay in red { paths[0].add(delay) }
-  for delay in blue { paths[1].add(delay) }
-  Review(paths, debts, expected_difference, max_jitter: 10, max_span: 50)
+  Review(measurement_of(red, blue), debts, expected_difference, max_jitter: 10, max_span: 50)
 }
 
 fn outcome(findings: [Finding; 2], expected_difference: Int, least: Int, most: Int) -> Review {
@@ -34,9 +33,8 @@ test "the room for a path that's left out is at most what the other's spread lea
 }
 
 test "the room for a path that's left out is never under zero" {
-  var red = Delays()
-  for delay in [20, 30] { red.add(delay) }
-  review = Review([red, Delays()], [0, 0], each(7, -7), max_jitter: 10, max_span: each(10, 9, -4))
+  measured = measurement_of([20, 30], [])
+  review = Review(measured, [0, 0], each(7, -7), max_jitter: 10, max_span: each(10, 9, -4))
   expect review.range == Range { least: 20, most: 30 }
 }
 
@@ -46,12 +44,9 @@ test "the slower of two paths that are too far apart is left out" {
 }
 
 test "blue counts as the slower of two paths with the same average" {
-  var red = Delays(), blue = Delays()
-  for delay in [0, 10] { red.add(delay) }
-  blue.add(5)
-  paths = each([red, blue], [blue, red])
-  expect Review(paths, [0, 0], 0, max_jitter: 10, max_span: 9).findings == [:used, :too_slow]
-  expect Review(paths, [1, 0], 0, max_jitter: 10, max_span: 9).findings == [:too_quick, :used]
+  measured = each(measurement_of([0, 10], [5]), measurement_of([5], [0, 10]))
+  expect Review(measured, [0, 0], 0, max_jitter: 10, max_span: 9).findings == [:used, :too_slow]
+  expect Review(measured, [1, 0], 0, max_jitter: 10, max_span: 9).findings == [:too_quick, :used]
 }
 
 test "of two paths that are too far apart, the quicker is left out if it has more debt" {
