@@ -2,6 +2,7 @@
 //
 // A copy's delay is kept as the start of the schedule that would release it just as it came. That
 // doesn't depend on the present schedule, so no move or nudge changes a measurement.
+import ./delays { Range }
 import ./feed { Leg }
 import ./measurement { Measurement }
 import ./review { Finding, Review }
@@ -51,8 +52,34 @@ pub fn Follower.record(edit self, leg: Leg, rate: Rate, index: Int, now: Nanos) 
   @measured.add(leg, Int(now - rate.offset(index)))
 }
 
-// Each turn is noted, then has its review if one is due, and then moves the schedule.
-pub fn Follower.note_turn(edit self, was_lost: Bool) {
+// Counts a packet's turn, has a review if one is due, and then moves the schedule. Returns the new
+// hold, if a review has set one.
+//
+// `debt_of` gives a path's debt once this turn is counted. Only a review needs that, so for speed
+// it's a closure, and this function is inline.
+pub inline fn Follower.take_turn(
+  edit self,
+  edit schedule: Schedule,
+  was_lost: Bool,
+  debt_of: fn(Leg) -> Int,
+) -> Nanos? {
+  @count_turn(was_lost)
+
+  // A turn with no review leaves early, which is quicker than sharing the move below.
+  if @turns != @turns_per_review {
+    @move(edit schedule)
+    return none
+  }
+
+  hold = @review(edit schedule, [debt_of(:red), debt_of(:blue)])
+  @move(edit schedule)
+  hold
+}
+
+// What the last review made of a path, if there has been one.
+pub fn Follower.finding(self, leg: Leg) -> Finding? { (try @findings)[Int(leg)] }
+
+fn Follower.count_turn(edit self, was_lost: Bool) {
   @turns += 1
   if was_lost {
     @losses += 1
@@ -62,37 +89,15 @@ pub fn Follower.note_turn(edit self, was_lost: Bool) {
   }
 }
 
-pub fn Follower.is_review_due(self) -> Bool { @turns == @turns_per_review }
-
-pub fn Follower.move(edit self, edit schedule: Schedule) {
+fn Follower.move(edit self, edit schedule: Schedule) {
   schedule.start += @pace.step(@aim - schedule.start)
 }
 
 // Returns the new hold, unless it uses neither path.
-pub fn Follower.review(edit self, edit schedule: Schedule, debts: [Int; 2]) -> Nanos? {
-  copies = [@measured.count(:red), @measured.count(:blue)]
-  hold = @take_aim(schedule, debts)
-
-  // With no picture to disturb, there's no reason to go slowly.
-  if @losses_in_a_row >= @turns_per_review and @aim > schedule.start and @is_aim_backed(copies) {
-    schedule.start = Int(@aim)
-  }
-
-  hold
-}
-
-// Whether a path that the review used brought a copy for every ten turns. Fewer may just have been
-// stuck in a queue, and a jump to those could make strays of the feed's copies when it returns.
-fn Follower.is_aim_backed(self, copies: [Int; 2]) -> Bool {
-  Leg.all.any(leg => @finding(leg) == :used and copies[Int(leg)] >= @turns_per_review.ceil_div(10))
-}
-
-// What the last review made of a path, if there has been one.
-pub fn Follower.finding(self, leg: Leg) -> Finding? { (try @findings)[Int(leg)] }
-
-fn Follower.take_aim(edit self, schedule: Schedule, debts: [Int; 2]) -> Nanos? {
+fn Follower.review(edit self, edit schedule: Schedule, debts: [Int; 2]) -> Nanos? {
   spec before = old self
-  spec spare = before.settings.margin + schedule.rate.rounding()
+  spec start = (old schedule).start
+  spec spare = before.settings.margin + (old schedule).rate.rounding()
   spec longest = before.settings.max_hold
   spec was_good = 2 * (before.turns - before.losses) > before.turns
   spec found = Review(
@@ -105,8 +110,7 @@ fn Follower.take_aim(edit self, schedule: Schedule, debts: [Int; 2]) -> Nanos? {
 
   claim @findings == found.findings and @expected_difference == found.expected_difference
   claim if found.range is some(range) {
-    @aim == range.most + spare
-      and result == min(spare + max(@aim, schedule.start) - range.least, longest)
+    @aim == range.most + spare and result == min(spare + max(@aim, start) - range.least, longest)
   } else {
     @aim == (if was_good { before.aim } else { before.good_aim }) and result is none
   }
@@ -120,7 +124,7 @@ fn Follower.take_aim(edit self, schedule: Schedule, debts: [Int; 2]) -> Nanos? {
       if found.findings[Int(leg)] is :used and before.measured.has_usual(leg, delay) {
         delay + spare <= @aim
           and result is some(hold)
-          and min(max(@aim, schedule.start) - delay + spare, longest) <= hold <= longest
+          and min(max(@aim, start) - delay + spare, longest) <= hold <= longest
       }
     }
   }
@@ -137,26 +141,57 @@ fn Follower.take_aim(edit self, schedule: Schedule, debts: [Int; 2]) -> Nanos? {
 
   claim every leg: Leg { @measured.delays(leg) == [] }
 
-  Following { margin, max_jitter, max_hold, .. } = @settings
-  allowance = i128(margin) + schedule.rate.rounding()
-  max_span = max_hold - 2 * allowance
-  review = Review(@measured, debts, @expected_difference, max_jitter, max_span)
+  needed = @judge_paths(debts, spare: schedule.rate.spare(@settings.margin))
+  @take_aim(needed)
+  if @is_review_good() { @good_aim = @aim }
+  if @should_jump(schedule) { schedule.start = Int(@aim) }
+  @start_counting_again()
+  needed.map(range => @hold_for(range, schedule))
+}
+
+// Returns the delays that the schedule has to allow for, with the time to spare on each side, or
+// none if it uses neither path.
+fn Follower.judge_paths(edit self, debts: [Int; 2], spare: i128) -> Range? {
+  max_span = @settings.max_hold - 2 * spare
+  review = Review(@measured, debts, @expected_difference, @settings.max_jitter, max_span)
   @findings = review.findings
   @expected_difference = review.expected_difference
-  is_good = 2 * @losses < @turns
-  @turns = 0
-  @losses = 0
-  @measured = Measurement()
+  review.range.map(range => Range { least: range.least - spare, most: range.most + spare })
+}
 
-  if review.range is some(range) {
-    @aim = range.most + allowance
-  } else if not is_good {
+fn Follower.take_aim(edit self, needed: Range?) {
+  if needed is some(range) {
+    @aim = range.most
+  } else if not @is_review_good() {
     // Stuck copies may have set an aim at which the feed's own are strays, which no review hears.
     @aim = @good_aim
   }
+}
 
-  if is_good { @good_aim = @aim }
-  Int(min(allowance + max(@aim, schedule.start) - (try review.range).least, max_hold))
+// Whether over half of the turns since the last review had a packet.
+fn Follower.is_review_good(self) -> Bool { 2 * @losses < @turns }
+
+// With no picture to disturb, there's no reason to go slowly.
+fn Follower.should_jump(self, schedule: Schedule) -> Bool {
+  @losses_in_a_row >= @turns_per_review and @aim > schedule.start and @is_aim_backed()
+}
+
+// Whether a path that the review used brought a copy for every ten turns. Fewer may just have been
+// stuck in a queue, and a jump to those could make strays of the feed's copies when it returns.
+fn Follower.is_aim_backed(self) -> Bool {
+  enough = @turns_per_review.ceil_div(10)
+  Leg.all.any(leg => @finding(leg) == :used and @measured.count(leg) >= enough)
+}
+
+fn Follower.start_counting_again(edit self) {
+  @turns = 0
+  @losses = 0
+  @measured = Measurement()
+}
+
+// The quickest copies need room all the way to the aim, so this goes by whichever is later.
+fn Follower.hold_for(self, needed: Range, schedule: Schedule) -> Nanos {
+  Int(min(max(@aim, schedule.start) - needed.least, @settings.max_hold))
 }
 
 // Whether this is set up for a feed at this rate, which has had this many turns.

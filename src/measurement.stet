@@ -14,11 +14,12 @@ pub type Steadiness =
 
 pub fn Measurement.new() -> Measurement { Measurement { paths: [Delays(), Delays()] } }
 
-pub fn Measurement.add(edit self, leg: Leg, delay: Int) { @paths[Int(leg)].add(delay) }
+// Every copy comes through here, and it's quicker to choose the path in the caller.
+pub inline fn Measurement.add(edit self, leg: Leg, delay: Int) { @paths[Int(leg)].add(delay) }
 
 pub fn Measurement.count(self, leg: Leg) -> Int { @paths[Int(leg)].count }
 
-pub fn Measurement.total_count(self) -> i128 { i128(@count(:red)) + @count(:blue) }
+pub fn Measurement.total_count(self) -> Int { @count(:red) + @count(:blue) }
 
 pub fn Measurement.total_delay(self) -> i128 {
   @paths[Int(Leg.red)].total + @paths[Int(Leg.blue)].total

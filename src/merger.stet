@@ -358,7 +358,7 @@ pub fn Merger.poll(edit self, now: Nanos) -> Event<Payload>? {
   // A change of protection stays news until it's told.
   claim if not before.has_news() { @has_news() == (@protection() != before.protection()) }
 
-  if @legs[0].has_news() or @legs[1].has_news() {
+  if @legs.any(state => state.has_news()) {
     for edit state in @legs { state.announced_failed = state.health.has_failed }
     return :protection(@protection())
   }
@@ -366,43 +366,40 @@ pub fn Merger.poll(edit self, now: Nanos) -> Event<Payload>? {
   if now < @schedule.time_of(@ring.next) { return none }
   sequence = @schedule.sequence_of(@ring.next)
 
-  // This goes before the payload is taken, since holding one across it would cost a copy.
+  // For speed, this goes before the rest of the turn. Holding the payload across it would cost a
+  // copy, and noting the deliveries first would slow down every poll that has no review.
   if edit @follower is some(follower) {
-    follower.note_turn(was_lost: @ring.get(@ring.next) is none)
-    if follower.is_review_due() {
-      came_by = @ring.get(@ring.next)?.has_come_by else [false, false]
-      debts = [debt_after(@legs[0].health, came_by[0]), debt_after(@legs[1].health, came_by[1])]
-      if follower.review(edit @schedule, debts) is some(hold) {
-        @hold = hold
-        @ring.resize(slots_for(hold, @schedule.rate))
-      }
+    was_lost = @ring.get(@ring.next) is none
+    new_hold = follower.take_turn(edit @schedule, was_lost, leg => coming_debt(@legs, @ring, leg))
+    if new_hold is some(hold) {
+      @hold = hold
+      @ring.resize(slots_for(hold, @schedule.rate))
     }
-
-    follower.move(edit @schedule)
   }
 
   Waiting { payload, has_come_by } = @ring.advance() else {
-    note_turn(edit @legs, [false, false])
+    note_deliveries(edit @legs, [false, false])
     return :lost(sequence)
   }
 
-  note_turn(edit @legs, has_come_by)
+  note_deliveries(edit @legs, has_come_by)
   :packet(sequence, payload)
 }
 
-// A review has to look ahead, since noting the turn before it would slow down every other poll.
-fn debt_after(health: Health, has_delivered: Bool) -> Int {
-  var after = copy health
-  after.note(has_delivered)
-  after.debt
+// A path's debt once the next turn has been noted.
+fn coming_debt<Payload: Owned>(legs: [LegState; 2], ring: Ring<Waiting<Payload>>, leg: Leg) -> Int {
+  var health = copy legs[Int(leg)].health
+  health.note(ring.get(ring.next) is some(waiting) and waiting.has_come_by[Int(leg)])
+  health.debt
 }
 
 fn LegState.has_news(self) -> Bool { @announced_failed != @health.has_failed }
 
-fn note_turn(edit legs: [LegState; 2], has_come_by: [Bool; 2]) {
-  for leg in 0..2 {
-    legs[leg].health.note(has_come_by[leg])
-    if not has_come_by[leg] { legs[leg].counts.missed += 1 }
+fn note_deliveries(edit legs: [LegState; 2], has_come_by: [Bool; 2]) {
+  for leg in Leg.all {
+    edit state = legs[Int(leg)]
+    state.health.note(has_come_by[Int(leg)])
+    if not has_come_by[Int(leg)] { state.counts.missed += 1 }
   }
 }
 
@@ -478,7 +475,8 @@ pub spec fn Merger.has_come_by(self, leg: Leg, index: Int) -> Bool {
 
 // Whether the protection has changed since `poll` last told of it.
 pub spec fn Merger.has_news(self) -> Bool {
-  protection_of(@legs[0].announced_failed, @legs[1].announced_failed) != @protection()
+  (red, blue) = (@legs[Int(Leg.red)], @legs[Int(Leg.blue)])
+  protection_of(red.announced_failed, blue.announced_failed) != @protection()
 }
 
 // Whether the two are set up alike, except that this one releases each packet `shift` later.

@@ -1,4 +1,4 @@
-import ./schedule { Rate, SequenceWidth, Timing, microsecond, millisecond }
+import ./schedule { Rate, SequenceWidth, microsecond, millisecond }
 
 const ours = FeedId(7)
 

@@ -132,7 +132,7 @@ fn Meter.fits(self, delay: Int) -> Bool {
 
   proof sum_is_near(@measured.delays(:red), delay, @max_difference)
   proof sum_is_near(@measured.delays(:blue), delay, @max_difference)
-  count = @measured.total_count()
+  count = i128(@measured.total_count())
   (delay * count - @measured.total_delay()).abs() <= @max_difference * count
 }
 
