@@ -112,14 +112,8 @@ pub fn Merger.new(
     }
   }
 
-  rate = timing.schedule.rate
-  early = early_limit(max_early, timing.schedule)
-  max_wait = Nanos.of(i128(timing.hold) + early) else fail HoldTooLong {}
-  if rate.packets_in(max_wait) >= timing.schedule.width.half_cycle() { fail HoldTooLong {} }
-
-  ring = Ring<Waiting<Payload>>.new(slots_for(timing.hold, rate))
-  legs = [LegState { health: Health(tolerance) }; 2]
-  Merger { feed, schedule: timing.schedule, hold: timing.hold, max_wait, ring, legs }
+  max_wait = max_wait_for(timing.hold, max_early, timing.schedule)
+  Merger<Payload>.start(feed, timing, max_wait, tolerance, follower: none)
 }
 
 // A merger that reviews its paths every second, and fits its schedule and its ring to them. A copy
@@ -153,13 +147,38 @@ pub fn Merger.following(
   }
 
   if timing.hold > settings.max_hold { fail HoldOverLimit {} }
-  early = early_limit(max_early, timing.schedule)
-  past_hold = Nanos.of(i128(settings.max_hold) - timing.hold + early) else fail HoldTooLong {}
-  var merger = Merger<Payload>.new(feed, timing, max_early: past_hold, tolerance)
+  max_wait = max_wait_for(settings.max_hold, max_early, timing.schedule)
   needed = 2 * i128(settings.margin) + i128(settings.expected_difference).abs()
   if needed > settings.max_hold { fail SettingsOverLimit {} }
-  merger.follower = Follower(settings, timing.schedule)
-  merger
+  Merger<Payload>.start(feed, timing, max_wait, tolerance, Follower(settings, timing.schedule))
+}
+
+// A merger with nothing waiting, whose limits have been checked.
+fn Merger.start(
+  feed: FeedId,
+  timing: Timing,
+  max_wait: Nanos,
+  tolerance: Tolerance,
+  take follower: Follower?,
+) -> Merger<Payload> {
+  proved require timing.schedule.can_span(max_wait)
+  proved require if follower is some(given) {
+    timing.hold <= given.settings.max_hold and given.is_in_step(timing.schedule.rate, 0)
+  }
+
+  Timing { schedule, hold } = timing
+  ring = Ring<Waiting<Payload>>.new(slots_for(hold, schedule.rate))
+  legs = [LegState { health: Health(tolerance) }; 2]
+  Merger { feed, schedule, hold, max_wait, ring, legs, follower }
+}
+
+// How far ahead of its time a copy may come. That has to be under half a cycle of sequence numbers,
+// or a timely copy could be taken for an old one.
+fn max_wait_for(longest_hold: Nanos, max_early: Nanos?, schedule: Schedule) -> Nanos {
+  early = early_limit(max_early, schedule)
+  max_wait = Nanos.of(i128(longest_hold) + early) else fail HoldTooLong {}
+  if schedule.rate.packets_in(max_wait) >= schedule.width.half_cycle() { fail HoldTooLong {} }
+  max_wait
 }
 
 // A copy that's nearly a cycle late looks like an early one. So unless the studio gives a limit,
