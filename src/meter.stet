@@ -259,6 +259,11 @@ pub fn Meter.timing(
 
 // The timing that has room for these delays, with time to spare on each side.
 fn Meter.timing_for(self, range: Range, spare: i128) -> Timing {
+  claim if succeeds {
+    result.hold == range.most - range.least + 2 * spare
+      and result.schedule.time_of(-1) <= @latest_time + result.hold - spare
+  }
+
   Range { least, most } = range
   baseline = @baseline else panic("the first copy sets the baseline")
 
