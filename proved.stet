@@ -93,45 +93,15 @@ spec fn is_output(turns: [Event<Int>], before: Merger<Int>, after: Merger<Int>) 
 }
 
 // Whatever happened earlier, a copy that arrives before its release time leaves its packet waiting,
-// and so `run` lets it out in its turn.
-pub fn timely_copy_is_kept(edit merger: Merger<Int>, earlier: [Call], got: Arrival) {
+// and so `run` lets it out in its turn. So does one that's past its time, if it beats the poll.
+// That's so for any merger, however its schedule moves and its ring changes.
+//
+// Returns false if the copy is a stray, or a poll has reached the packet's release time as it then
+// stood. No later move can bring back a packet whose turn has passed.
+pub fn timely_copy_is_kept(edit merger: Merger<Int>, earlier: [Call], got: Arrival) -> Bool {
   spec due = (old merger).schedule.time_of(got.index)
+  spec is_fixed = (old merger).settings() is none
 
-  proved require got.feed == merger.feed and merger.settings() is none
-
-  // No poll so far has reached the packet's release time, as the nudges had left it by then. A
-  // nudge can't bring back a packet whose turn has passed.
-  proved require merger.next_index() <= got.index
-  proved require every at, call in earlier {
-    if call is :poll(now) { now < due + total_shift(earlier[..at]) }
-  }
-
-  proved require due + total_shift(earlier) <= got.time + merger.max_wait
-  claim if got.time <= due + total_shift(earlier) { merger.waiting(got.index) is not none }
-
-  // So does one that's past its time, if it beats the poll.
-  claim if merger.schedule.is_in_cycle(got.index, got.time) {
-    merger.waiting(got.index) is not none
-  }
-
-  for at, call in earlier {
-    invariant merger.has_setup_of(old merger, total_shift(earlier[..at]))
-    invariant merger.next_index() <= got.index
-
-    _ = make_call(edit merger, call)
-  }
-
-  proof timely_copy_is_in_cycle(merger.schedule, merger.max_wait, got)
-  _ = deliver(edit merger, got)
-}
-
-// The same holds for a merger that follows, however its schedule moves and its ring changes.
-// Returns false if a poll reaches the packet's release time as it then stands, or it's a stray.
-pub fn timely_copy_is_kept_while_moving(
-  edit merger: Merger<Int>,
-  earlier: [Call],
-  got: Arrival,
-) -> Bool {
   proved require got.feed == merger.feed and merger.next_index() <= got.index
   claim if result
       and (got.time <= merger.schedule.time_of(got.index)
@@ -139,8 +109,18 @@ pub fn timely_copy_is_kept_while_moving(
     merger.waiting(got.index) is not none
   }
 
-  for call in earlier {
+  // If the merger doesn't follow, all those times are known beforehand, from the nudges alone.
+  claim if is_fixed
+      and due + total_shift(earlier) <= got.time + (old merger).max_wait
+      and (every at, call in earlier {
+        if call is :poll(now) { now < due + total_shift(earlier[..at]) }
+      }) {
+    result and merger.schedule.time_of(got.index) == due + total_shift(earlier)
+  }
+
+  for at, call in earlier {
     invariant merger.feed == got.feed and merger.next_index() <= got.index
+    invariant if is_fixed { merger.has_setup_of(old merger, total_shift(earlier[..at])) }
 
     if call is :poll(now) and now >= merger.schedule.time_of(got.index) { return false }
     _ = make_call(edit merger, call)
@@ -152,7 +132,7 @@ pub fn timely_copy_is_kept_while_moving(
   true
 }
 
-// `Merger.new` keeps the longest wait under half a cycle, so a timely copy can always be placed.
+// A merger's longest wait is under half a cycle, so a timely copy can always be placed.
 proof fn timely_copy_is_in_cycle(schedule: Schedule, max_wait: Nanos, got: Arrival) {
   require schedule.can_span(max_wait)
   claim if 0 <= schedule.time_of(got.index) - got.time <= max_wait {

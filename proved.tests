@@ -95,7 +95,7 @@ const early_start: List<Call> = [
 
 test "a copy is kept until a poll reaches its release time, which has moved" {
   var merger = new_follower()
-  expect timely_copy_is_kept_while_moving(
+  expect timely_copy_is_kept(
     edit merger,
     early_start + [:poll(1_950 * millisecond - 1)],
     red_copy(2, 1_950),
@@ -103,7 +103,7 @@ test "a copy is kept until a poll reaches its release time, which has moved" {
   expect run(edit merger, [:poll(1_950 * millisecond)]) == [:packet(2, 2)]
 
   merger = new_follower()
-  expect not timely_copy_is_kept_while_moving(
+  expect not timely_copy_is_kept(
     edit merger,
     early_start + [:poll(1_950 * millisecond)],
     red_copy(2, 1_950),
