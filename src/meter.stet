@@ -148,8 +148,9 @@ pub fn Meter.difference(self) -> Int? {
 }
 
 // A timing with `margin` to spare after the slowest copy so far, and before the fastest, apart from
-// a few odd ones. It starts just past the newest packet that was measured, so give the merger every
-// copy from now on.
+// a few odd ones. The feed starts just past the newest packet that was measured, unless that came
+// sooner than the timing allows for, as a misnumbered copy can. Then it starts with the first
+// packet that isn't expected yet. Either way, give the merger every copy from now on.
 //
 // To go on air while one path is down, pass the difference that you expect when it returns.
 // Always pass it for a fast 16-bit feed, since only that can show a measurement to be a cycle out.

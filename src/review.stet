@@ -5,12 +5,15 @@ import ./measurement { Measurement, Steadiness, stand_in }
 import ./schedule { Nanos }
 
 // What a review made of a path.
+//
+// If two steady paths together need more than the longest hold, the one with more debt is left out,
+// or on a tie the slower. A debt is as in `Health`.
 pub type Finding =
   | used
   | unheard
   | unsteady   // Its spread was over the limit on jitter.
-  | too_slow   // Waiting for it as well as the other would need more than the longest hold.
-  | too_quick  // The same, but it's the quicker of the two, and has the worse record.
+  | too_slow   // It's the slower of two such paths, and has at least as much debt.
+  | too_quick  // It's the quicker of two such paths, and has more debt.
 
 pub data Review {
   findings: [Finding; 2],
@@ -18,8 +21,7 @@ pub data Review {
   range: Range?,             // It's none if neither path is used.
 }
 
-// Both paths are only used if their least and greatest delay are within `max_span`. Otherwise the
-// one with more debt is left out, or on a tie the slower. A debt is as in `Health`.
+// Both paths are only used if their least and greatest delay are within `max_span`.
 pub fn Review.new(
   measured: Measurement,
   debts: [Int; 2],
